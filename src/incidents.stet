@@ -1,0 +1,96 @@
+// Which triggers share an incident.
+//
+// The grouping is never stored. Every process works it out from the triggers that are waiting, so
+// they all agree without talking to each other.
+import ./policy { Policy }
+import ./spans { Span }
+
+// The id is unique among a bench's triggers.
+pub data Trigger { at: Moment, id: Text }
+pub Trigger is Ordered
+
+pub data Incident { window: Span, triggers: List<Trigger> }
+
+// The window reaches from before the first fault to after the last, and no fault is outside those.
+spec fn Incident.fits_its_triggers(self, policy: Policy) -> Bool {
+  first = @triggers.first() else return false
+  last = @triggers.last() else return false
+  @window.from == first.at - policy.before
+    and @window.to == last.at + policy.after
+    and every trigger in @triggers { first.at <= trigger.at <= last.at }
+}
+
+spec fn are_apart(earlier: Span, later: Incident, policy: Policy) -> Bool {
+  first = later.triggers.first() else return false
+  first.at - policy.before >= earlier.to
+    or first.at + policy.after - earlier.from > policy.max_length
+}
+
+// Returns true if a fault at this time widens `window`, which began with an earlier fault.
+fn joins(fault: Moment, window: Span, policy: Policy) -> Bool {
+  wanted = policy.window_around(fault)
+  wanted.from < window.to and wanted.to - window.from <= policy.max_length
+}
+
+// Returns the incidents of these triggers, earliest first.
+pub fn group(triggers: [Trigger], policy: Policy) -> List<Incident> {
+  // Every trigger is in exactly one incident.
+  claim is_permutation(result.flat_map(incident => incident.triggers), triggers)
+  claim every incident in result { incident.fits_its_triggers(policy) }
+  claim every incident in result { incident.window.length() <= policy.max_length }
+
+  // A new incident begins only if the last one is over, or would get too long.
+  claim every i in 1..result.size { are_apart(result[i - 1].window, result[i], policy) }
+
+  in_order = triggers.sorted()
+  var incidents = List<Incident>()
+  for done, trigger in in_order {
+    invariant incidents.flat_map(incident => incident.triggers) == in_order[..done]
+    invariant every incident in incidents { incident.fits_its_triggers(policy) }
+    invariant every incident in incidents { incident.window.length() <= policy.max_length }
+    invariant every i in 1..incidents.size {
+      are_apart(incidents[i - 1].window, incidents[i], policy)
+    }
+
+    invariant if incidents.last() is some(last) {
+      done > 0 and last.triggers.last() == in_order[done - 1]
+    }
+
+    spec earlier = incidents
+    wanted = policy.window_around(trigger.at)
+    if edit incidents.last() is some(latest) and joins(trigger.at, latest.window, policy) {
+      latest.window.to = wanted.to
+      latest.triggers.push(trigger)
+      spec rest = earlier[..earlier.size - 1]
+      prove earlier == rest + [earlier[earlier.size - 1]]
+      prove incidents == rest + [incidents[incidents.size - 1]]
+    } else {
+      incidents.push(Incident { window: wanted, triggers: [trigger] })
+    }
+  }
+
+  incidents
+}
+
+// Returns the time from which no new fault can widen the incident. That's usually after its window
+// ends, because a trigger reaches back in time.
+pub fn Incident.closes_at(self, policy: Policy) -> Moment {
+  claim result >= @window.to
+
+  stops_overlapping = @window.to + policy.before
+  stops_fitting = @window.from + (policy.max_length - policy.after) + 1us
+  max(@window.to, min(stops_overlapping, stops_fitting))
+}
+
+// Returns the time that each logger has to account for. It runs until the incident closes, so the
+// last contributor knows that the incident can't grow any more.
+pub fn Incident.wanted(self, policy: Policy) -> Span {
+  Span { from: @window.from, to: @closes_at(policy) }
+}
+
+// Sealing an incident after it closes never shuts out a trigger that's raised on time. The second
+// requirement leaves out faults at the very end of Moment's range, 18,000 years from now.
+pub proof fn nothing_joins_after_closing(incident: Incident, fault: Moment, policy: Policy) {
+  require fault >= incident.closes_at(policy), fault + policy.after > fault + (policy.after - 1us)
+  claim not joins(fault, incident.window, policy)
+}
