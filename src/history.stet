@@ -52,7 +52,7 @@ pub fn History.finish(edit self) { @now += 1us }
 
 // Accounts for the part of `wanted` that has passed, in pieces that follow one another.
 pub fn History.pieces(self, wanted: Span) -> List<Piece> {
-  span = Span { from: wanted.from, to: min(wanted.to, @now) }
+  span = wanted.before(@now)
   var pieces = List<Piece>(), next = span.from
   for (gap, cause) in @gaps(span) {
     if gap.is_empty() { continue }
@@ -67,9 +67,9 @@ pub fn History.pieces(self, wanted: Span) -> List<Piece> {
 
 // Returns the parts of `span` that the logger can't vouch for, in order. Some may be empty.
 fn History.gaps(self, span: Span) -> List<(Span, Cause)> {
-  kept = span.within(Span { from: @oldest_kept(), to: @now })
+  kept = span.since(@oldest_kept())
   var gaps: List<(Span, Cause)> = [
-    (span.within(Span { from: span.from, to: @started }), @cause_before_start),
+    (span.before(@started), @cause_before_start),
     (span.within(Span { from: @started, to: @oldest_kept() }), :expired),
   ]
   for stall in @stalls { gaps.push((stall.within(kept), :stalled)) }

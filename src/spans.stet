@@ -14,3 +14,6 @@ pub fn Span.overlaps(self, other: Span) -> Bool { not @within(other).is_empty() 
 pub fn Span.within(self, other: Span) -> Span {
   Span { from: max(@from, other.from), to: min(@to, other.to) }
 }
+
+pub fn Span.before(self, moment: Moment) -> Span { Span { from: @from, to: min(@to, moment) } }
+pub fn Span.since(self, moment: Moment) -> Span { Span { from: max(@from, moment), to: @to } }
