@@ -20,3 +20,13 @@ pub type Cause =
 pub data Piece { span: Span, content: Content }
 pub type Content = recorded(List<Sample>) | lost(Cause)
 pub Piece is Bytes { is_saved = true }
+
+pub fn Piece.samples(self) -> [Sample] {
+  match @content {
+    :recorded(samples) => samples
+    :lost(_) => []
+  }
+}
+
+// All that one logger handed over for an incident, and why anything else is missing.
+pub data Contribution { logger: Text, pieces: List<Piece>, absence: Cause }
