@@ -1,0 +1,16 @@
+// A look at a bench, for people. It changes nothing.
+import ./bench { Bench }
+import ./incidents
+import ./policy { Policy }
+import ./triggers
+
+pub fn describe(bench: Bench) -> Text {
+  Policy { before, after, max_length, grace } = bench.policy
+  var text = "before {before}, after {after}, max length {max_length}, grace {grace}\n"
+  for incident in incidents.group(triggers.in_inbox(bench), bench.policy) {
+    count = incident.triggers.size.with_noun("trigger", "triggers")
+    text.add("open {incident.window.from} to {incident.window.to}: {count}\n")
+  }
+
+  text
+}

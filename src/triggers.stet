@@ -1,0 +1,33 @@
+// Trigger files. Any regular file in triggers/ is one: its modification time is the time of the
+// fault, and its text is the reason. So there's no such thing as a malformed trigger.
+import codec
+import file_details
+import io
+import system { FileTime }
+import ./bench { Bench }
+import ./incidents { Trigger }
+
+// Leaves room for a tag within the 255 bytes that Linux allows a name.
+const max_name_bytes = 200
+
+fn with_unique_tag(name: Str) -> Text {
+  "{name.first_bytes(max_name_bytes)}.{codec.hex(Random.bytes(8))}"
+}
+
+// A hidden name is how a writer prepares a trigger before anyone may act on it.
+fn list(folder: Path) -> List<Trigger> {
+  io.list(folder)
+    .filter(entry => entry.stat.kind is :file and not entry.name.starts_with("."))
+    .map(entry => Trigger { at: entry.stat.modified.moment(), id: entry.name })
+}
+
+pub fn raise(bench: Bench, source: Str, at: Moment, reason: [u8]) {
+  name = with_unique_tag(source)
+  hidden = bench.entry(:inbox, ".{name}")
+  io.save(hidden, reason, durable: false)
+  file_details.set_times(hidden, FileTime.of(at), FileTime.of(at))
+  io.rename(hidden, bench.entry(:inbox, name))
+}
+
+// Returns the triggers that no logger has picked up yet.
+pub fn in_inbox(bench: Bench) -> List<Trigger> { list(bench.folder(:inbox)) }
