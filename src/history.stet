@@ -11,7 +11,7 @@ pub type History {
   started: Moment,
   cause_before_start: Cause = :not_started,
   // The latest time seen. No later sample is stamped earlier, so all before this is final.
-  pub readonly now: Moment,
+  now: Moment,
   line_count: Int = 0,
   samples: Deque<Sample> = Deque(),
   stalls: Deque<Span> = Deque(),
@@ -40,6 +40,8 @@ pub fn History.advance(edit self, clock: Moment) {
 }
 
 fn History.oldest_kept(self) -> Moment { max(@started, @now - @keep) }
+
+pub fn History.latest_time(self) -> Moment { @now }
 
 // Adds a line, stamped with the time of the last `advance`.
 pub fn History.add(edit self, take text: List<u8>) {

@@ -1,16 +1,20 @@
 // The command line.
 import cli
 import io
+import sockets
 import ./bench
+import ./logger
 import ./policy { Policy }
+import ./roster
 import ./status
 import ./triggers
 
 // Saves every logger's recent history when any of them sees a fault.
 type Command =
-  | init(bench: cli.File, Policy)    // make the folder that the loggers share
+  | init(bench: cli.File, Policy)  // make the folder that the loggers share
+  | log(bench: cli.File, name: roster.Name, logger.Options)  // log the lines of standard input
   | trigger(bench: cli.File, Raise)  // ask every logger to save the time around a fault
-  | status(bench: cli.File)          // list the loggers and the incidents
+  | status(bench: cli.File)  // list the loggers and the incidents
 
 data Raise {
   reason: Text = "",  // what went wrong
@@ -23,6 +27,7 @@ Raise is cli.Cli
 fn run(command: Command) {
   match command {
     :init(top, policy) => bench.create(top.path(), policy)
+    :log(top, name, options) => logger.run(bench.open(top.path()), name, options)
     :trigger(top, options) => {
       at = options.at else Clock.now()
       triggers.raise(bench.open(top.path()), "manual", at, options.reason)
@@ -33,6 +38,13 @@ fn run(command: Command) {
 
 fn main() -> u8 {
   command = cli.read<Command>("moment") catch e { return cli.report(e) }
-  run(command) catch e { return io.report(1, "moment: {e}") }
-  0
+
+  // A signal cancels the work, and a logger then hands over what it has.
+  (exit_code, received) = sockets.until_signal([:int, :term, :hup], 10s, () => {
+    run(command) catch e { return io.report(1, "moment: {e}") }
+    0
+  })
+
+  if received is some(signal) { Signals.exit_with_signal(signal) }
+  exit_code
 }

@@ -2,17 +2,9 @@
 import server/scenarios {
   CommandResult, check_all_or_nothing, check_concurrent, read_file, run_command, write_file,
 }
+import ./scenes { with_bench }
 
 with scenarios
-
-// The simulated clock starts just after 09:00 on 2027-03-01.
-fn with_bench(scene: fn()) {
-  scenarios.run(main, autostart: false, () => {
-    expect run_command("init b --before 2s --after 1s --max-length 6s --grace 2s")
-      == CommandResult {}
-    scene()
-  })
-}
 
 test "a bench's settings are checked, and can't be replaced" {
   with_bench(() => {

@@ -2,12 +2,21 @@
 import ./bench { Bench }
 import ./incidents
 import ./policy { Policy }
+import ./roster
 import ./triggers
 
 pub fn describe(bench: Bench) -> Text {
   Policy { before, after, max_length, grace } = bench.policy
   var text = "before {before}, after {after}, max length {max_length}, grace {grace}\n"
-  for incident in incidents.group(triggers.in_inbox(bench), bench.policy) {
+  for logger in roster.names(bench) {
+    state = if roster.is_running(bench, logger) { "running" } else { "not running" }
+    text.add("logger {logger}: {state}\n")
+  }
+
+  for incident in incidents.group(
+    triggers.pending(bench) + triggers.in_inbox(bench),
+    bench.policy,
+  ) {
     count = incident.triggers.size.with_noun("trigger", "triggers")
     text.add("open {incident.window.from} to {incident.window.to}: {count}\n")
   }

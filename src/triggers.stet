@@ -31,3 +31,29 @@ pub fn raise(bench: Bench, source: Str, at: Moment, reason: [u8]) {
 
 // Returns the triggers that no logger has picked up yet.
 pub fn in_inbox(bench: Bench) -> List<Trigger> { list(bench.folder(:inbox)) }
+
+// Returns the triggers that have been picked up, and whose incidents aren't sealed yet.
+pub fn pending(bench: Bench) -> List<Trigger> { list(bench.folder(:pending)) }
+
+// Moves the new triggers to pending/, where each gets a name of its own, so that whoever wrote one
+// can use its name again. Only one rename of a file can succeed, so this needs no lock.
+pub fn pick_up(bench: Bench) {
+  arrived = in_inbox(bench)
+  if arrived.is_empty() { return }
+  for trigger in arrived {
+    target = bench.entry(:pending, with_unique_tag(trigger.id))
+    io.rename(
+      bench.entry(:inbox, trigger.id),
+      target,
+      durable: false,
+    ) catch io.Error { reason: :missing, .. } {}
+  }
+
+  sync(bench)
+}
+
+// The new folder goes first, so that a power cut can't leave a moved trigger in neither.
+pub fn sync(bench: Bench) {
+  io.sync(bench.folder(:pending))
+  io.sync(bench.folder(:inbox))
+}

@@ -1,0 +1,135 @@
+// One logger. One task listens to its input, and another does the bench's file work, so that a slow
+// disk doesn't make it miss anything.
+import cli
+import file_watch
+import io
+import streams
+import system
+import tasks
+import ./bench { Bench }
+import ./history { History }
+import ./incidents
+import ./roster
+import ./spans { Span }
+import ./triggers
+
+pub data Options {
+  history: HistoryLength?,  // how much to remember (by default 30s, or twice the bench's --before)
+}
+
+pub Options is cli.Cli
+
+// Any less would roll out between two rounds.
+type HistoryLength = Duration where it >= 1s, "must be at least 1s"
+
+// How often a quiet logger notes that it's still listening. It's well under history.stall_limit.
+const heartbeat = 100ms
+
+// How often pieces are saved while an incident is open, and so how much a kill can lose.
+const round_interval = 250ms
+
+shared port Recent = History { advance, add, finish, latest_time, pieces }
+
+// The jobs in a round. One that fails is tried again in the next, and doesn't stop the others.
+table Job    | action: LogLine {
+  pick_up    | "pick up triggers"
+  contribute | "save pieces"
+}
+
+type Logger { bench: Bench, name: Text, watch: file_watch.TreeWatch, failing: Set<Job> = Set() }
+
+// Logs standard input until it ends or the task is canceled.
+pub fn run(bench: Bench, name: roster.Name, options: Options) {
+  _enrolled = roster.enroll(bench, name)
+  var logger = Logger { bench, name, watch: file_watch.watch_tree(bench.folder(:inbox), []) }
+  keep = options.history else max(30s, bench.policy.before * 2)
+  with Recent = History.new(keep, Clock.now()) {
+    input_failure = tasks.cancel_when_with(edit logger, listen, (edit lent) => lent.serve())
+    as_cleanup(() => logger.hand_over_last())
+    if input_failure is some(reason) { fail io.Error { path: "standard input", reason } }
+  }
+}
+
+// Adds each line to the history. Returns why the input ended, if that was a failure.
+fn listen() -> system.FsError? {
+  var lines = streams.LineReader.new(system.no_limit)
+  loop {
+    input = tasks.limit_waits(heartbeat, () => Stdin.read(65_536))
+    Recent.advance(Clock.now())
+    var chunk = List<u8>(), has_ended = tasks.is_canceled(), failure: system.FsError? = none
+    match take input {
+      :ok(bytes) => chunk = bytes
+      :timed_out | :canceled => {}
+      :closed => has_ended = true
+      :failed(reason) => (has_ended, failure) = (true, reason)
+      :malformed => (has_ended, failure) = (true, :other)
+    }
+
+    while lines.next_from_buffer(edit chunk, has_ended) catch _ { panic("lines have no limit") } {
+      Recent.add(lines.line())
+    }
+
+    if has_ended { return failure }
+    _ = tasks.yield_now()  // An input that's always ready mustn't starve the other task.
+  }
+}
+
+fn Logger.serve(edit self) {
+  while not tasks.is_canceled() {
+    Recent.advance(Clock.now())
+    for job in Job.all { @attempt(job) }
+
+    // The watch only starts a round sooner, so the logger can do without it.
+    _ = tasks.limit_waits(round_interval, () => @watch.next()) catch _ {
+      _ = tasks.sleep(round_interval)
+    }
+  }
+}
+
+// Reports a failure only as it begins, and not in every round.
+fn Logger.attempt(edit self, job: Job) {
+  @perform(job) catch e {
+    if not tasks.is_canceled() and @failing.add(job) {
+      Log.line("{@name}: can't {job.action}: {e}")
+    }
+
+    return
+  }
+
+  if @failing.swap_remove(job) { Log.line("{@name}: can {job.action} again") }
+}
+
+fn Logger.perform(edit self, job: Job) {
+  match job {
+    :pick_up => triggers.pick_up(@bench)
+    :contribute => @contribute(@requests())
+  }
+}
+
+// Returns the spans that the open incidents ask each logger for.
+fn Logger.requests(self) -> List<Span> {
+  incidents.group(triggers.pending(@bench), @bench.policy)
+    .map(incident => incident.wanted(@bench.policy))
+}
+
+// Saves the parts of `requests` that have passed, unless this run or an earlier one has saved them.
+// It takes no lock, so no other process can hold it up.
+fn Logger.contribute(self, requests: [Span]) {
+  var saved = roster.saved_spans(@bench, @name)
+  for request in requests {
+    for piece in request.without(saved).flat_map(span => Recent.pieces(span)) {
+      roster.save(@bench, @name, piece)
+      saved.push(piece.span)
+    }
+  }
+}
+
+// A logger may be ending because of a fault that nobody has reported yet. So it also leaves behind
+// as much as a new trigger would ask for.
+fn Logger.hand_over_last(self) {
+  Recent.finish()
+  end = Recent.latest_time()
+  @contribute([Span { from: end - @bench.policy.before, to: end }])
+  triggers.pick_up(@bench)
+  @contribute(@requests())
+}

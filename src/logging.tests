@@ -1,0 +1,85 @@
+// What a logger saves, and when.
+import bytes
+import server/scenarios { CommandResult, read_file_bytes, run_command, set_disk_fault, wait }
+import ./pieces { Piece }
+import ./scenes { ms, names_in, start_logger, trigger_at, wait_until, with_bench }
+
+with scenarios
+
+fn saved_pieces(logger: Str) -> List<Piece> {
+  names_in("loggers/{logger}").map(name => {
+    saved = read_file_bytes("b/loggers/{logger}/{name}") else panic("it was just listed")
+    bytes.try_decode<Piece>(saved) else panic("{name} isn't a piece")
+  })
+}
+
+fn saved_lines(logger: Str) -> List<Text> {
+  saved_pieces(logger).flat_map(piece => piece.samples().map(sample => sample.text.utf8_lossy()))
+}
+
+test "nothing is saved until a trigger comes, and then the past is saved at once" {
+  with_bench(() => {
+    volts = start_logger("volts")
+    for (time, line) in [(2900, "too old"), (3100, "3.7"), (4900, "3.1")] {
+      wait_until(time)
+      volts.type_text("{line}\n")
+    }
+
+    expect saved_lines("volts") == []
+    trigger_at(5000)
+    wait(50ms)
+    expect saved_lines("volts") == ["3.7", "3.1"]
+    expect saved_pieces("volts")[0].span.from == ms(3000)
+    expect names_in("triggers") == [] and names_in("pending").size == 1
+
+    volts.type_text("2.9\n")
+    wait(400ms)
+    expect saved_lines("volts") == ["3.7", "3.1", "2.9"]
+  })
+}
+
+test "a logger leaves its last moments behind, whether its input ends or it's stopped" {
+  with_bench(() => {
+    volts = start_logger("volts")
+    wait_until(1000)
+    volts.type_text("too old\n")
+    wait_until(5000)
+    volts.type_text("one\r\n\ntw")
+    wait(200ms)
+    volts.type_text("o")
+    wait(10ms)
+    if each(true, false) { volts.close_input() } else { volts.signal(:term) }
+    expect volts.wait_for_exit(1s) is not none
+    expect saved_lines("volts") == ["one", "", "two"]
+  })
+}
+
+test "a name belongs to one running logger at a time" {
+  with_bench(() => {
+    volts = start_logger("volts")
+    wait(1s)
+    expect run_command("log b volts")
+      == CommandResult { exit_code: 1, stderr: "moment: a logger named volts is already running\n" }
+    expect run_command("status b").stdout.contains("logger volts: running\n")
+    volts.signal(:kill)
+    expect run_command("status b").stdout.contains("logger volts: not running\n")
+    expect run_command("log b volts") == CommandResult {}
+    expect run_command("log b ../volts").exit_code == 2
+    expect run_command("log b volts --history 10ms").exit_code == 2
+  })
+}
+
+test "a full disk is reported once, and the pieces are saved when there's room" {
+  with_bench(() => {
+    volts = start_logger("volts")
+    trigger_at(5000)
+    wait(50ms)
+    set_disk_fault(:full)
+    volts.type_text("3.1\n")
+    wait(1s)
+    set_disk_fault(:ok)
+    wait(500ms)
+    expect saved_lines("volts") == ["3.1"]
+    expect volts.stderr().count("can't save pieces") == 1
+  })
+}
