@@ -10,6 +10,7 @@ import ./bench { Bench }
 import ./history { History }
 import ./incidents
 import ./roster
+import ./sealer { Sealer }
 import ./spans { Span }
 import ./triggers
 
@@ -34,9 +35,16 @@ shared port Recent = History { advance, add, finish, latest_time, pieces }
 table Job    | action: LogLine {
   pick_up    | "pick up triggers"
   contribute | "save pieces"
+  seal       | "seal an incident"
 }
 
-type Logger { bench: Bench, name: Text, watch: file_watch.TreeWatch, failing: Set<Job> = Set() }
+type Logger {
+  bench: Bench,
+  name: Text,
+  watch: file_watch.TreeWatch,
+  sealer: Sealer = Sealer(),
+  failing: Set<Job> = Set(),
+}
 
 // Logs standard input until it ends or the task is canceled.
 pub fn run(bench: Bench, name: roster.Name, options: Options) {
@@ -103,6 +111,7 @@ fn Logger.perform(edit self, job: Job) {
   match job {
     :pick_up => triggers.pick_up(@bench)
     :contribute => @contribute(@requests())
+    :seal => @sealer.seal_due(@bench)
   }
 }
 

@@ -68,3 +68,19 @@ pub fn saved_spans(bench: Bench, logger: Str) -> List<Span> {
 pub fn save(bench: Bench, logger: Str, piece: Piece) {
   io.save(piece_path(bench, logger, piece.span), bytes.encode(piece))
 }
+
+// Returns the logger's pieces that overlap the window. A corrupt one becomes a hole, so that it
+// can't keep the incident from being sealed.
+pub fn load(bench: Bench, logger: Str, window: Span) -> List<Piece> {
+  saved_spans(bench, logger)
+    .filter(span => span.overlaps(window))
+    .sorted_by(span => span.from)
+    .map(span => {
+      decoded = bytes.try_decode<Piece>(io.read(piece_path(bench, logger, span)))
+      if take decoded is some(piece) and piece.span == span {
+        piece
+      } else {
+        Piece { span, content: :lost(:damaged) }
+      }
+    })
+}

@@ -1,14 +1,22 @@
 // Helpers for the tests that run the real main on a simulated machine.
 import io
-import server/scenarios { CommandResult, HostProcess, main_host, run_command, start_command, wait }
+import json
+import sim
+import time
+import server/scenarios {
+  CommandResult, HostProcess, main_host, read_file, run_command, start_command, wait,
+}
 import ./main
+import ./report { Summary }
 
 // The simulated clock starts just after 09:00 on 2027-03-01. Returns that many milliseconds later.
 pub fn ms(count: Int) -> Moment { Moment.from_ms(1_803_891_600_000 + count) }
 
 pub fn wait_until(count: Int) { wait(ms(count) - Clock.now()) }
 
+// The fakes add no delays here, so that tests can say where a hole begins and ends.
 pub fn with_bench(scene: fn()) {
+  sim.set_max_delay(0ms)
   scenarios.run(main.main, autostart: false, () => {
     expect run_command("init b --before 2s --after 1s --max-length 6s --grace 2s")
       == CommandResult {}
@@ -21,6 +29,10 @@ pub fn start_logger(arguments: Str) -> HostProcess { start_command("log b {argum
 // Waits until that time, and reports a fault.
 pub fn trigger_at(count: Int) {
   wait_until(count)
+  trigger_for(count)
+}
+
+pub fn trigger_for(count: Int) {
   expect run_command("trigger b --at {ms(count)}") == CommandResult {}
 }
 
@@ -29,4 +41,35 @@ pub fn names_in(folder: Str) -> List<Text> {
     top: Path = "b"
     io.list_names(top.inside(folder) else panic("it's a plain path")) catch e { panic("{e}") }
   })
+}
+
+// A sealed incident as its files give it. Each hole is "logger cause", and its span is in
+// milliseconds.
+pub data Sealed { summary: Summary, samples: List<Text>, holes: List<(Text, Int, Int)> }
+
+pub fn sealed() -> List<Sealed> {
+  names_in("incidents").filter(name => not name.starts_with(".")).map(name => Sealed {
+    summary: json.decode<Summary>(incident_file(name, "incident.json")) catch e { panic("{e}") },
+    samples: rows(name, "timeline.tsv").map(row => "{row[1]} {row[3]}"),
+    holes: rows(name, "holes.tsv").map(row => ("{row[0]} {row[4]}", to_ms(row[1]), to_ms(row[2]))),
+  })
+}
+
+pub fn incident_file(incident: Str, file: Str) -> Text {
+  read_file("b/incidents/{incident}/{file}") else panic("{incident} has no {file}")
+}
+
+fn rows(incident: Str, file: Str) -> List<List<Text>> {
+  incident_file(incident, file).lines()[1..].map(line => line.split('\t').map(cell => copy cell))
+}
+
+// Rounds to the nearest 10 ms, since each simulated sync takes a moment.
+fn to_ms(stamp: Str) -> Int {
+  moment = time.parse(stamp) else panic("{stamp} isn't a time")
+  (moment - ms(0) + 5ms).round_down(10ms).ms()
+}
+
+pub fn type_at(count: Int, logger: HostProcess, line: Str) {
+  wait_until(count)
+  logger.type_text("{line}\n")
 }

@@ -57,3 +57,17 @@ pub fn sync(bench: Bench) {
   io.sync(bench.folder(:pending))
   io.sync(bench.folder(:inbox))
 }
+
+// A file that this user may not read is still a trigger.
+pub fn reason(bench: Bench, trigger: Trigger) -> Text {
+  text = io.read(bench.entry(:pending, trigger.id)) catch io.Error { reason: :denied, .. } {
+    return "(the trigger file couldn't be read)"
+  }
+
+  text.trim().utf8_lossy()
+}
+
+pub fn remove(bench: Bench, ids: [Text]) {
+  for id in ids { io.remove(bench.entry(:pending, id), durable: false) }
+  io.sync(bench.folder(:pending))
+}

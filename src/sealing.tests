@@ -1,0 +1,131 @@
+// Whole incidents, with several loggers at once. A fault at 5000 asks for 3000 to 6000, and its
+// incident closes at 8000.
+import server/scenarios { wait, write_file }
+import ./scenes {
+  incident_file, ms, names_in, sealed, start_logger, trigger_at, trigger_for, type_at, wait_until,
+  with_bench,
+}
+
+with scenarios
+
+test "overlapping triggers make one incident, with everyone's samples in order" {
+  with_bench(() => {
+    volts = start_logger("volts")
+    heat = start_logger("heat")
+    type_at(2900, volts, "too early")
+    type_at(3500, volts, "3.7")
+    type_at(4000, heat, "41")
+    trigger_at(5000)
+    type_at(6500, volts, "3.1")
+    trigger_at(7900)
+    type_at(8500, heat, "58")
+    type_at(9000, heat, "too late")
+    wait_until(9600)
+    [incident] = sealed() else panic("there should be one incident")
+    expect (incident.summary.from, incident.summary.to) == (ms(3000), ms(8900))
+    expect incident.summary.triggers.map(fault => fault.at) == [ms(5000), ms(7900)]
+    expect incident.samples == ["volts 3.7", "heat 41", "volts 3.1", "heat 58"]
+    expect incident.holes == []
+    expect names_in("incidents") == ["2027-03-01T09-00-05.000Z"] and names_in("pending") == []
+    expect (volts.stderr() + heat.stderr()).count("sealed") == 1
+  })
+}
+
+test "a trigger past the limit gets a whole incident of its own" {
+  with_bench(() => {
+    volts = start_logger("volts")
+    trigger_at(5000)
+    trigger_at(7000)
+    type_at(7500, volts, "in both")
+    trigger_at(8500)
+    wait_until(12_000)
+    expect sealed().map(one => (one.summary.from, one.summary.to))
+      == [(ms(3000), ms(8000)), (ms(6500), ms(9500))]
+    expect sealed().all(one => one.samples == ["volts in both"] and one.holes == [])
+  })
+}
+
+test "a dead logger keeps what it had saved, and the rest is missing" {
+  with_bench(() => {
+    _ = start_logger("volts")
+    heat = start_logger("heat")
+    gone = start_logger("gone")
+    type_at(4000, heat, "41")
+    gone.signal(:kill)
+    trigger_at(5000)
+    wait_until(5100)
+    heat.signal(:kill)
+    wait_until(8400)  // Nobody waits for the dead.
+    [incident] = sealed() else panic("there should be one incident")
+    expect incident.samples == ["heat 41"]
+    expect incident.holes == [("gone dead", 3000, 6000), ("heat dead", 5000, 6000)]
+  })
+}
+
+test "history that has rolled away is missing" {
+  with_bench(() => {
+    volts = start_logger("volts --history 1s")
+    type_at(3900, volts, "forgotten")
+    type_at(4100, volts, "kept")
+    trigger_at(5000)
+    wait_until(8400)
+    expect sealed()[0].samples == ["volts kept"]
+    expect sealed()[0].holes == [("volts expired", 3000, 4000)]
+  })
+}
+
+test "a restarted logger adds to its earlier run's pieces" {
+  with_bench(() => {
+    first = start_logger("volts")
+    type_at(4000, first, "first run")
+    wait_until(4500)
+    first.signal(:term)
+    trigger_at(5000)
+    wait_until(5500)
+    type_at(5700, start_logger("volts"), "second run")
+    wait_until(8400)
+    expect sealed()[0].samples == ["volts first run", "volts second run"]
+    expect sealed()[0].holes == [("volts not_started", 4500, 5500)]
+  })
+}
+
+test "a trigger about a sealed time makes a new incident, and leaves the old one alone" {
+  with_bench(() => {
+    type_at(4000, start_logger("volts"), "3.7")
+    trigger_at(5000)
+    wait_until(20_000)
+    name = "2027-03-01T09-00-05.000Z"
+    files = ["incident.json", "timeline.tsv", "holes.tsv"]
+    before = files.map(file => incident_file(name, file))
+    trigger_for(5000)
+    wait(1s)
+    expect names_in("incidents") == [name, "{name}_2"]
+    expect files.map(file => incident_file(name, file)) == before
+    expect sealed()[1].samples == ["volts 3.7"]
+  })
+}
+
+test "any file is a trigger, and its name can be used again" {
+  with_bench(() => {
+    _ = start_logger("volts")
+    for (time, reason) in [(5000, "smoke\n"), (5500, "")] {
+      wait_until(time)
+      write_file("b/triggers/alarm", reason)
+    }
+
+    wait_until(9000)
+    expect sealed().map(one => one.summary.triggers.map(fault => copy fault.reason))
+      == [["smoke", ""]]
+  })
+}
+
+test "a corrupt piece is a hole" {
+  with_bench(() => {
+    _ = start_logger("volts")
+    trigger_at(5000)
+    wait_until(5100)
+    write_file("b/loggers/volts/{names_in("loggers/volts")[0]}", "junk")
+    wait_until(8400)
+    expect sealed()[0].holes == [("volts damaged", 3000, 5000)]
+  })
+}
