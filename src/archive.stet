@@ -82,3 +82,10 @@ pub fn read_summary(bench: Bench, name: Str) -> Summary {
   saved = io.read("{bench.entry(:incidents, name)}/{report.summary_file}")
   json.decode_saved<Summary>(saved) catch e { fail error.other("incident {name} is damaged: {e}") }
 }
+
+// Returns the sealed incidents' names, earliest first.
+pub fn names(bench: Bench) -> List<Text> {
+  io.list_names(bench.folder(:incidents)).filter(name => {
+    not name.starts_with(".") and io.exists("{bench.entry(:incidents, name)}/{report.summary_file}")
+  })
+}

@@ -36,6 +36,7 @@ table Job    | action: LogLine {
   pick_up    | "pick up triggers"
   contribute | "save pieces"
   seal       | "seal an incident"
+  tidy       | "remove old pieces"
 }
 
 type Logger {
@@ -48,6 +49,13 @@ type Logger {
 
 // Logs standard input until it ends or the task is canceled.
 pub fn run(bench: Bench, name: roster.Name, options: Options) {
+  record(bench, name, options)
+
+  // This may be the last logger, and then nobody else would seal what's open.
+  if not tasks.is_canceled() { sealer.seal_begun(bench) }
+}
+
+fn record(bench: Bench, name: roster.Name, options: Options) {
   _enrolled = roster.enroll(bench, name)
   var logger = Logger { bench, name, watch: file_watch.watch_tree(bench.folder(:inbox), []) }
   keep = options.history else max(30s, bench.policy.before * 2)
@@ -112,6 +120,7 @@ fn Logger.perform(edit self, job: Job) {
     :pick_up => triggers.pick_up(@bench)
     :contribute => @contribute(@requests())
     :seal => @sealer.seal_due(@bench)
+    :tidy => sealer.tidy(@bench, @name)
   }
 }
 

@@ -6,6 +6,7 @@ import ./bench
 import ./logger
 import ./policy { Policy }
 import ./roster
+import ./sealer
 import ./status
 import ./triggers
 
@@ -14,6 +15,7 @@ type Command =
   | init(bench: cli.File, Policy)  // make the folder that the loggers share
   | log(bench: cli.File, name: roster.Name, logger.Options)  // log the lines of standard input
   | trigger(bench: cli.File, Raise)  // ask every logger to save the time around a fault
+  | seal(bench: cli.File)  // finish the open incidents, if no logger is left to do it
   | status(bench: cli.File)  // list the loggers and the incidents
 
 data Raise {
@@ -32,6 +34,7 @@ fn run(command: Command) {
       at = options.at else Clock.now()
       triggers.raise(bench.open(top.path()), "manual", at, options.reason)
     }
+    :seal(top) => sealer.seal_begun(bench.open(top.path()))
     :status(top) => io.write_stdout(status.describe(bench.open(top.path())))
   }
 }

@@ -84,3 +84,7 @@ pub fn load(bench: Bench, logger: Str, window: Span) -> List<Piece> {
       }
     })
 }
+
+pub fn discard(bench: Bench, logger: Str, span: Span) {
+  io.remove(piece_path(bench, logger, span), durable: false)
+}

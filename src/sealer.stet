@@ -1,6 +1,7 @@
 // Decides when an incident is complete, and seals it. Every logger runs this after it contributes.
 import clock
 import cores
+import tasks
 import ./archive { Turn }
 import ./bench { Bench }
 import ./incidents { Incident }
@@ -9,6 +10,8 @@ import ./report
 import ./roster
 import ./spans { Span }
 import ./triggers
+
+const poll_interval = 100ms
 
 pub type Sealer {
   // When this process first saw each closed incident. The grace period runs from then, and not from
@@ -41,14 +44,21 @@ pub fn Sealer.seal_due(edit self, bench: Bench) {
 
   if archive.has_unpublished(bench) { announce(turn.publish(bench)) }
   for due in @find_due(bench) { seal(turn, bench, due) }
+  _ = take turn
+
+  // A running logger tidies up after itself, but a dead one can't.
+  for logger in roster.names(bench) { tidy(bench, logger) }
+}
+
+fn open_incidents(bench: Bench) -> List<Incident> {
+  triggers.pick_up(bench)
+  incidents.group(triggers.pending(bench), bench.policy)
 }
 
 fn Sealer.find_due(edit self, bench: Bench) -> List<Due> {
   // The time comes first, so that every trigger raised before it is counted.
   now = Clock.now()
-  triggers.pick_up(bench)
-  closed = incidents.group(triggers.pending(bench), bench.policy)
-    .filter(incident => incident.closes_at(bench.policy) <= now)
+  closed = open_incidents(bench).filter(incident => incident.closes_at(bench.policy) <= now)
   windows = Set.of(closed.map(incident => incident.window))
   @waiting_since.retain((window, _) => windows.has(window))
   if closed.is_empty() { return [] }
@@ -90,3 +100,27 @@ fn seal(turn: Turn, bench: Bench, due: Due) {
 }
 
 fn announce(name: Str) { Log.line("sealed {name}") }
+
+// Removes the logger's pieces that neither an open incident nor a new trigger could want.
+pub fn tidy(bench: Bench, logger: Str) {
+  // The pieces are listed before the triggers, so whichever trigger one was saved for is seen too.
+  saved = roster.saved_spans(bench, logger)
+  if saved.is_empty() { return }
+  var wanted: List<Span> = [bench.policy.window_around(Clock.now())]
+  for incident in open_incidents(bench) { wanted.push(incident.wanted(bench.policy)) }
+  for span in saved {
+    if not wanted.any(one => one.overlaps(span)) { roster.discard(bench, logger, span) }
+  }
+}
+
+// Seals the incidents that have begun, waiting for them to close. It needs no logger to be running.
+pub fn seal_begun(bench: Bench) {
+  started = Clock.now()
+  var sealer = Sealer()
+  loop {
+    sealer.seal_due(bench)
+    is_waiting = open_incidents(bench).any(incident => incident.window.from <= started)
+    if not is_waiting and not archive.has_unpublished(bench) { return }
+    if tasks.sleep(poll_interval) is not :woke { return }
+  }
+}

@@ -1,6 +1,6 @@
 // Whole incidents, with several loggers at once. A fault at 5000 asks for 3000 to 6000, and its
 // incident closes at 8000.
-import server/scenarios { wait, write_file }
+import server/scenarios { run_command, wait, write_file }
 import ./scenes {
   incident_file, ms, names_in, sealed, start_logger, trigger_at, trigger_for, type_at, wait_until,
   with_bench,
@@ -127,5 +127,61 @@ test "a corrupt piece is a hole" {
     write_file("b/loggers/volts/{names_in("loggers/volts")[0]}", "junk")
     wait_until(8400)
     expect sealed()[0].holes == [("volts damaged", 3000, 5000)]
+  })
+}
+
+test "the last logger to finish seals what's open" {
+  with_bench(() => {
+    volts = start_logger("volts")
+    trigger_at(5000)
+    type_at(5400, volts, "3.1")
+    wait_until(5500)
+    volts.close_input()
+    expect volts.wait_for_exit(3s) == 0
+    expect sealed()[0].samples == ["volts 3.1"]
+      and sealed()[0].holes == [("volts dead", 5500, 6000)]
+  })
+}
+
+test "`seal` finishes an incident whose loggers all died, and doesn't wait for the far future" {
+  with_bench(() => {
+    volts = start_logger("volts")
+    trigger_at(5000)
+    expect run_command("trigger b --at 2400-01-01T00:00:00Z").exit_code == 0
+    wait(100ms)
+    volts.signal(:kill)
+    expect run_command("seal b").exit_code == 0
+    expect run_command("status b").stdout.lines()[1..] == [
+      "logger volts: not running",
+      "sealed 2027-03-01T09-00-05.000Z: 1 trigger, 0 samples, 1 hole",
+      "open 2399-12-31T23:59:58.000Z to 2400-01-01T00:00:01.000Z: 1 trigger",
+    ]
+  })
+}
+
+test "pieces are removed once nothing can want them" {
+  with_bench(() => {
+    _ = start_logger("volts")
+    heat = start_logger("heat")
+    trigger_at(5000)
+    wait(100ms)
+    heat.signal(:kill)
+    wait_until(11_000)
+    expect sealed().size == 1
+    expect names_in("loggers/volts") == [] and names_in("loggers/heat") == []
+  })
+}
+
+test "a logger that ended just before the trigger still has its say" {
+  with_bench(() => {
+    _ = start_logger("heat")
+    volts = start_logger("volts")
+    type_at(3900, volts, "0.0")
+    wait_until(4000)
+    volts.close_input()
+    trigger_at(5000)
+    wait_until(8400)
+    expect sealed()[0].samples == ["volts 0.0"]
+      and sealed()[0].holes == [("volts dead", 4000, 6000)]
   })
 }

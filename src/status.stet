@@ -1,4 +1,5 @@
 // A look at a bench, for people. It changes nothing.
+import ./archive
 import ./bench { Bench }
 import ./incidents
 import ./policy { Policy }
@@ -11,6 +12,16 @@ pub fn describe(bench: Bench) -> Text {
   for logger in roster.names(bench) {
     state = if roster.is_running(bench, logger) { "running" } else { "not running" }
     text.add("logger {logger}: {state}\n")
+  }
+
+  for name in archive.names(bench) {
+    summary = archive.read_summary(bench, name)
+    counts = [
+      summary.triggers.size.with_noun("trigger", "triggers"),
+      summary.loggers.sum(logger => logger.samples).with_noun("sample", "samples"),
+      summary.loggers.sum(logger => logger.holes).with_noun("hole", "holes"),
+    ]
+    text.add("sealed {name}: {counts.join(", ")}\n")
   }
 
   for incident in incidents.group(
