@@ -6,6 +6,7 @@ import io
 import streams
 import system
 import tasks
+import ./alarms { Alarms }
 import ./bench { Bench }
 import ./history { History }
 import ./incidents
@@ -16,6 +17,7 @@ import ./triggers
 
 pub data Options {
   history: HistoryLength?,  // how much to remember (by default 30s, or twice the bench's --before)
+  trigger_on: List<Text>,   // raise a trigger for a line that has this text
 }
 
 pub Options is cli.Cli
@@ -30,9 +32,12 @@ const heartbeat = 100ms
 const round_interval = 250ms
 
 shared port Recent = History { advance, add, finish, latest_time, pieces }
+shared port Noticed = Alarms { notice, oldest, drop_oldest }
+const alarm_noticed = tasks.Notify.new()
 
 // The jobs in a round. One that fails is tried again in the next, and doesn't stop the others.
 table Job    | action: LogLine {
+  raise      | "raise a trigger"
   pick_up    | "pick up triggers"
   contribute | "save pieces"
   seal       | "seal an incident"
@@ -59,7 +64,8 @@ fn record(bench: Bench, name: roster.Name, options: Options) {
   _enrolled = roster.enroll(bench, name)
   var logger = Logger { bench, name, watch: file_watch.watch_tree(bench.folder(:inbox), []) }
   keep = options.history else max(30s, bench.policy.before * 2)
-  with Recent = History.new(keep, Clock.now()) {
+  with Recent = History.new(keep, Clock.now()),
+      Noticed = Alarms.new(options.trigger_on, bench.policy) {
     input_failure = tasks.cancel_when_with(edit logger, listen, (edit lent) => lent.serve())
     as_cleanup(() => logger.hand_over_last())
     if input_failure is some(reason) { fail io.Error { path: "standard input", reason } }
@@ -83,6 +89,7 @@ fn listen() -> system.FsError? {
 
     while lines.next_from_buffer(edit chunk, has_ended) catch _ { panic("lines have no limit") } {
       Recent.add(lines.line())
+      if Noticed.notice(Recent.latest_time(), lines.line()) { alarm_noticed.wake_all() }
     }
 
     if has_ended { return failure }
@@ -93,18 +100,29 @@ fn listen() -> system.FsError? {
 fn Logger.serve(edit self) {
   while not tasks.is_canceled() {
     Recent.advance(Clock.now())
-    for job in Job.all { @attempt(job) }
-
-    // The watch only starts a round sooner, so the logger can do without it.
-    _ = tasks.limit_waits(round_interval, () => @watch.next()) catch _ {
-      _ = tasks.sleep(round_interval)
-    }
+    now = Recent.latest_time()
+    for job in Job.all { @attempt(job, now) }
+    @wait_for_news()
   }
 }
 
+// Waits for a trigger file, an alarm or the time for the next round.
+fn Logger.wait_for_news(edit self) {
+  can_raise = not @failing.has(:raise)
+  tasks.cancel_when(
+    // The watch only starts a round sooner, so the logger can do without it.
+    () => {
+      _ = @watch.next() catch _ { _ = tasks.sleep(forever) }
+    },
+    () => {
+      _ = alarm_noticed.wait_until(round_interval, () => can_raise and Noticed.oldest() is not none)
+    },
+  )
+}
+
 // Reports a failure only as it begins, and not in every round.
-fn Logger.attempt(edit self, job: Job) {
-  @perform(job) catch e {
+fn Logger.attempt(edit self, job: Job, now: Moment) {
+  @perform(job, now) catch e {
     if not tasks.is_canceled() and @failing.add(job) {
       Log.line("{@name}: can't {job.action}: {e}")
     }
@@ -115,12 +133,21 @@ fn Logger.attempt(edit self, job: Job) {
   if @failing.swap_remove(job) { Log.line("{@name}: can {job.action} again") }
 }
 
-fn Logger.perform(edit self, job: Job) {
+fn Logger.perform(edit self, job: Job, now: Moment) {
   match job {
+    :raise => @raise_alarms()
     :pick_up => triggers.pick_up(@bench)
-    :contribute => @contribute(@requests())
+    // An alarm since the round began isn't raised yet, so the incident mustn't close without it.
+    :contribute => @contribute(@requests().map(request => request.before(now)))
     :seal => @sealer.seal_due(@bench)
     :tidy => sealer.tidy(@bench, @name)
+  }
+}
+
+fn Logger.raise_alarms(self) {
+  while Noticed.oldest() is some(alarm) {
+    triggers.raise(@bench, @name, alarm.at, alarm.line)
+    Noticed.drop_oldest()
   }
 }
 
@@ -146,6 +173,7 @@ fn Logger.contribute(self, requests: [Span]) {
 // as much as a new trigger would ask for.
 fn Logger.hand_over_last(self) {
   Recent.finish()
+  @raise_alarms()
   end = Recent.latest_time()
   @contribute([Span { from: end - @bench.policy.before, to: end }])
   triggers.pick_up(@bench)

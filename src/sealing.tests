@@ -185,3 +185,30 @@ test "a logger that ended just before the trigger still has its say" {
       and sealed()[0].holes == [("volts dead", 4000, 6000)]
   })
 }
+
+test "loggers raise their own triggers, and one just before closing still widens the incident" {
+  with_bench(() => {
+    volts = start_logger("volts --trigger-on LOW")
+    heat = start_logger("heat --trigger-on HOT --trigger-on SMOKE")
+    type_at(4000, volts, "HOT means nothing here")
+    type_at(5000, volts, "2.4 LOW")
+    wait(20ms)
+    expect names_in("pending").size == 1
+    type_at(7995, heat, "SMOKE")
+    wait_until(9600)
+    [incident] = sealed() else panic("there should be one incident")
+    expect incident.summary.triggers.map(fault => "{fault.id.cut('.').0}: {fault.reason}")
+      == ["volts: 2.4 LOW", "heat: SMOKE"]
+    expect incident.samples == ["volts HOT means nothing here", "volts 2.4 LOW", "heat SMOKE"]
+    expect incident.holes == []
+  })
+}
+
+test "a logger's very last line can be the alarm" {
+  with_bench(() => {
+    wait_until(5000)
+    expect run_command("log b volts --trigger-on LOW", input: "3.7\n0.0 LOW").exit_code == 0
+    expect sealed()[0].samples == ["volts 3.7", "volts 0.0 LOW"]
+    expect sealed()[0].holes == [("volts not_started", 3000, 5000), ("volts dead", 5000, 6000)]
+  })
+}
