@@ -29,6 +29,8 @@ pub fn take_turn(bench: Bench) -> Turn? {
 
 pub fn has_unpublished(bench: Bench) -> Bool { io.exists(bench.entry(:incidents, committed)) }
 
+pub fn sync(bench: Bench) { io.sync(bench.folder(:incidents)) }
+
 // Seals an incident with these files, and returns its name.
 pub fn Turn.seal(self, bench: Bench, files: [File]) -> Text {
   folder = bench.entry(:incidents, draft)
@@ -41,7 +43,7 @@ pub fn Turn.seal(self, bench: Bench, files: [File]) -> Text {
 
   io.sync_tree(folder)
 
-  // Whoever picked up its triggers may not have synced yet, and they mustn't return to the inbox.
+  // Whoever picked up its triggers may not have synced yet, and they mustn't come back as new.
   triggers.sync(bench)
   io.rename_new(folder, bench.entry(:incidents, committed))
   @publish(bench)
@@ -50,7 +52,7 @@ pub fn Turn.seal(self, bench: Bench, files: [File]) -> Text {
 // Finishes sealing the committed incident, and returns its name. It's safe to repeat.
 pub fn Turn.publish(self, bench: Bench) -> Text {
   folder = bench.entry(:incidents, committed)
-  io.sync(bench.folder(:incidents))  // The last sealer may have died before its rename was durable.
+  sync(bench)  // The last sealer may have died before its rename was durable.
   summary = read_summary(bench, committed)
   triggers.remove(bench, summary.triggers.map(fault => copy fault.id))
   make_read_only(folder)

@@ -4,16 +4,10 @@ import error
 import io
 import ./policy { Policy }
 
-pub table Area | folder_name: Str {
-  inbox        | "triggers"
-  pending      | "pending"
-  loggers      | "loggers"
-  incidents    | "incidents"
-}
-
+pub type Area = triggers | loggers | incidents
 pub type Bench { top: Path, pub readonly policy: Policy }
 
-pub fn Bench.folder(self, area: Area) -> Path { "{@top}/{area.folder_name}" }
+pub fn Bench.folder(self, area: Area) -> Path { "{@top}/{area.name}" }
 pub fn Bench.entry(self, area: Area, name: Str) -> Path { "{@folder(area)}/{name}" }
 
 // Makes a bench, or accepts one that already has this policy. The policy can't be replaced, since

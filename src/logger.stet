@@ -62,7 +62,7 @@ pub fn run(bench: Bench, name: roster.Name, options: Options) {
 
 fn record(bench: Bench, name: roster.Name, options: Options) {
   _enrolled = roster.enroll(bench, name)
-  var logger = Logger { bench, name, watch: file_watch.watch_tree(bench.folder(:inbox), []) }
+  var logger = Logger { bench, name, watch: file_watch.watch_tree(bench.folder(:triggers), []) }
   keep = options.history else max(30s, bench.policy.before * 2)
   with Recent = History.new(keep, Clock.now()),
       Noticed = Alarms.new(options.trigger_on, bench.policy) {

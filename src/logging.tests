@@ -30,7 +30,7 @@ test "nothing is saved until a trigger comes, and then the past is saved at once
     wait(50ms)
     expect saved_lines("volts") == ["3.7", "3.1"]
     expect saved_pieces("volts")[0].span.from == ms(3000)
-    expect names_in("triggers") == [] and names_in("pending").size == 1
+    expect names_in("triggers") is [name] and name.starts_with(".pending.manual.")
 
     volts.type_text("2.9\n")
     wait(400ms)

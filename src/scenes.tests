@@ -64,9 +64,10 @@ fn rows(incident: Str, file: Str) -> List<List<Text>> {
 }
 
 // Rounds to the nearest 10 ms, since each simulated sync takes a moment.
+pub fn rounded_ms(moment: Moment) -> Int { (moment - ms(0) + 5ms).round_down(10ms).ms() }
+
 fn to_ms(stamp: Str) -> Int {
-  moment = time.parse(stamp) else panic("{stamp} isn't a time")
-  (moment - ms(0) + 5ms).round_down(10ms).ms()
+  rounded_ms(time.parse(stamp) else panic("{stamp} isn't a time"))
 }
 
 pub fn type_at(count: Int, logger: HostProcess, line: Str) {

@@ -120,7 +120,10 @@ pub fn seal_begun(bench: Bench) {
   loop {
     sealer.seal_due(bench)
     is_waiting = open_incidents(bench).any(incident => incident.window.from <= started)
-    if not is_waiting and not archive.has_unpublished(bench) { return }
+    if not is_waiting and not archive.has_unpublished(bench) { break }
     if tasks.sleep(poll_interval) is not :woke { return }
   }
+
+  // Another sealer may have published an incident, and died before that was durable.
+  archive.sync(bench)
 }

@@ -2,8 +2,8 @@
 // incident closes at 8000.
 import server/scenarios { run_command, wait, write_file }
 import ./scenes {
-  incident_file, ms, names_in, sealed, start_logger, trigger_at, trigger_for, type_at, wait_until,
-  with_bench,
+  incident_file, ms, names_in, rounded_ms, sealed, start_logger, trigger_at, trigger_for, type_at,
+  wait_until, with_bench,
 }
 
 with scenarios
@@ -26,7 +26,7 @@ test "overlapping triggers make one incident, with everyone's samples in order" 
     expect incident.summary.triggers.map(fault => fault.at) == [ms(5000), ms(7900)]
     expect incident.samples == ["volts 3.7", "heat 41", "volts 3.1", "heat 58"]
     expect incident.holes == []
-    expect names_in("incidents") == ["2027-03-01T09-00-05.000Z"] and names_in("pending") == []
+    expect names_in("incidents") == ["2027-03-01T09-00-05.000Z"] and names_in("triggers") == []
     expect (volts.stderr() + heat.stderr()).count("sealed") == 1
   })
 }
@@ -55,10 +55,14 @@ test "a dead logger keeps what it had saved, and the rest is missing" {
     trigger_at(5000)
     wait_until(5100)
     heat.signal(:kill)
+    last_piece = names_in("loggers/heat").last() else panic("it saves at once")
+    saved_until = Moment.epoch() + 1us * (last_piece.cut('_').1?.to_int() else panic("it's a span"))
+    expect ms(5000) <= saved_until <= ms(5100)
     wait_until(8400)  // Nobody waits for the dead.
     [incident] = sealed() else panic("there should be one incident")
     expect incident.samples == ["heat 41"]
-    expect incident.holes == [("gone dead", 3000, 6000), ("heat dead", 5000, 6000)]
+    expect incident.holes
+      == [("gone dead", 3000, 6000), ("heat dead", rounded_ms(saved_until), 6000)]
   })
 }
 
@@ -193,7 +197,7 @@ test "loggers raise their own triggers, and one just before closing still widens
     type_at(4000, volts, "HOT means nothing here")
     type_at(5000, volts, "2.4 LOW")
     wait(20ms)
-    expect names_in("pending").size == 1
+    expect names_in("triggers").size == 1
     type_at(7995, heat, "SMOKE")
     wait_until(9600)
     [incident] = sealed() else panic("there should be one incident")

@@ -24,10 +24,7 @@ pub fn describe(bench: Bench) -> Text {
     text.add("sealed {name}: {counts.join(", ")}\n")
   }
 
-  for incident in incidents.group(
-    triggers.pending(bench) + triggers.in_inbox(bench),
-    bench.policy,
-  ) {
+  for incident in incidents.group(triggers.pending(bench) + triggers.arrived(bench), bench.policy) {
     count = incident.triggers.size.with_noun("trigger", "triggers")
     text.add("open {incident.window.from} to {incident.window.to}: {count}\n")
   }

@@ -1,5 +1,8 @@
 // Trigger files. Any regular file in triggers/ is one: its modification time is the time of the
 // fault, and its text is the reason. So there's no such thing as a malformed trigger.
+//
+// A trigger that has been picked up gets a hidden name, which it keeps until its incident is
+// sealed. It stays in the same folder, because a power cut during a move could leave it in both.
 import codec
 import file_details
 import io
@@ -7,60 +10,67 @@ import system { FileTime }
 import ./bench { Bench }
 import ./incidents { Trigger }
 
-// Leaves room for a tag within the 255 bytes that Linux allows a name.
+const pending_prefix = ".pending."
+
+// Leaves room for the prefix and a tag within the 255 bytes that Linux allows a name.
 const max_name_bytes = 200
 
 fn with_unique_tag(name: Str) -> Text {
   "{name.first_bytes(max_name_bytes)}.{codec.hex(Random.bytes(8))}"
 }
 
-// A hidden name is how a writer prepares a trigger before anyone may act on it.
-fn list(folder: Path) -> List<Trigger> {
-  io.list(folder)
-    .filter(entry => entry.stat.kind is :file and not entry.name.starts_with("."))
-    .map(entry => Trigger { at: entry.stat.modified.moment(), id: entry.name })
+fn pending_path(bench: Bench, id: Str) -> Path { bench.entry(:triggers, "{pending_prefix}{id}") }
+
+// Returns none if there's no regular file there, as when another process has just renamed it.
+fn look_up(path: Path, id: Str) -> Trigger? {
+  stat = try io.stat_no_follow(path)
+  if stat.kind is :file { Trigger { at: stat.modified.moment(), id } } else { none }
 }
 
 pub fn raise(bench: Bench, source: Str, at: Moment, reason: [u8]) {
   name = with_unique_tag(source)
-  hidden = bench.entry(:inbox, ".{name}")
+  hidden = bench.entry(:triggers, ".new.{name}")
   io.save(hidden, reason, durable: false)
   file_details.set_times(hidden, FileTime.of(at), FileTime.of(at))
-  io.rename(hidden, bench.entry(:inbox, name))
+  io.rename(hidden, bench.entry(:triggers, name))
 }
 
-// Returns the triggers that no logger has picked up yet.
-pub fn in_inbox(bench: Bench) -> List<Trigger> { list(bench.folder(:inbox)) }
+// Returns the triggers that no logger has picked up yet. A hidden name is how a writer prepares one
+// before anyone may act on it.
+pub fn arrived(bench: Bench) -> List<Trigger> {
+  io.list_names(bench.folder(:triggers))
+    .filter(name => not name.starts_with("."))
+    .filter_map(name => look_up(bench.entry(:triggers, name), name))
+}
 
 // Returns the triggers that have been picked up, and whose incidents aren't sealed yet.
-pub fn pending(bench: Bench) -> List<Trigger> { list(bench.folder(:pending)) }
+pub fn pending(bench: Bench) -> List<Trigger> {
+  io.list_names(bench.folder(:triggers)).filter_map(name => {
+    look_up(bench.entry(:triggers, name), try name.strip_prefix(pending_prefix))
+  })
+}
 
-// Moves the new triggers to pending/, where each gets a name of its own, so that whoever wrote one
-// can use its name again. Only one rename of a file can succeed, so this needs no lock.
+// Gives each new trigger an id of its own, so that whoever wrote it can use its name again. Only
+// one rename of a file can succeed, so this needs no lock.
 pub fn pick_up(bench: Bench) {
-  arrived = in_inbox(bench)
-  if arrived.is_empty() { return }
-  for trigger in arrived {
-    target = bench.entry(:pending, with_unique_tag(trigger.id))
+  news = arrived(bench)
+  for trigger in news {
+    target = pending_path(bench, with_unique_tag(trigger.id))
     io.rename(
-      bench.entry(:inbox, trigger.id),
+      bench.entry(:triggers, trigger.id),
       target,
       durable: false,
     ) catch io.Error { reason: :missing, .. } {}
   }
 
-  sync(bench)
+  if not news.is_empty() { sync(bench) }
 }
 
-// The new folder goes first, so that a power cut can't leave a moved trigger in neither.
-pub fn sync(bench: Bench) {
-  io.sync(bench.folder(:pending))
-  io.sync(bench.folder(:inbox))
-}
+pub fn sync(bench: Bench) { io.sync(bench.folder(:triggers)) }
 
 // A file that this user may not read is still a trigger.
 pub fn reason(bench: Bench, trigger: Trigger) -> Text {
-  text = io.read(bench.entry(:pending, trigger.id)) catch io.Error { reason: :denied, .. } {
+  text = io.read(pending_path(bench, trigger.id)) catch io.Error { reason: :denied, .. } {
     return "(the trigger file couldn't be read)"
   }
 
@@ -68,6 +78,6 @@ pub fn reason(bench: Bench, trigger: Trigger) -> Text {
 }
 
 pub fn remove(bench: Bench, ids: [Text]) {
-  for id in ids { io.remove(bench.entry(:pending, id), durable: false) }
-  io.sync(bench.folder(:pending))
+  for id in ids { io.remove(pending_path(bench, id), durable: false) }
+  sync(bench)
 }

@@ -1,0 +1,148 @@
+// The rules, under kills, power cuts, bad disks, frozen processes and races.
+import sim
+import tasks
+import server/scenarios { main_host, move_clock, power_loss, run_command, wait }
+import ./scenes {
+  Sealed, ms, names_in, sealed, start_logger, trigger_at, trigger_for, type_at, wait_until,
+  with_bench,
+}
+
+with scenarios
+
+fn fault_times(incidents: [Sealed]) -> List<List<Moment>> {
+  incidents.map(incident => incident.summary.triggers.map(fault => fault.at))
+}
+
+// Leaves two closed incidents for somebody to seal. Two triggers aren't picked up yet.
+fn leave_unsealed() {
+  wait_until(100)
+  volts = start_logger("volts")
+  type_at(500, volts, "3.7")
+  trigger_at(1000)
+  wait_until(1100)
+  volts.signal(:term)
+  trigger_for(1500)
+  trigger_for(9000)
+  move_clock(1m)
+}
+
+test "whatever fails while sealing, each trigger ends up in one incident, and those seen don't change" {
+  with_bench(() => {
+    leave_unsealed()
+    outcome = simulate(() => run_command("seal b"))
+    seen = sealed()
+    if outcome.exit_code == 0 { expect seen.size == 2 }
+
+    expect run_command("seal b").exit_code == 0
+    power_loss()
+    incidents = sealed()
+    expect incidents.first_items(seen.size) == seen
+    expect fault_times(incidents) == [[ms(1000), ms(1500)], [ms(9000)]]
+    expect incidents[0].samples == ["volts 3.7"]
+    expect incidents[0].holes == [("volts not_started", -1000, 100), ("volts dead", 1100, 2500)]
+    expect names_in("triggers") == []
+  })
+}
+
+test "three sealers at once seal each incident once" {
+  with_bench(() => {
+    leave_unsealed()
+    sim.set_max_delay(1s)
+    outcomes = simulate(only: [], () => tasks.map_index(3, _ => run_command("seal b")))
+    expect outcomes.all(outcome => outcome.exit_code == 0)
+    expect fault_times(sealed()) == [[ms(1000), ms(1500)], [ms(9000)]]
+    expect sealed()[0].samples == ["volts 3.7"]
+  })
+}
+
+test "a trigger that comes at any point of a sealing belongs to exactly one incident" {
+  with_bench(() => {
+    leave_unsealed()
+    operation = each(1..=300)
+    (outcome, raised) = sim.pause_at_file_operation(
+      operation,
+      1m,
+      () => run_command("seal b"),
+      _ => trigger_for(1200),
+    )
+    if operation == 300 { expect raised is none }  // So no operation was left out.
+    if raised is none { return }
+    expect outcome.exit_code == 0 and run_command("seal b").exit_code == 0
+    expect fault_times(sealed()).flat_map(times => copy times).sorted()
+      == [ms(1000), ms(1200), ms(1500), ms(9000)]
+  })
+}
+
+test "whatever happens to the loggers, each line is in the timeline once, or else in a hole" {
+  set_time_limit(120s)
+  with_bench(() => {
+    loggers = [("volts", start_logger("volts")), ("heat", start_logger("heat"))]
+    for (_, logger) in loggers { type_at(500, logger, "500") }
+    trigger_for(1000)
+    simulate(() => {
+      for (_, logger) in loggers { type_at(1200, logger, "1200") }
+      wait_until(4300)
+    })
+
+    for (_, logger) in loggers { logger.signal(:kill) }
+    expect run_command("seal b").exit_code == 0
+    [incident] = sealed() else panic("there should be one incident")
+    expect fault_times([incident]) == [[ms(1000)]]
+    for (name, _) in loggers {
+      for time in [500, 1200] {
+        is_in_hole =
+          incident.holes.any(((label, from, to)) => label.starts_with(name) and from <= time <= to)
+        count = incident.samples.count(sample => sample == "{name} {time}")
+        expect count == 1 or (count == 0 and is_in_hole)
+      }
+    }
+  })
+}
+
+test "a frozen logger gets its grace period, and then can't change the incident" {
+  with_bench(() => {
+    volts = start_logger("volts")
+    heat = start_logger("heat")
+    type_at(4000, volts, "3.7")
+    type_at(4000, heat, "41")
+    heat.signal(:stop)
+    trigger_at(5000)
+    wait_until(9900)
+    expect sealed() == []
+    wait_until(10_600)
+    incidents = sealed()
+    expect incidents[0].samples == ["volts 3.7"]
+      and incidents[0].holes == [("heat late", 3000, 6000)]
+    heat.signal(:cont)
+    wait(5s)
+    expect sealed() == incidents
+  })
+}
+
+test "a stall is a hole, though the logger comes back in time" {
+  with_bench(() => {
+    volts = start_logger("volts")
+    type_at(4000, volts, "3.7")
+    wait(1ms)
+    main_host().pause(1500ms)
+    wait_until(5600)
+    trigger_for(5000)
+    wait_until(8400)
+    expect sealed()[0].samples == ["volts 3.7"]
+      and sealed()[0].holes == [("volts stalled", 4000, 5500)]
+  })
+}
+
+test "after the clock is set back, old samples aren't passed off as new" {
+  with_bench(() => {
+    volts = start_logger("volts")
+    type_at(4000, volts, "old clock")
+    wait_until(20_000)
+    move_clock(-15_500ms)
+    type_at(4500, volts, "new clock")
+    trigger_at(5000)
+    wait_until(8400)
+    expect sealed()[0].samples == ["volts new clock"]
+    expect sealed()[0].holes == [("volts clock_changed", 3000, 4500)]
+  })
+}
