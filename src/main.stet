@@ -7,6 +7,7 @@ import ./logger
 import ./policy { Policy }
 import ./roster
 import ./sealer
+import ./simulator
 import ./status
 import ./triggers
 
@@ -17,6 +18,7 @@ type Command =
   | trigger(bench: cli.File, Raise)  // ask every logger to save the time around a fault
   | seal(bench: cli.File)  // finish the open incidents, if no logger is left to do it
   | status(bench: cli.File)  // list the loggers and the incidents
+  | simulate(instrument: simulator.Instrument, simulator.Options)  // print made-up readings
 
 data Raise {
   reason: Text = "",  // what went wrong
@@ -36,6 +38,7 @@ fn run(command: Command) {
     }
     :seal(top) => sealer.seal_begun(bench.open(top.path()))
     :status(top) => io.write_stdout(status.describe(bench.open(top.path())))
+    :simulate(instrument, options) => simulator.run(instrument, options)
   }
 }
 

@@ -50,3 +50,11 @@ test "two triggers at once are both kept" {
 test "whatever fails, a trigger is raised whole or not at all" {
   with_bench(() => check_all_or_nothing("trigger b --at 2027-03-01T08:00:10Z", reads: ["status b"]))
 }
+
+test "the simulator prints a line for each interval" {
+  with_bench(() => {
+    lines =
+      run_command("simulate commands --interval 500ms --duration 2s --fault-after 500ms").stdout
+    expect lines == "SET LOAD 2.0 A\n".repeat(3) + "SET LOAD 0.0 A\n"
+  })
+}
