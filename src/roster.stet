@@ -4,6 +4,7 @@ import bytes
 import error
 import file_changes
 import io
+import tasks
 import ./bench { Bench }
 import ./pieces { Piece }
 import ./spans { Span }
@@ -76,6 +77,7 @@ pub fn load(bench: Bench, logger: Str, window: Span) -> List<Piece> {
     .filter(span => span.overlaps(window))
     .sorted_by(span => span.from)
     .map(span => {
+      _ = tasks.yield_now()  // The sealer is a logger too, and has to go on listening.
       decoded = bytes.try_decode<Piece>(io.read(piece_path(bench, logger, span)))
       if take decoded is some(piece) and piece.span == span {
         piece

@@ -1,0 +1,170 @@
+#!/usr/bin/env python3
+"""Runs the built program, $PROGRAM, with real processes, signals, locks and clocks."""
+import fcntl, json, os, signal, subprocess, threading, time
+from datetime import datetime
+from pathlib import Path
+
+PROGRAM = os.environ["PROGRAM"]
+children = []
+
+
+def moment(*arguments):
+    return subprocess.run([PROGRAM, *arguments], check=True, capture_output=True, text=True).stdout
+
+
+def wait_for(condition):
+    deadline = time.monotonic() + 40
+    while not condition():
+        assert time.monotonic() < deadline, "gave up waiting"
+        time.sleep(0.02)
+
+
+def start_logger(bench, name, lines_per_tick=1):
+    """Starts a logger whose input counts from 1, so each line's text is its own number."""
+    logger = subprocess.Popen([PROGRAM, "log", bench, name], stdin=subprocess.PIPE, bufsize=0)
+    children.append(logger)
+
+    def feed():
+        count = 0
+        try:
+            while True:
+                logger.stdin.write(b"".join(b"%d\n" % (count + i + 1) for i in range(lines_per_tick)))
+                count += lines_per_tick
+                time.sleep(0.01)
+        except BrokenPipeError:
+            pass
+
+    threading.Thread(target=feed, daemon=True).start()
+    wait_for(lambda: f"logger {name}: running" in moment("status", bench))
+    return logger
+
+
+def sealed(bench):
+    return sorted(Path(bench, "incidents").glob("[!.]*"))
+
+
+def contents(incident):
+    return {file.name: file.read_bytes() for file in incident.iterdir()}
+
+
+def rows(file):
+    return [line.split("\t") for line in file.read_text().splitlines()[1:]]
+
+
+def seconds(stamp):
+    return datetime.fromisoformat(stamp.replace("Z", "+00:00")).timestamp()
+
+
+def check(incident):
+    """Checks what holds of every incident here, and returns its summary and its holes."""
+    summary = json.loads((incident / "incident.json").read_text())
+    timeline, holes = rows(incident / "timeline.tsv"), rows(incident / "holes.tsv")
+    assert [row[0] for row in timeline] == sorted(row[0] for row in timeline)
+    for logger in summary["loggers"]:
+        own = [row for row in timeline if row[1] == logger["name"]]
+        assert len(own) == logger["samples"] and all(row[2] == row[3] for row in own)
+        assert all(int(b[2]) == int(a[2]) + 1 for a, b in zip(own, own[1:])), "lost or repeated"
+        for name, start, end, _, _ in holes:
+            assert name != logger["name"] or not any(start <= row[0] < end for row in own)
+    assert all(path.stat().st_mode & 0o222 == 0 for path in [incident, *incident.iterdir()])
+
+    # A busy machine can stall any logger, and the program is right to say so.
+    return summary, [hole for hole in holes if hole[4] != "stalled"]
+
+
+def dead_and_frozen_loggers():
+    moment("init", "a", "--before", "1s", "--after", "3s", "--grace", "2s")
+    healthy, killed, frozen = (start_logger("a", name) for name in ["healthy", "killed", "frozen"])
+    time.sleep(2)
+    frozen.send_signal(signal.SIGSTOP)
+    os.waitpid(frozen.pid, os.WUNTRACED)
+    Path("a/triggers/by hand").write_text("smoke\n")
+    wait_for(lambda: list(Path("a/loggers/killed").glob("[!.]*")))
+    killed.kill()
+    killed.wait()
+    saved_until = max(int(piece.name.split("_")[1]) for piece in Path("a/loggers/killed").glob("[!.]*"))
+
+    wait_for(lambda: sealed("a"))
+    [incident] = sealed("a")
+    summary, holes = check(incident)
+    assert [trigger["reason"] for trigger in summary["triggers"]] == ["smoke"]
+    start, end = seconds(summary["from"]), seconds(summary["to"])
+    assert [(name, seconds(a), seconds(b), cause) for name, a, b, _, cause in holes] == [
+        ("frozen", start, end, "late"),
+        ("killed", saved_until / 1e6, end, "dead"),
+    ], holes
+
+    before = contents(incident)
+    frozen.send_signal(signal.SIGCONT)
+    time.sleep(1)
+    for logger in [healthy, frozen]:
+        logger.terminate()
+        assert logger.wait() == -signal.SIGTERM
+    assert sealed("a") == [incident] and contents(incident) == before
+
+
+def a_stuck_sealer_costs_no_history():
+    moment("init", "b", "--before", "1s", "--after", "1s")
+    logger = start_logger("b", "volts")
+    time.sleep(2)
+    lock = os.open("b/incidents", os.O_RDONLY)
+    fcntl.flock(lock, fcntl.LOCK_EX)
+    moment("trigger", "b")
+    time.sleep(3)
+    logger.terminate()
+    logger.wait()
+    assert sealed("b") == []
+    os.close(lock)
+    moment("seal", "b")
+    summary, holes = check(sealed("b")[0])
+    assert holes == [] and summary["loggers"][0]["samples"] > 0
+
+
+def a_storm_of_triggers_on_busy_loggers():
+    moment("init", "c", "--before", "1s", "--after", "500ms", "--max-length", "3s", "--grace", "30s")
+    loggers = [start_logger("c", f"cell{i}", lines_per_tick=100) for i in range(4)]
+    time.sleep(2)
+    reasons = [str(i) for i in range(2000)]
+    for reason in reasons:
+        Path("c/triggers/.next").write_text(reason)
+        os.rename("c/triggers/.next", f"c/triggers/{reason}")
+        time.sleep(0.002)
+
+    moment("seal", "c")
+    found = []
+    for incident in sealed("c"):
+        summary, holes = check(incident)
+        assert holes == [], holes
+        start, end = seconds(summary["from"]), seconds(summary["to"])
+        assert round(end - start, 6) <= 3
+        assert all(start <= seconds(trigger["at"]) < end for trigger in summary["triggers"])
+        found += [trigger["reason"] for trigger in summary["triggers"]]
+    assert sorted(found) == sorted(reasons) and len(sealed("c")) > 1
+    for logger in loggers:
+        logger.terminate()
+
+
+def odd_names_and_bytes():
+    moment("init", "d", "--before", "5s", "--after", "100ms", "--max-length", "5100ms")
+    for name, modified in [(b"n" * 255, 0), (b"\xff\n", -1)]:
+        path = b"d/triggers/" + name
+        with open(path, "wb") as file:
+            file.write(b"\xfe")
+        os.utime(path, (modified, modified))
+    os.mkfifo("d/triggers/pipe")
+    line = b"x" * 20_000_000 + b"\t\xff FAULT"
+    subprocess.run([PROGRAM, "log", "d", "volts", "--trigger-on", "FAULT"], input=line, check=True)
+    assert len(sealed("d")) == 3 and os.listdir("d/triggers") == ["pipe"]
+    assert rows(sealed("d")[2] / "timeline.tsv")[0][3] == "x" * 20_000_000 + r"\x09\xff FAULT"
+
+
+try:
+    dead_and_frozen_loggers()
+    a_stuck_sealer_costs_no_history()
+    a_storm_of_triggers_on_busy_loggers()
+    odd_names_and_bytes()
+finally:
+    for child in children:
+        child.kill()
+        child.wait()
+    subprocess.run(["chmod", "-R", "u+w", "."])
