@@ -7,6 +7,9 @@
   incident with its whole window. So two incidents can share samples, though neither repeats one.
 - **Who seals an incident whose last contributor never comes?** Any other logger does: at once if
   the missing one is dead, and after a grace period if it's only late.
+- **What's a sample's time?** It's when its logger read the line, by the machine's clock. Lines that
+  waited in the pipe through a stall come just after its hole, and a delay of under half a second
+  isn't shown at all.
 
 ## Rules that must always hold
 1. Every trigger belongs to exactly one incident, which spans all the time that it asked for.
@@ -15,3 +18,26 @@
 4. A sealed incident never changes, and nobody sees half of one.
 5. Time that a logger can't account for is shown as missing, with the exact span, and no other is.
 6. A dead or late logger doesn't cost the others their history.
+
+## Other rules
+- Windows that only touch don't overlap. Triggers are grouped in order of their faults' times.
+- A trigger dated in the future stays open until then, and `seal` doesn't wait for it.
+- Only regular files in triggers/ count. Two writes to one name before it's picked up are one trigger.
+- A line that matches `--trigger-on` within 100 ms of that logger's last alarm is the same alarm, or
+  within `--after` if that's shorter.
+- A bench's settings can't be changed. Running `init` again with the same ones does no harm.
+- A logger's history is 30 s by default, or twice `--before` if that's more, and at least 1 s.
+- A logger's name has only letters, digits, `-` and `_`, and one process has it at a time.
+- Every logger that has ever run is expected in every incident. To retire one, stop it and remove
+  its folder in loggers/. An incident on a bench that has had no loggers lists none, and no holes.
+- A logger whose input ends, or that gets SIGINT, SIGTERM or SIGHUP, first hands over what the open
+  incidents want and its last `--before` of history. If its input ended, it then acts as `seal` does.
+- A logger that can't write says so once, goes on listening, and tries again.
+- A process that's frozen in the middle of sealing holds up all sealing until it resumes or dies. The
+  loggers go on saving meanwhile.
+- If the clock is set back into time that a logger has already handed over, the first account stands.
+- An incident is named for its first fault's time, with `_2` and so on if that's taken. Nothing ever
+  removes one. To do that by hand, make it writable first.
+- In the timeline, a backslash, a control character or a byte that isn't UTF-8 is written as `\xNN`.
+  Ties in time go by logger and then by line number, which starts from 1 in each run.
+- The exit code is 1 for a failure, and 2 for a wrong command line.
