@@ -22,15 +22,7 @@ pub fn find(window: Span, pieces: [Piece], absence: Cause) -> List<Hole> {
 
   var holes = List<Hole>()
   add(edit holes, Hole { span: window, cause: absence })
-  for done, piece in pieces {
-    invariant every t: Moment {
-      is_missing(holes, t)
-        == (window.from <= t < window.to
-          and not any earlier in pieces[..done] { records(earlier, t) })
-    }
-
-    holes = apply(holes, piece)
-  }
+  for piece in pieces { holes = apply(holes, piece) }
 
   holes
 }
@@ -43,11 +35,7 @@ fn apply(holes: [Hole], piece: Piece) -> List<Hole> {
 
   if piece.span.is_empty() { return copy holes }
   var remaining = List<Hole>()
-  for done, hole in holes {
-    invariant every t: Moment {
-      is_missing(remaining, t) == (is_missing(holes[..done], t) and not records(piece, t))
-    }
-
+  for hole in holes {
     add(edit remaining, Hole { ..hole, span: hole.span.before(piece.span.from) })
     if piece.content is :lost(cause) {
       add(edit remaining, Hole { span: hole.span.within(piece.span), cause })

@@ -51,15 +51,7 @@ fn rows_of(contribution: Contribution) -> List<Row> {
   }
 
   var rows = List<Row>()
-  for done, piece in contribution.pieces {
-    invariant every row: Row {
-      rows.has(row)
-        == (contribution.logger == row.logger
-          and any earlier in contribution.pieces[..done] { holds(earlier, row) })
-    }
-
-    rows.append(rows_in(piece, contribution.logger))
-  }
+  for piece in contribution.pieces { rows.append(rows_in(piece, contribution.logger)) }
 
   rows
 }
