@@ -63,7 +63,8 @@ These hold for every input to the functions that work out an incident:
 - Grouping puts each trigger in exactly one incident, whose window runs from before its first fault
   to after its last, and is never longer than the limit.
 - A new incident begins only if its first trigger doesn't overlap the one before, or would make that
-  too long. A fault that happens after an incident closes couldn't have widened it.
+  too long. A fault that happens after an incident closes couldn't have widened it, short of the
+  clock's very end in 18,000 years.
 - The merged timeline is in order of time, has no sample twice, and has exactly the samples in the
   window that the loggers' pieces hold.
 - A moment of the window is among a logger's holes exactly if none of its pieces recorded it.

@@ -7,7 +7,7 @@ pub data Row { at: Moment, logger: Text, number: Int, text: List<u8> }
 pub Row is Ordered
 
 spec fn holds(piece: Piece, row: Row) -> Bool {
-  any sample in piece.samples() {
+  piece.content is :recorded(samples) and any sample in samples {
     sample.at == row.at and sample.number == row.number and sample.text == row.text
   }
 }
