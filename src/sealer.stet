@@ -69,7 +69,7 @@ fn Sealer.find_due(edit self, bench: Bench) -> List<Due> {
   closed.filter_map(incident => {
     wanted = incident.wanted(bench.policy)
     attendance = loggers.map(((logger, is_running, saved)) => {
-      Attendance { logger, is_running, has_answered: wanted.without(saved).is_empty() }
+      Attendance { logger, is_running, has_answered: wanted.is_covered_by(saved) }
     })
 
     waited = clock.since(@waiting_since.get_or_insert(incident.window, Clock.monotonic()))
