@@ -28,5 +28,40 @@ pub fn Piece.samples(self) -> [Sample] {
   }
 }
 
+// A sample outside its piece's span could end up inside one of its own logger's holes.
+pub spec fn Piece.is_sound(self) -> Bool {
+  if @content is :recorded(samples) {
+    every sample in samples { @span.from <= sample.at < @span.to }
+  }
+}
+
+// Reads the file that was saved for this span. A corrupt one becomes a hole, so that it can't keep
+// the incident from being sealed.
+pub fn decode(span: Span, saved: [u8]) -> Piece {
+  claim result.span == span and result.is_sound()
+  claim if bytes.try_decode<Piece>(saved) is some(piece)
+      and piece.span == span
+      and piece.is_sound() {
+    result == piece
+  } else {
+    result.content is :lost(:damaged)
+  }
+
+  decoded = bytes.try_decode<Piece>(saved)
+  if take decoded is some(piece)
+      and piece.span == span
+      and piece.samples().all(sample => span.has(sample.at)) {
+    piece
+  } else {
+    Piece { span, content: :lost(:damaged) }
+  }
+}
+
+// A sound piece comes back from its file just as it was saved.
+pub proof fn reads_back(piece: Piece) {
+  require piece.is_sound()
+  claim decode(piece.span, bytes.encode(piece)) == piece
+}
+
 // All that one logger handed over for an incident, and why anything else is missing.
 pub data Contribution { logger: Text, pieces: List<Piece>, absence: Cause }

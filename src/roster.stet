@@ -70,20 +70,18 @@ pub fn save(bench: Bench, logger: Str, piece: Piece) {
   io.save(piece_path(bench, logger, piece.span), bytes.encode(piece))
 }
 
-// Returns the logger's pieces that overlap the window. A corrupt one becomes a hole, so that it
-// can't keep the incident from being sealed.
+// Returns the logger's pieces that overlap the window.
 pub fn load(bench: Bench, logger: Str, window: Span) -> List<Piece> {
+  claim if succeeds {
+    every piece in result { piece.is_sound() }
+  }
+
   saved_spans(bench, logger)
     .filter(span => span.overlaps(window))
     .sorted_by(span => span.from)
     .map(span => {
       _ = tasks.yield_now()  // The sealer is a logger too, and has to go on listening.
-      decoded = bytes.try_decode<Piece>(io.read(piece_path(bench, logger, span)))
-      if take decoded is some(piece) and piece.span == span {
-        piece
-      } else {
-        Piece { span, content: :lost(:damaged) }
-      }
+      pieces.decode(span, io.read(piece_path(bench, logger, span)))
     })
 }
 

@@ -1,6 +1,9 @@
 // Whole incidents, with several loggers at once. A fault at 5000 asks for 3000 to 6000, and its
 // incident closes at 8000.
-import server/scenarios { run_command, wait, write_file }
+import bytes { Bytes }
+import server/scenarios { read_file_bytes, run_command, wait, write_file }
+import ./pieces { Content }
+import ./spans { Span }
 import ./scenes {
   incident_file, ms, names_in, rounded_ms, sealed, start_logger, trigger_at, trigger_for, type_at,
   wait_until, with_bench,
@@ -131,6 +134,35 @@ test "a corrupt piece is a hole" {
     write_file("b/loggers/volts/{names_in("loggers/volts")[0]}", "junk")
     wait_until(8400)
     expect sealed()[0].holes == [("volts damaged", 3000, 5000)]
+  })
+}
+
+// A piece's layout without its rule, for forging one.
+data LoosePiece { span: Span, content: Content }
+LoosePiece is Bytes
+
+test "a piece with a sample outside its span is damaged, and puts no sample in a hole" {
+  with_bench(() => {
+    volts = start_logger("volts")
+    type_at(4000, volts, "3.7")
+    wait_until(4500)
+    volts.signal(:term)
+    wait_until(4600)
+    path = "b/loggers/volts/{names_in("loggers/volts")[0]}"
+    saved = read_file_bytes(path) else panic("it was just listed")
+    var piece = bytes.try_decode<LoosePiece>(saved) else panic("it's a piece")
+    is_forged = each(false, true)
+    if is_forged and edit piece.content is :recorded(samples) { samples[0].at += 1s }
+    write_file(path, bytes.encode(piece))
+
+    trigger_at(5000)
+    expect run_command("seal b").exit_code == 0
+    expect (sealed()[0].samples, sealed()[0].holes)
+      == if is_forged {
+        ([], [("volts damaged", 3000, 4500), ("volts dead", 4500, 6000)])
+      } else {
+        (["volts 3.7"], [("volts dead", 4500, 6000)])
+      }
   })
 }
 
