@@ -1,6 +1,6 @@
 // A logger's rolling history: its recent samples, and the times when it wasn't listening.
 import ./pieces { Cause, Piece, Sample }
-import ./spans { Span }
+import ./spans { Span, is_in_any }
 
 // A logger that goes this long without looking at its input can't vouch for that time. Lines wait
 // in the pipe meanwhile, and it can't tell when they were written.
@@ -15,12 +15,77 @@ pub type History {
   line_count: Int = 0,
   samples: Deque<Sample> = Deque(),
   stalls: Deque<Span> = Deque(),
+  // The samples that have rolled away. Only proofs keep them.
+  forgotten: ProofOnly<List<Sample>> = proof_only([]),
+}
+  claim @started <= @now
+  claim every sample in @forgotten { @started <= sample.at < @now - @keep }
+  claim every sample in @samples { @started <= sample.at <= @now }
+  claim are_in_order(@samples.items())
+  claim every stall in @stalls { stall.from < stall.to <= @now }
+  claim are_apart(@stalls.items())
+  claim every sample in @samples { not is_in_any(sample.at, @stalls.items()) }
+
+spec fn are_in_order(samples: [Sample]) -> Bool {
+  every i in 0..samples.size {
+    every j in 0..i { samples[j].at <= samples[i].at }
+  }
 }
 
-pub fn History.new(keep: Duration, now: Moment) -> History { History { keep, started: now, now } }
+spec fn are_apart(spans: [Span]) -> Bool {
+  every i in 0..spans.size {
+    every j in 0..i { spans[j].to <= spans[i].from }
+  }
+}
+
+// Every line that was added since the history began, whether or not it's still kept.
+spec fn History.heard(self) -> [Sample] { @forgotten + @samples.items() }
+
+// Why the logger can't vouch for a moment that has passed, or none if it can.
+spec fn History.loss_at(self, t: Moment) -> Cause? {
+  if t < @started { return @cause_before_start }
+  if t < @now - @keep { return :expired }
+  if is_in_any(t, @stalls.items()) { :stalled } else { none }
+}
+
+pub fn History.new(keep: Duration, now: Moment) -> History {
+  claim result.keep == keep and result.started == now and result.now == now
+  claim result.heard() == [] and result.line_count == 0
+  claim result.stalls.is_empty() and result.cause_before_start == :not_started
+
+  History { keep, started: now, now }
+}
 
 // Notes that the logger is listening at this time, and drops what's too old.
 pub fn History.advance(edit self, clock: Moment) {
+  claim @keep == old @keep and @line_count == old @line_count
+
+  // Unless the clock is set well back, time doesn't run backward and what was heard stays the same.
+  claim if old @now - clock > 500ms {
+    @now == clock
+      and @heard() == []
+      and @started == clock
+      and @cause_before_start == :clock_changed
+      and @stalls.is_empty()
+  } else {
+    @now == max(old @now, clock)
+      and @heard() == (old self).heard()
+      and @started == old @started
+      and @cause_before_start == old @cause_before_start
+  }
+
+  // A stall is exactly the time between two looks that are over half a second apart.
+  claim every t: Moment {
+    if @started <= t and @now - @keep <= t and old @now - clock <= 500ms {
+      is_in_any(t, @stalls.items())
+        == (is_in_any(t, (old @stalls).items())
+          or (clock - old @now > 500ms and old @now < t < clock))
+    }
+  }
+
+  // It keeps only a short history.
+  claim every sample in @samples { sample.at >= @now - @keep }
+
   if @now - clock > stall_limit {
     // The stamps so far belong to another timescale, and would put samples in the wrong incidents.
     self = History {
@@ -35,8 +100,19 @@ pub fn History.advance(edit self, clock: Moment) {
   // After a small step back, time stands still until the clock catches up.
   @now = max(@now, clock)
   oldest = @oldest_kept()
-  while @samples.first() is some(sample) and sample.at < oldest { @samples.pop_front() }
-  while @stalls.first() is some(stall) and stall.to <= oldest { @stalls.pop_front() }
+  spec earlier = @samples.items()
+  drop_while(edit @samples, sample => sample.at < oldest)
+  @forgotten = proof_only(@forgotten + earlier[..earlier.size - @samples.size])
+  drop_while(edit @stalls, stall => stall.to <= oldest)
+}
+
+fn drop_while<T>(edit queue: Deque<T>, is_old: pure fn(T) -> Bool) {
+  spec items = (old queue).items()
+  claim queue.size <= items.size and identical(queue.items(), items[items.size - queue.size..])
+  claim every item in items[..items.size - queue.size] { is_old(item) }
+  claim if queue.first() is some(item) { not is_old(item) }
+
+  while queue.first() is some(item) and is_old(item) { _ = queue.pop_front() }
 }
 
 fn History.oldest_kept(self) -> Moment { max(@started, @now - @keep) }
@@ -45,18 +121,74 @@ pub fn History.latest_time(self) -> Moment { @now }
 
 // Adds a line, stamped with the time of the last `advance`.
 pub fn History.add(edit self, take text: List<u8>) {
+  claim @heard() == (old self).heard() + [Sample { at: @now, number: @line_count, text: old text }]
+  claim @line_count == old @line_count + 1
+  claim identical(self, History { ..old self, line_count: @line_count, samples: @samples })
+
   @line_count += 1
   @samples.push_back(Sample { at: @now, number: @line_count, text })
 }
 
 // Makes the latest samples final. Call it once the input has ended.
-pub fn History.finish(edit self) { @now += 1us }
+pub fn History.finish(edit self) {
+  claim identical(self, History { ..old self, now: old @now + 1us })
 
-// Accounts for the part of `wanted` that has passed, in pieces that follow one another.
+  @now += 1us
+}
+
+// A recorded piece has just the lines that were heard in its span, in order, and the logger can
+// vouch for all of that span. A lost piece gives the true cause for every moment of it.
+spec fn History.vouches_for(self, piece: Piece) -> Bool {
+  match piece.content {
+    :recorded(samples) => {
+      samples == @heard().filter(sample => piece.span.from <= sample.at < piece.span.to)
+        and every t: Moment {
+          if piece.span.from <= t < piece.span.to { @loss_at(t) is none }
+        }
+    }
+    :lost(cause) => every t: Moment {
+      if piece.span.from <= t < piece.span.to { @loss_at(t) == cause }
+    }
+  }
+}
+
+// The pieces follow one another from `from` to `to`, with no gap or overlap, and none is empty.
+spec fn fill_exactly(from: Moment, to: Moment, pieces: [Piece]) -> Bool {
+  if pieces.is_empty() { return to <= from }
+  pieces[0].span.from == from
+    and pieces[pieces.size - 1].span.to == to
+    and (every piece in pieces { piece.span.from < piece.span.to })
+    and every i in 1..pieces.size { pieces[i - 1].span.to == pieces[i].span.from }
+}
+
+// Accounts for the part of `wanted` that has passed.
 pub fn History.pieces(self, wanted: Span) -> List<Piece> {
+  claim fill_exactly(wanted.from, min(wanted.to, @now), result)
+  claim every piece in result { @vouches_for(piece) }
+  claim every piece in result { piece.is_sound() }
+
+  // A line that's recent enough to be kept is never written off as lost.
+  claim every sample in @heard() {
+    if wanted.from <= sample.at < wanted.to and @now - @keep <= sample.at < @now {
+      any piece in result { piece.content is :recorded(samples) and samples.has(sample) }
+    }
+  }
+
   span = wanted.before(@now)
+  gaps = @gaps(span)
   var pieces = List<Piece>(), next = span.from
-  for (gap, cause) in @gaps(span) {
+  for done, (gap, cause) in gaps {
+    invariant next >= span.from and fill_exactly(span.from, next, pieces)
+    invariant every t: Moment {
+      if span.from <= t < next {
+        any piece in pieces { piece.span.from <= t < piece.span.to }
+      }
+    }
+
+    invariant pieces.is_empty() or span.from < next <= span.to
+    invariant every k in 0..done { gaps[k].0.is_empty() or gaps[k].0.to <= next }
+    invariant every k in done..gaps.size { gaps[k].0.is_empty() or next <= gaps[k].0.from }
+
     if gap.is_empty() { continue }
     if next < gap.from { pieces.push(@recording(Span { from: next, to: gap.from })) }
     pieces.push(Piece { span: gap, content: :lost(cause) })
@@ -64,11 +196,38 @@ pub fn History.pieces(self, wanted: Span) -> List<Piece> {
   }
 
   if next < span.to { pieces.push(@recording(Span { from: next, to: span.to })) }
+  prove every t: Moment {
+    if span.from <= t < span.to {
+      any piece in pieces { piece.span.from <= t < piece.span.to }
+    }
+  }
+
+  prove every sample in @heard() {
+    if @now - @keep <= sample.at { @loss_at(sample.at) is none }
+  }
+
   pieces
 }
 
 // Returns the parts of `span` that the logger can't vouch for, in order. Some may be empty.
 fn History.gaps(self, span: Span) -> List<(Span, Cause)> {
+  claim every (gap, _) in result { span.from <= gap.from and gap.to <= span.to }
+  claim every i in 0..result.size {
+    every j in 0..i { result[j].0.to <= result[i].0.from }
+  }
+
+  claim every (gap, cause) in result {
+    every t: Moment {
+      if gap.from <= t < gap.to { @loss_at(t) == cause }
+    }
+  }
+
+  claim every t: Moment {
+    if span.from <= t < span.to and @loss_at(t) is not none {
+      any (gap, _) in result { gap.from <= t < gap.to }
+    }
+  }
+
   kept = span.since(@oldest_kept())
   var gaps: List<(Span, Cause)> = [
     (span.before(@started), @cause_before_start),
@@ -79,15 +238,47 @@ fn History.gaps(self, span: Span) -> List<(Span, Cause)> {
 }
 
 fn History.recording(self, span: Span) -> Piece {
-  // Most calls want only the newest samples, so search from that end.
-  var first = @samples.size
-  while first > 0 and @samples[first - 1].at >= span.from { first -= 1 }
+  proved require span.from < span.to,
+    every t: Moment {
+      if span.from <= t < span.to { @loss_at(t) is none }
+    }
 
-  var samples = List<Sample>()
-  for i in first..@samples.size {
-    if @samples[i].at >= span.to { break }
-    samples.push(@samples[i])
+  claim result.span == span and result.is_sound()
+  claim @vouches_for(result)
+
+  Piece { span, content: :recorded(samples_in(span, @samples)) }
+}
+
+fn samples_in(span: Span, samples: Deque<Sample>) -> List<Sample> {
+  proved require are_in_order(samples.items())
+  claim result == samples.items().filter(sample => span.from <= sample.at < span.to)
+
+  // Most calls want only the newest samples, so search from that end.
+  spec all = samples.items()
+  var first = samples.size
+  while first > 0 and samples[first - 1].at >= span.from {
+    invariant first <= all.size and every k in first..all.size { all[k].at >= span.from }
+
+    first -= 1
   }
 
-  Piece { span, content: :recorded(samples) }
+  var found = List<Sample>(), end = first
+  while end < samples.size and samples[end].at < span.to {
+    invariant first <= end <= all.size and found == all[first..end]
+
+    found.push(samples[end])
+    end += 1
+  }
+
+  proof filter_is_slice(all, span, first, end)
+  found
+}
+
+// The samples in a span lie next to each other.
+proof fn filter_is_slice(all: [Sample], span: Span, first: Int, end: Int) {
+  require 0 <= first <= end <= all.size, are_in_order(all)
+  require first == 0 or all[first - 1].at < span.from
+  require end == all.size or all[end].at >= span.to
+  require every k in first..end { span.from <= all[k].at < span.to }
+  claim all.filter(sample => span.from <= sample.at < span.to) == all[first..end]
 }
