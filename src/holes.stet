@@ -4,7 +4,7 @@ import ./spans { Span }
 
 pub data Hole { span: Span, cause: Cause }
 
-spec fn is_missing(holes: [Hole], t: Moment) -> Bool {
+pub spec fn is_missing(holes: [Hole], t: Moment) -> Bool {
   any hole in holes { hole.span.from <= t < hole.span.to }
 }
 

@@ -1,6 +1,7 @@
 // The files of a sealed incident.
 import json { Json }
 import time
+import ./findings { Findings, LoggerHoles, are_sound }
 import ./holes { Hole }
 import ./pieces { Contribution }
 import ./spans { Span }
@@ -16,25 +17,50 @@ pub Summary is Json { is_saved = true }
 pub data File { name: Text, contents: List<u8> }
 
 pub fn build(window: Span, faults: [Fault], contributions: [Contribution]) -> List<File> {
-  rows = timeline.merge(window, contributions)
-  var hole_lines = "logger\tfrom\tto\tseconds\tcause\n", loggers = List<Coverage>()
-  for Contribution { logger, pieces, absence } in contributions {
-    missing = holes.find(window, pieces, absence)
-    for hole in missing { hole_lines.add(hole_line(logger, hole)) }
-    loggers.push(Coverage {
-      name: logger,
-      samples: rows.count(row => row.logger == logger),
-      holes: missing.size,
-    })
+  proved require are_sound(contributions)
+
+  // All three files are written from the same findings, so what's proved of those holds across
+  // them.
+  claim if findings.gather(window, contributions) returns shown {
+    result is [timeline_file, holes_file, json_file]
+      and timeline_file.name == "timeline.tsv"
+      and timeline_file.contents == timeline_text(shown.rows).bytes
+      and holes_file.name == "holes.tsv"
+      and holes_file.contents == holes_text(shown.loggers).bytes
+      and json_file.name == "incident.json"
+      and json_file.contents == summary_text(summarize(window, faults, shown)).bytes
   }
 
-  summary = Summary { from: window.from, to: window.to, triggers: faults, loggers }
+  found = findings.gather(window, contributions)
   [
-    File { name: "timeline.tsv", contents: timeline_text(rows).into_bytes() },
-    File { name: "holes.tsv", contents: hole_lines.into_bytes() },
-    File { name: summary_file, contents: concat([json.pretty(json.encode(summary)), "\n"]) },
+    File { name: "timeline.tsv", contents: timeline_text(found.rows).into_bytes() },
+    File { name: "holes.tsv", contents: holes_text(found.loggers).into_bytes() },
+    File {
+      name: summary_file,
+      contents: summary_text(summarize(window, faults, found)).into_bytes(),
+    },
   ]
 }
+
+fn summarize(window: Span, faults: [Fault], found: Findings) -> Summary {
+  claim result.from == window.from and result.to == window.to and result.triggers == faults
+  claim result.loggers.size == found.loggers.size
+  claim every i, logger in found.loggers {
+    result.loggers[i].name == logger.name
+      and result.loggers[i].samples == found.rows.count(row => row.logger == logger.name)
+      and result.loggers[i].holes == logger.holes.size
+  }
+
+  loggers = found.loggers.map(logger => Coverage {
+    name: logger.name,
+    samples: found.rows.count(row => row.logger == logger.name),
+    holes: logger.holes.size,
+  })
+
+  Summary { from: window.from, to: window.to, triggers: faults, loggers }
+}
+
+fn summary_text(summary: Summary) -> Text { "{json.pretty(json.encode(summary))}\n" }
 
 // Always has six places, so that the lines sort as text.
 fn stamp(moment: Moment) -> Text { time.Timestamp.of(moment).format_fixed(6) }
@@ -43,6 +69,15 @@ fn hole_line(logger: Str, hole: Hole) -> Text {
   micros = hole.span.length().micros()
   seconds = "{micros / 1_000_000}.{(micros % 1_000_000).zero_pad(6)}"
   "{logger}\t{stamp(hole.span.from)}\t{stamp(hole.span.to)}\t{seconds}\t{hole.cause.name}\n"
+}
+
+fn holes_text(loggers: [LoggerHoles]) -> Text {
+  var text = "logger\tfrom\tto\tseconds\tcause\n"
+  for logger in loggers {
+    for hole in logger.holes { text.add(hole_line(logger.name, hole)) }
+  }
+
+  text
 }
 
 fn timeline_text(rows: [Row]) -> Text {

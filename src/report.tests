@@ -1,5 +1,5 @@
-import ./helpers { at, span }
-import ./pieces { Piece, Sample }
+import ./helpers { Second, at, span }
+import ./pieces { Cause, Piece, Sample }
 
 test "the files give the timeline, the holes and each logger's coverage" {
   heard = Span { from: at(10), to: at(12) + 250us }
@@ -28,6 +28,63 @@ test "the files give the timeline, the holes and each logger's coverage" {
     Coverage { name: "heat", samples: 0, holes: 1 },
     Coverage { name: "volts", samples: 1, holes: 1 },
   ]
+}
+
+// A piece that's lost for a cause, or else has one sample in each of its seconds.
+data Drawn { logger: Instrument, from: Second, to: Second, cause: Cause? }
+type Instrument = heat | volts
+
+fn Drawn.piece(self) -> Piece {
+  samples = List.filled_by(max(@to - @from, 0), i => Sample {
+    at: at(@from + i),
+    number: @from + i,
+    text: "x",
+  })
+
+  Piece {
+    span: span(@from, @to),
+    content: if @cause is some(cause) { :lost(cause) } else { :recorded(samples) },
+  }
+}
+
+fn cells(file: File) -> List<List<Text>> {
+  file.contents.utf8_lossy().lines()[1..].map(line => line.split('\t').map(cell => copy cell))
+}
+
+fn second_of(stamp: Str) -> Int {
+  (time.parse(stamp) else panic("{stamp} isn't a time")).seconds()
+}
+
+test "in the files, each logger's every second has one sample or is in one hole" (
+  drawn: List<Drawn>,
+) {
+  files = build(span(5, 35), [], Instrument.all.map(logger => Contribution {
+    logger: logger.name,
+    pieces: drawn.filter(one => one.logger == logger).map(one => one.piece()),
+    absence: :dead,
+  }))
+
+  var samples = List<(Int, Text, Text)>(), missing = List<(Text, Int, Text)>()
+  for second in 5..35 {
+    for logger in Instrument.all {
+      over = drawn.filter(one => one.logger == logger and one.from <= second < one.to)
+      if over.any(one => one.cause is none) {
+        samples.push((second, logger.name, "{second}"))
+      } else {
+        missing.push((logger.name, second, (over.last()?.cause else Cause.dead).name))
+      }
+    }
+  }
+
+  expect cells(files[0]).map(row => (second_of(row[0]), copy row[1], copy row[2])) == samples
+  var listed = List<(Text, Int, Text)>()
+  for row in cells(files[1]) {
+    (from, to) = (second_of(row[1]), second_of(row[2]))
+    expect row[3] == "{to - from}.000000"
+    for second in from..to { listed.push((row[0], second, row[4])) }
+  }
+
+  expect listed == missing.sorted()
 }
 
 // Sealing reads the summary back, so one that didn't parse would hold up every later incident.
