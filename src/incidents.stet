@@ -39,6 +39,15 @@ pub fn group(triggers: [Trigger], policy: Policy) -> List<Incident> {
   claim every incident in result { incident.fits_its_triggers(policy) }
   claim every incident in result { incident.window.length() <= policy.max_length }
 
+  // Nobody's trigger is cut short: its incident spans all the time that it asked for.
+  claim every trigger in triggers {
+    any incident in result {
+      incident.triggers.has(trigger)
+        and incident.window.from <= trigger.at - policy.before
+        and trigger.at + policy.after <= incident.window.to
+    }
+  }
+
   // A new incident begins only if the last one is over, or would get too long.
   claim every i in 1..result.size { are_apart(result[i - 1].window, result[i], policy) }
 
@@ -47,14 +56,6 @@ pub fn group(triggers: [Trigger], policy: Policy) -> List<Incident> {
   for done, trigger in in_order {
     invariant incidents.flat_map(incident => incident.triggers) == in_order[..done]
     invariant every incident in incidents { incident.fits_its_triggers(policy) }
-    invariant every incident in incidents { incident.window.length() <= policy.max_length }
-    invariant every i in 1..incidents.size {
-      are_apart(incidents[i - 1].window, incidents[i], policy)
-    }
-
-    invariant if incidents.last() is some(last) {
-      done > 0 and last.triggers.last() == in_order[done - 1]
-    }
 
     spec earlier = incidents
     wanted = policy.window_around(trigger.at)

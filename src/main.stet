@@ -11,6 +11,9 @@ import ./simulator
 import ./status
 import ./triggers
 
+// A saved piece is removed only by the function that's proved to keep what's wanted.
+claim never uses roster.discard except [sealer.tidy]
+
 // Saves every logger's recent history when any of them sees a fault.
 type Command =
   | init(bench: cli.File, Policy)  // make the folder that the loggers share

@@ -4,11 +4,12 @@ import cores
 import tasks
 import ./archive { Turn }
 import ./bench { Bench }
-import ./incidents { Incident }
+import ./incidents { Incident, Trigger }
 import ./pieces { Cause, Contribution }
+import ./policy { Policy }
 import ./report
 import ./roster
-import ./spans { Span }
+import ./spans { Span, share_a_moment }
 import ./triggers
 
 const poll_interval = 100ms
@@ -103,14 +104,60 @@ fn announce(name: Str) { Log.line("sealed {name}") }
 
 // Removes the logger's pieces that neither an open incident nor a new trigger could want.
 pub fn tidy(bench: Bench, logger: Str) {
+  claim before roster.discard(_, owner, span) {
+    owner == logger
+      and (last triggers.pending returned waiting and spares_triggers(span, waiting, bench.policy))
+      and any Clock.now returned now { spares_new_faults(span, now, bench.policy) }
+  }
+
   // The pieces are listed before the triggers, so whichever trigger one was saved for is seen too.
+  claim before triggers.pending(_) { triggers.pick_up returned _ }
+  claim before triggers.pick_up(_) { roster.saved_spans returned _ and Clock.now called }
+  claim before roster.saved_spans(_, _) { not triggers.pick_up called }
+
   saved = roster.saved_spans(bench, logger)
   if saved.is_empty() { return }
-  var wanted: List<Span> = [bench.policy.window_around(Clock.now())]
-  for incident in open_incidents(bench) { wanted.push(incident.wanted(bench.policy)) }
-  for span in saved {
-    if not wanted.any(one => one.overlaps(span)) { roster.discard(bench, logger, span) }
+  now = Clock.now()
+  triggers.pick_up(bench)
+  for span in unwanted(saved, triggers.pending(bench), now, bench.policy) {
+    roster.discard(bench, logger, span)
   }
+}
+
+spec fn is_asked_for(span: Span, fault: Moment, policy: Policy) -> Bool {
+  share_a_moment(span, Span { from: fault - policy.before, to: fault + policy.after })
+}
+
+// Removing this span takes no moment that a waiting trigger asked for.
+spec fn spares_triggers(span: Span, waiting: [Trigger], policy: Policy) -> Bool {
+  every trigger in waiting { not is_asked_for(span, trigger.at, policy) }
+}
+
+// Nor one that a fault from now on would ask for. A piece that's dated in the future is left out,
+// since it was saved before the clock was set back.
+spec fn spares_new_faults(span: Span, now: Moment, policy: Policy) -> Bool {
+  span.from > now or every fault: Moment {
+    if fault >= now { not is_asked_for(span, fault, policy) }
+  }
+}
+
+fn unwanted(saved: [Span], waiting: [Trigger], now: Moment, policy: Policy) -> List<Span> {
+  claim every span: Span {
+    result.has(span)
+      == (saved.has(span)
+        and not is_asked_for(span, now, policy)
+        and not any incident in incidents.group(waiting, policy) {
+          share_a_moment(span, Span { from: incident.window.from, to: incident.closes_at(policy) })
+        })
+  }
+
+  claim every span in result {
+    spares_triggers(span, waiting, policy) and spares_new_faults(span, now, policy)
+  }
+
+  var wanted = incidents.group(waiting, policy).map(incident => incident.wanted(policy))
+  wanted.push(policy.window_around(now))
+  saved.filter(span => not wanted.any(one => one.overlaps(span)))
 }
 
 // Seals the incidents that have begun, waiting for them to close. It needs no logger to be running.

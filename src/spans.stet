@@ -7,10 +7,19 @@ pub spec fn is_in_any(t: Moment, spans: [Span]) -> Bool {
   any span in spans { span.from <= t < span.to }
 }
 
+pub spec fn share_a_moment(a: Span, b: Span) -> Bool {
+  any t: Moment { a.from <= t < a.to and b.from <= t < b.to }
+}
+
 pub fn Span.has(self, moment: Moment) -> Bool { @from <= moment < @to }
 pub fn Span.is_empty(self) -> Bool { @to <= @from }
 pub fn Span.length(self) -> Duration { @to - @from }
-pub fn Span.overlaps(self, other: Span) -> Bool { not @within(other).is_empty() }
+
+pub fn Span.overlaps(self, other: Span) -> Bool {
+  claim result == share_a_moment(self, other)
+
+  not @within(other).is_empty()
+}
 
 // Returns the part of this span that's also in `other`.
 pub fn Span.within(self, other: Span) -> Span {
