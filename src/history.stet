@@ -161,30 +161,55 @@ spec fn fill_exactly(from: Moment, to: Moment, pieces: [Piece]) -> Bool {
     and every i in 1..pieces.size { pieces[i - 1].span.to == pieces[i].span.from }
 }
 
-// Accounts for the part of `wanted` that has passed.
-pub fn History.pieces(self, wanted: Span) -> List<Piece> {
-  claim fill_exactly(wanted.from, min(wanted.to, @now), result)
-  claim every piece in result { @vouches_for(piece) }
-  claim every piece in result { piece.is_sound() }
+spec fn is_accounted_for(t: Moment, pieces: [Piece]) -> Bool {
+  any piece in pieces { piece.span.from <= t < piece.span.to }
+}
+
+// Returns what the logger has yet to hand over, given the spans that are already `saved`.
+pub fn History.owed(self, requests: [Span], saved: [Span]) -> List<Piece> {
+  claim every t: Moment {
+    is_accounted_for(t, result) == (is_in_any(t, requests) and t < @now and not is_in_any(t, saved))
+  }
+
+  claim every piece in result { @vouches_for(piece) and piece.is_sound() }
 
   // A line that's recent enough to be kept is never written off as lost.
   claim every sample in @heard() {
-    if wanted.from <= sample.at < wanted.to and @now - @keep <= sample.at < @now {
+    if is_accounted_for(sample.at, result) and sample.at >= @now - @keep {
       any piece in result { piece.content is :recorded(samples) and samples.has(sample) }
     }
   }
+
+  var pieces = List<Piece>(), covered = copy saved
+  for done, request in requests {
+    invariant every t: Moment {
+      is_accounted_for(t, pieces)
+        == (is_in_any(t, requests[..done]) and t < @now and not is_in_any(t, saved))
+    }
+
+    pieces.append(request.without(covered).flat_map(span => @pieces(span)))
+    covered.push(request)
+  }
+
+  pieces
+}
+
+// Accounts for the part of `wanted` that has passed.
+fn History.pieces(self, wanted: Span) -> List<Piece> {
+  claim every t: Moment {
+    is_accounted_for(t, result) == (wanted.from <= t < wanted.to and t < @now)
+  }
+
+  claim fill_exactly(wanted.from, min(wanted.to, @now), result)
+  claim every piece in result { @vouches_for(piece) }
+  claim every piece in result { piece.is_sound() }
 
   span = wanted.before(@now)
   gaps = @gaps(span)
   var pieces = List<Piece>(), next = span.from
   for done, (gap, cause) in gaps {
     invariant next >= span.from and fill_exactly(span.from, next, pieces)
-    invariant every t: Moment {
-      if span.from <= t < next {
-        any piece in pieces { piece.span.from <= t < piece.span.to }
-      }
-    }
-
+    invariant every t: Moment { is_accounted_for(t, pieces) == (span.from <= t < next) }
     invariant pieces.is_empty() or span.from < next <= span.to
     invariant every k in 0..done { gaps[k].0.is_empty() or gaps[k].0.to <= next }
     invariant every k in done..gaps.size { gaps[k].0.is_empty() or next <= gaps[k].0.from }
@@ -196,16 +221,6 @@ pub fn History.pieces(self, wanted: Span) -> List<Piece> {
   }
 
   if next < span.to { pieces.push(@recording(Span { from: next, to: span.to })) }
-  prove every t: Moment {
-    if span.from <= t < span.to {
-      any piece in pieces { piece.span.from <= t < piece.span.to }
-    }
-  }
-
-  prove every sample in @heard() {
-    if @now - @keep <= sample.at { @loss_at(sample.at) is none }
-  }
-
   pieces
 }
 

@@ -54,6 +54,13 @@ test "a small step back holds time still, and a large one drops the history" {
   ]
 }
 
+test "time that's requested twice, or is already saved, is handed over once" {
+  var history = History.new(30s, at(10))
+  history.listen_until(20)
+  owed = history.owed([span(11, 15), span(13, 25)], [span(12, 13), span(16, 17)])
+  expect owed.map(piece => piece.span) == [span(11, 12), span(13, 15), span(15, 16), span(17, 20)]
+}
+
 type Step = line | tick | long_tick | stall
 type Tenths = Int where -5 <= it <= 60
 

@@ -31,7 +31,7 @@ const heartbeat = 100ms
 // How often pieces are saved while an incident is open, and so how much a kill can lose.
 const round_interval = 250ms
 
-shared port Recent = History { advance, add, finish, latest_time, pieces }
+shared port Recent = History { advance, add, finish, latest_time, owed }
 shared port Noticed = Alarms { notice, oldest, drop_oldest }
 const alarm_noticed = tasks.Notify.new()
 
@@ -160,12 +160,23 @@ fn Logger.requests(self) -> List<Span> {
 // Saves the parts of `requests` that have passed, unless this run or an earlier one has saved them.
 // It takes no lock, so no other process can hold it up.
 fn Logger.contribute(self, requests: [Span]) {
-  var saved = roster.saved_spans(@bench, @name)
-  for request in requests {
-    for piece in request.without(saved).flat_map(span => Recent.pieces(span)) {
-      roster.save(@bench, @name, piece)
-      saved.push(piece.span)
-    }
+  claim before Recent.owed(asked, saved) {
+    asked == requests
+      and last roster.saved_spans(_, owner) returned listed
+      and owner == @name
+      and listed == saved
+  }
+
+  claim before roster.save(_, owner, piece) {
+    owner == @name and last Recent.owed returned owed and owed.has(piece)
+  }
+
+  claim if succeeds {
+    last Recent.owed returned owed and every piece in owed { roster.save(_, _, piece) returned _ }
+  }
+
+  for piece in Recent.owed(requests, roster.saved_spans(@bench, @name)) {
+    roster.save(@bench, @name, piece)
   }
 }
 
