@@ -35,7 +35,9 @@
 - A logger that can't write says so once, goes on listening, and tries again.
 - A process that's frozen in the middle of sealing holds up all sealing until it resumes or dies. The
   loggers go on saving meanwhile.
-- If the clock is set back into time that a logger has already handed over, the first account stands.
+- If the clock is set back into time that a logger has already handed over, the first account stands,
+  and the lines of the second pass are left out with no hole. What the open incidents wanted and it
+  hadn't saved yet is a hole, even once that time comes round again.
 - An incident is named for its first fault's time, with `_2` and so on if that's taken. Nothing ever
   removes one. To do that by hand, make it writable first.
 - In the timeline, a backslash, a control character or a byte that isn't UTF-8 is written as `\xNN`.

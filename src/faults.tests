@@ -146,3 +146,19 @@ test "after the clock is set back, old samples aren't passed off as new" {
     expect sealed()[0].holes == [("volts clock_changed", 3000, 4500)]
   })
 }
+
+test "lines that are dropped when the clock is set back during an incident leave a hole" {
+  with_bench(() => {
+    volts = start_logger("volts")
+    trigger_at(5000)
+    type_at(5100, volts, "saved")
+    type_at(5400, volts, "dropped")
+    wait(1ms)
+    move_clock(each(-1s, -10s))
+    wait_until(5700)
+    volts.type_text("new clock\n")
+    wait_until(8400)
+    expect sealed()[0].samples == ["volts saved", "volts new clock"]
+    expect sealed()[0].holes is [("volts clock_changed", from, 5400)] and 5250 <= from <= 5270
+  })
+}

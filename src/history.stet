@@ -15,6 +15,8 @@ pub type History {
   line_count: Int = 0,
   samples: Deque<Sample> = Deque(),
   stalls: Deque<Span> = Deque(),
+  // Where the history ended each time that the clock was set back, until that has been dealt with.
+  set_backs: Deque<Moment> = Deque(),
   // The samples that have rolled away. Only proofs keep them.
   forgotten: ProofOnly<List<Sample>> = proof_only([]),
 }
@@ -67,11 +69,13 @@ pub fn History.advance(edit self, clock: Moment) {
       and @started == clock
       and @cause_before_start == :clock_changed
       and @stalls.is_empty()
+      and @set_backs.items() == (old @set_backs).items() + [old @now + 1us]
   } else {
     @now == max(old @now, clock)
       and @heard() == (old self).heard()
       and @started == old @started
       and @cause_before_start == old @cause_before_start
+      and @set_backs == old @set_backs
   }
 
   // A stall is exactly the time between two looks that are over half a second apart.
@@ -88,10 +92,12 @@ pub fn History.advance(edit self, clock: Moment) {
 
   if @now - clock > stall_limit {
     // The stamps so far belong to another timescale, and would put samples in the wrong incidents.
+    @set_backs.push_back(@now + 1us)
     self = History {
       ..History.new(@keep, clock),
       cause_before_start: :clock_changed,
       line_count: @line_count,
+      set_backs: @set_backs,
     }
   } else if clock - @now > stall_limit {
     @stalls.push_back(Span { from: @now + 1us, to: clock })
@@ -118,6 +124,13 @@ fn drop_while<T>(edit queue: Deque<T>, is_old: pure fn(T) -> Bool) {
 fn History.oldest_kept(self) -> Moment { max(@started, @now - @keep) }
 
 pub fn History.latest_time(self) -> Moment { @now }
+pub fn History.oldest_set_back(self) -> Moment? { @set_backs.first() }
+
+pub fn History.drop_oldest_set_back(edit self) {
+  claim identical(self, History { ..old self, set_backs: @set_backs })
+
+  @set_backs.pop_front()
+}
 
 // Adds a line, stamped with the time of the last `advance`.
 pub fn History.add(edit self, take text: List<u8>) {

@@ -10,6 +10,7 @@ import ./alarms { Alarms }
 import ./bench { Bench }
 import ./history { History }
 import ./incidents
+import ./pieces { Piece }
 import ./roster
 import ./sealer { Sealer }
 import ./spans { Span }
@@ -31,7 +32,16 @@ const heartbeat = 100ms
 // How often pieces are saved while an incident is open, and so how much a kill can lose.
 const round_interval = 250ms
 
-shared port Recent = History { advance, add, finish, latest_time, owed }
+shared port Recent = History {
+  advance,
+  add,
+  finish,
+  latest_time,
+  owed,
+  oldest_set_back,
+  drop_oldest_set_back,
+}
+
 shared port Noticed = Alarms { notice, oldest, drop_oldest }
 const alarm_noticed = tasks.Notify.new()
 
@@ -137,8 +147,12 @@ fn Logger.perform(edit self, job: Job, now: Moment) {
   match job {
     :raise => @raise_alarms()
     :pick_up => triggers.pick_up(@bench)
-    // An alarm since the round began isn't raised yet, so the incident mustn't close without it.
-    :contribute => @contribute(@requests().map(request => request.before(now)))
+    :contribute => {
+      @write_off_set_backs()
+
+      // An alarm since the round began isn't raised yet, so the incident mustn't close without it.
+      @contribute(@requests().map(request => request.before(now)))
+    }
     :seal => @sealer.seal_due(@bench)
     :tidy => sealer.tidy(@bench, @name)
   }
@@ -155,6 +169,20 @@ fn Logger.raise_alarms(self) {
 fn Logger.requests(self) -> List<Span> {
   incidents.group(triggers.pending(@bench), @bench.policy)
     .map(incident => incident.wanted(@bench.policy))
+}
+
+// Marks as lost what the open incidents wanted of a history that was dropped with the clock. That
+// time will come round again, and recording it then would hide the loss.
+fn Logger.write_off_set_backs(self) {
+  while Recent.oldest_set_back() is some(end) {
+    for request in @requests() {
+      for span in request.before(end).without(roster.saved_spans(@bench, @name)) {
+        roster.save(@bench, @name, Piece { span, content: :lost(:clock_changed) })
+      }
+    }
+
+    Recent.drop_oldest_set_back()
+  }
 }
 
 // Saves the parts of `requests` that have passed, unless this run or an earlier one has saved them.
@@ -185,6 +213,7 @@ fn Logger.contribute(self, requests: [Span]) {
 fn Logger.hand_over_last(self) {
   Recent.finish()
   @raise_alarms()
+  @write_off_set_backs()
   end = Recent.latest_time()
   @contribute([Span { from: end - @bench.policy.before, to: end }])
   triggers.pick_up(@bench)
