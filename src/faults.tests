@@ -3,8 +3,8 @@ import sim
 import tasks
 import server/scenarios { main_host, move_clock, power_loss, run_command, wait }
 import ./scenes {
-  Sealed, ms, names_in, sealed, start_logger, trigger_at, trigger_for, type_at, wait_until,
-  with_bench,
+  Sealed, ms, names_in, rounded_ms, sealed, start_logger, trigger_at, trigger_for, type_at,
+  wait_until, with_bench,
 }
 
 with scenarios
@@ -73,25 +73,42 @@ test "a trigger that comes at any point of a sealing belongs to exactly one inci
   })
 }
 
-test "whatever happens to the loggers, each line is in the timeline once, or else in a hole" {
-  set_time_limit(120s)
+test "if the machine pauses or its clock jumps, only the time that it skipped is a hole" {
   with_bench(() => {
     loggers = [("volts", start_logger("volts")), ("heat", start_logger("heat"))]
     for (_, logger) in loggers { type_at(500, logger, "500") }
     trigger_for(1000)
-    simulate(() => {
-      for (_, logger) in loggers { type_at(1200, logger, "1200") }
-      wait_until(4300)
+
+    // The start of each 20 ms in which the loggers did file work, and so can't have been stalled.
+    var busy_times = List<Int>()
+    simulate(only: [:slow, :clock_jump], () => {
+      for time in 520..=4300 by 20 {
+        if Clock.now() > ms(time) { continue }
+        operations = sim.file_operations()
+        wait_until(time)
+        has_jumped = rounded_ms(Clock.now()) != time
+        if sim.file_operations() > operations and not has_jumped { busy_times.push(time - 20) }
+        if time == 1200 {
+          for (_, logger) in loggers { logger.type_text("1200\n") }
+        }
+      }
     })
 
-    for (_, logger) in loggers { logger.signal(:kill) }
-    expect run_command("seal b").exit_code == 0
+    wait(5s)
     [incident] = sealed() else panic("there should be one incident")
     expect fault_times([incident]) == [[ms(1000)]]
     for (name, _) in loggers {
+      holes = incident.holes.filter(hole => hole.0.starts_with(name))
+      expect holes.first() == ("{name} not_started", -1000, 20)
+      for (label, from, to) in holes[1..] {
+        expect label == "{name} stalled" and from >= 500
+
+        // A hole runs from one of the logger's looks to the next, and it looks every 100 ms.
+        expect busy_times.filter(time => from + 100 < time and time + 20 < to - 100) == []
+      }
+
       for time in [500, 1200] {
-        is_in_hole =
-          incident.holes.any(((label, from, to)) => label.starts_with(name) and from <= time <= to)
+        is_in_hole = holes.any(((_, from, to)) => from <= time <= to)
         count = incident.samples.count(sample => sample == "{name} {time}")
         expect count == 1 or (count == 0 and is_in_hole)
       }

@@ -8,6 +8,7 @@ import server/scenarios {
 }
 import ./main
 import ./report { Summary }
+import ./spans { Span }
 
 // The simulated clock starts just after 09:00 on 2027-03-01. Returns that many milliseconds later.
 pub fn ms(count: Int) -> Moment { Moment.from_ms(1_803_891_600_000 + count) }
@@ -16,10 +17,13 @@ pub fn wait_until(count: Int) { wait(ms(count) - Clock.now()) }
 
 // The fakes add no delays here, so that tests can say where a hole begins and ends.
 pub fn with_bench(scene: fn()) {
+  with_settings("--before 2s --after 1s --max-length 6s --grace 2s", scene)
+}
+
+pub fn with_settings(settings: Str, scene: fn()) {
   sim.set_max_delay(0ms)
   scenarios.run(main.main, autostart: false, () => {
-    expect run_command("init b --before 2s --after 1s --max-length 6s --grace 2s")
-      == CommandResult {}
+    expect run_command("init b {settings}") == CommandResult {}
     scene()
   })
 }
@@ -73,4 +77,13 @@ fn to_ms(stamp: Str) -> Int {
 pub fn type_at(count: Int, logger: HostProcess, line: Str) {
   wait_until(count)
   logger.type_text("{line}\n")
+}
+
+// Returns the spans of the logger's pieces in order, as the names in its folder give them.
+pub fn saved_spans(logger: Str) -> List<Span> {
+  names_in("loggers/{logger}").filter(name => not name.starts_with(".")).map(name => {
+    times = name.split('_')
+      .map(micros => Moment.epoch() + 1us * (micros.to_int() else panic("it's a span")))
+    Span { from: times[0], to: times[1] }
+  })
 }

@@ -1,0 +1,156 @@
+// Two loggers go through one incident while things fail, and it has to show exactly what was lost:
+// every other line is in the timeline, and no other time is a hole.
+//
+// The fault at 3000 asks for 1000 to 3300, and its incident closes at 3500. That takes three rounds
+// of saving and then the sealing, which is short enough for every single fault to be tried.
+import sim
+import server/scenarios { HostProcess, run_command }
+import ./scenes {
+  Sealed, ms, names_in, rounded_ms, saved_spans, sealed, start_logger, trigger_for, wait_until,
+  with_settings,
+}
+import ./spans { Span }
+
+with scenarios
+
+const window_start = 1000
+const fault_time = 3000
+const window_end = 3300
+
+// `alive_at` is when it was last seen running.
+data Logger {
+  name: Text,
+  process: HostProcess,
+  typed_at: List<Moment> = [],
+  alive_at: Int = fault_time,
+}
+
+// Each line's text is its position.
+fn Logger.type_line(edit self) {
+  @process.type_text("{@typed_at.size}\n")
+  @typed_at.push(Clock.now())
+}
+
+fn Logger.has_ended(self) -> Bool { @process.exit_code() is not none }
+
+// Runs `scene` once the trigger is raised, and before either logger has seen it.
+fn with_two_loggers(scene: fn(edit List<Logger>)) {
+  with_settings("--before 2s --after 300ms --max-length 2800ms --grace 1s", () => {
+    var loggers = List<Logger>()
+    for name in ["heat", "volts"] { loggers.push(Logger { name, process: start_logger(name) }) }
+
+    wait_until(2500)
+    for edit logger in loggers { logger.type_line() }
+    wait_until(fault_time)
+    for logger in loggers { logger.process.signal(:stop) }
+    trigger_for(fault_time)
+    for logger in loggers { logger.process.signal(:cont) }
+    scene(edit loggers)
+  })
+}
+
+// Types the other lines, and notes how long each logger lives.
+fn go_through_incident(edit loggers: List<Logger>) {
+  for time in fault_time + 20..=3600 by 20 {
+    wait_until(time)
+    for edit logger in loggers {
+      if not logger.has_ended() { logger.alive_at = time }
+      if time is 3120 | 3280 { logger.type_line() }
+    }
+  }
+}
+
+fn only_incident() -> Sealed {
+  incidents = sealed()
+  expect incidents.map(one => one.summary.triggers.map(fault => fault.at)) == [[ms(fault_time)]]
+  expect names_in("triggers") == []
+  incidents[0]
+}
+
+// Returns the incident, and the spans of each logger's pieces.
+fn finish(loggers: [Logger]) -> (Sealed, List<List<Span>>) {
+  wait_until(4200)
+  saved = loggers.map(logger => saved_spans(logger.name))
+
+  // Whoever is left has sealed it by now, since the dead get no grace period.
+  if loggers.all(logger => logger.has_ended()) { expect run_command("seal b").exit_code == 0 }
+  (only_incident(), saved)
+}
+
+fn Sealed.holes_of(self, logger: Logger) -> List<(Text, Int, Int)> {
+  @holes.filter(hole => hole.0.starts_with(logger.name))
+}
+
+// Checks that the logger has the lines in these spans, and that the rest of the window is holes.
+fn Sealed.expect_history(self, logger: Logger, kept: [Span], cause: Str) {
+  var holes = List<(Text, Int, Int)>(), next = ms(window_start)
+  for span in kept + [Span { from: ms(window_end), to: ms(window_end) }] {
+    hole_end = min(span.from, ms(window_end))
+    if next < hole_end {
+      holes.push(("{logger.name} {cause}", rounded_ms(next), rounded_ms(hole_end)))
+    }
+
+    next = span.to
+  }
+
+  var lines = List<Text>()
+  for i, at in logger.typed_at {
+    if kept.any(span => span.from <= at < span.to) { lines.push("{logger.name} {i}") }
+  }
+
+  expect @samples.filter(sample => sample.starts_with(logger.name)) == lines
+  expect @holes_of(logger) == holes
+}
+
+fn Sealed.expect_whole_history(self, logger: Logger) {
+  @expect_history(logger, [Span { from: ms(window_start), to: ms(window_end) }], "")
+}
+
+test "errors cost no history, unless a logger's own input fails" {
+  set_time_limit(120s)
+  with_two_loggers((edit loggers) => {
+    simulate(
+      except: [:crash, :power_loss, :slow, :clock_jump],
+      () => go_through_incident(edit loggers),
+    )
+    (incident, _) = finish(loggers)
+    for logger in loggers {
+      if not logger.has_ended() {
+        incident.expect_whole_history(logger)
+        continue
+      }
+
+      // It hands over all that it had read, unless a second fault stops that too.
+      has_handed_over = logger.process.stderr().contains("moment: \"standard input\"")
+      expect has_handed_over or Sim.fault_count() > 1
+      expect incident.holes_of(logger).all(hole => hole.0 == "{logger.name} dead")
+      if has_handed_over {
+        end = incident.holes_of(logger).first()?.1 else window_end
+        expect min(logger.alive_at, window_end) <= end <= logger.alive_at + 20
+        incident.expect_history(logger, [Span { from: ms(window_start), to: ms(end) }], "dead")
+      }
+    }
+  })
+}
+
+test "a kill or a power cut costs the dead their last round, and the living nothing" {
+  set_time_limit(120s)
+  with_two_loggers((edit loggers) => {
+    simulate(only: [:crash, :power_loss], () => go_through_incident(edit loggers))
+    (incident, saved) = finish(loggers)
+    for i, logger in loggers {
+      if not logger.has_ended() {
+        incident.expect_whole_history(logger)
+        continue
+      }
+
+      incident.expect_history(logger, saved[i], "dead")
+
+      // It saves the past at once, and then every 250 ms plus the time that a round takes.
+      if logger.alive_at > fault_time {
+        safe_until = max(fault_time, logger.alive_at - 270)
+        expect incident.holes_of(logger).all(((_, from, _)) => from >= safe_until)
+      }
+    }
+  })
+}
