@@ -34,10 +34,12 @@ fn Logger.type_line(edit self) {
 fn Logger.has_ended(self) -> Bool { @process.exit_code() is not none }
 
 // Runs `scene` once the trigger is raised, and before either logger has seen it.
-fn with_two_loggers(scene: fn(edit List<Logger>)) {
+fn with_two_loggers(options: Str = "", scene: fn(edit List<Logger>)) {
   with_settings("--before 2s --after 300ms --max-length 2800ms --grace 1s", () => {
     var loggers = List<Logger>()
-    for name in ["heat", "volts"] { loggers.push(Logger { name, process: start_logger(name) }) }
+    for name in ["heat", "volts"] {
+      loggers.push(Logger { name, process: start_logger("{name} {options}") })
+    }
 
     wait_until(2500)
     for edit logger in loggers { logger.type_line() }
@@ -152,5 +154,46 @@ test "a kill or a power cut costs the dead their last round, and the living noth
         expect incident.holes_of(logger).all(((_, from, _)) => from >= safe_until)
       }
     }
+  })
+}
+
+test "wherever one logger freezes, the other loses nothing, and a sealed incident stays as it is" {
+  set_time_limit(120s)
+  with_two_loggers("--history 2500ms", (edit loggers) => {
+    victim = each(0, 1)
+    frozen = copy loggers[victim]
+
+    // It freezes after this many milliseconds in which either logger did file work.
+    freeze_after = each(1..=60)
+    var worked = 0
+    for time in fault_time + 4..=3600 {
+      operations = sim.file_operations()
+      wait_until(time)
+      if time is 3120 | 3280 {
+        for edit logger in loggers { logger.type_line() }
+      }
+
+      if sim.file_operations() == operations { continue }
+      worked += 1
+      if worked == freeze_after { frozen.process.signal(:stop) }
+    }
+
+    expect worked < 60  // So no step was left out.
+    if worked < freeze_after { return }
+
+    // It's sealed after the grace period, unless the frozen logger has the right to seal.
+    saved = saved_spans(frozen.name)
+    wait_until(4900)
+    seen = sealed()
+    if (saved.last()?.to else ms(0)) < ms(3500) { expect seen.size == 1 }
+
+    // By now, the other logger has forgotten whatever it didn't save.
+    wait_until(6000)
+    frozen.process.signal(each(:cont, :kill))
+    wait_until(6600)
+    incident = only_incident()
+    expect seen.all(one => one == incident)
+    incident.expect_whole_history(loggers[1 - victim])
+    incident.expect_history(loggers[victim], saved, "late")
   })
 }
