@@ -33,6 +33,13 @@ pub fn sync(bench: Bench) { io.sync(bench.folder(:incidents)) }
 
 // Seals an incident with these files, and returns its name.
 pub fn Turn.seal(self, bench: Bench, files: [File]) -> Text {
+  // Nobody sees half of one: every file is written, and then synced, before the folder is renamed.
+  claim before io.rename_new(_, _, _) {
+    io.sync_tree returned _ and every file in files { io.save(_, file.contents, _) returned _ }
+  }
+
+  claim before io.save(_, _, _) { not io.sync_tree called and not io.rename_new called }
+
   folder = bench.entry(:incidents, draft)
   io.remove_tree(folder, durable: false)
   io.make_folders(folder, durable: false)
@@ -51,6 +58,16 @@ pub fn Turn.seal(self, bench: Bench, files: [File]) -> Text {
 
 // Finishes sealing the committed incident, and returns its name. It's safe to repeat.
 pub fn Turn.publish(self, bench: Bench) -> Text {
+  // A trigger is removed only if the durable incident lists it, and before that is published.
+  claim before triggers.remove(_, ids) {
+    io.sync returned _
+      and last read_summary(_, name) returned summary
+      and name == committed
+      and ids == summary.triggers.map(fault => copy fault.id)
+  }
+
+  claim before io.rename_new(_, _, _) { triggers.remove returned _ }
+
   folder = bench.entry(:incidents, committed)
   sync(bench)  // The last sealer may have died before its rename was durable.
   summary = read_summary(bench, committed)

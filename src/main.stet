@@ -2,6 +2,7 @@
 import cli
 import io
 import sockets
+import ./archive
 import ./bench
 import ./logger
 import ./policy { Policy }
@@ -11,8 +12,11 @@ import ./simulator
 import ./status
 import ./triggers
 
-// A saved piece is removed only by the function that's proved to keep what's wanted.
+// Pieces and triggers are removed only by the functions whose claims say when they may be.
 claim never uses roster.discard except [sealer.tidy]
+claim never uses triggers.remove except [archive.Turn.publish]
+claim never uses io.remove except [roster.discard, triggers.remove]
+claim never uses io.remove_tree except [archive.Turn.seal]
 
 // Saves every logger's recent history when any of them sees a fault.
 type Command =

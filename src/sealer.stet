@@ -9,7 +9,7 @@ import ./pieces { Cause, Contribution }
 import ./policy { Policy }
 import ./report
 import ./roster
-import ./spans { Span, share_a_moment }
+import ./spans { Span, is_in_any, share_a_moment }
 import ./triggers
 
 const poll_interval = 100ms
@@ -24,6 +24,23 @@ pub fn Sealer.new() -> Sealer { Sealer {} }
 
 data Attendance { logger: Text, is_running: Bool, has_answered: Bool }
 data Due { incident: Incident, attendance: List<Attendance> }
+
+fn attend(
+  logger: Str,
+  is_running: Bool,
+  saved: [Span],
+  incident: Incident,
+  policy: Policy,
+) -> Attendance {
+  claim result.logger == logger and result.is_running == is_running
+
+  // A logger has answered once its pieces leave out no moment until the incident closes.
+  claim result.has_answered == every t: Moment {
+    if incident.window.from <= t < incident.closes_at(policy) { is_in_any(t, saved) }
+  }
+
+  Attendance { logger, is_running, has_answered: incident.wanted(policy).is_covered_by(saved) }
+}
 
 fn may_seal(attendance: [Attendance], is_overdue: Bool) -> Bool {
   // A running logger gets its whole grace period, and nobody holds an incident open for longer.
@@ -57,6 +74,13 @@ fn open_incidents(bench: Bench) -> List<Incident> {
 }
 
 fn Sealer.find_due(edit self, bench: Bench) -> List<Due> {
+  // An incident is due only once it has closed.
+  claim if succeeds {
+    any Clock.now returned now {
+      every due in result { due.incident.closes_at(bench.policy) <= now }
+    }
+  }
+
   // The time comes first, so that every trigger raised before it is counted.
   now = Clock.now()
   closed = open_incidents(bench).filter(incident => incident.closes_at(bench.policy) <= now)
@@ -68,9 +92,8 @@ fn Sealer.find_due(edit self, bench: Bench) -> List<Due> {
   loggers = roster.names(bench)
     .map(name => (copy name, roster.is_running(bench, name), roster.saved_spans(bench, name)))
   closed.filter_map(incident => {
-    wanted = incident.wanted(bench.policy)
     attendance = loggers.map(((logger, is_running, saved)) => {
-      Attendance { logger, is_running, has_answered: wanted.is_covered_by(saved) }
+      attend(logger, is_running, saved, incident, bench.policy)
     })
 
     waited = clock.since(@waiting_since.get_or_insert(incident.window, Clock.monotonic()))
