@@ -39,6 +39,7 @@ pub fn Turn.seal(self, bench: Bench, files: [File]) -> Text {
   }
 
   claim before io.save(_, _, _) { not io.sync_tree called and not io.rename_new called }
+  claim before io.rename_new(_, _, _) { triggers.sync returned _ }
 
   folder = bench.entry(:incidents, draft)
   io.remove_tree(folder, durable: false)

@@ -1,4 +1,5 @@
 // The rules, under kills, power cuts, bad disks, frozen processes and races.
+import io
 import sim
 import tasks
 import server/scenarios { main_host, move_clock, power_loss, run_command, wait }
@@ -133,6 +134,25 @@ test "a frozen logger gets its grace period, and then can't change the incident"
     heat.signal(:cont)
     wait(5s)
     expect sealed() == incidents
+  })
+}
+
+test "time that somebody spends sealing doesn't use up a logger's grace period" {
+  with_bench(() => {
+    _ = start_logger("volts")
+    heat = start_logger("heat")
+    trigger_at(5000)
+    wait_until(7000)
+    heat.signal(:stop)
+    main_host().run_function(() => {
+      _turn = io.lock("b/incidents/") catch e { panic("{e}") }
+      _ = tasks.sleep(3600ms)
+    })
+
+    wait_until(11_900)
+    expect sealed() == []
+    wait_until(13_000)
+    expect sealed().size == 1
   })
 }
 

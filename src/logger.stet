@@ -144,6 +144,10 @@ fn Logger.attempt(edit self, job: Job, now: Moment) {
 }
 
 fn Logger.perform(edit self, job: Job, now: Moment) {
+  claim before Logger.contribute(_, requests) {
+    Logger.write_off_set_backs returned _ and every request in requests { request.to <= now }
+  }
+
   match job {
     :raise => @raise_alarms()
     :pick_up => triggers.pick_up(@bench)
@@ -211,6 +215,8 @@ fn Logger.contribute(self, requests: [Span]) {
 // A logger may be ending because of a fault that nobody has reported yet. So it also leaves behind
 // as much as a new trigger would ask for.
 fn Logger.hand_over_last(self) {
+  claim before Logger.contribute(_, _) { Logger.write_off_set_backs returned _ }
+
   Recent.finish()
   @raise_alarms()
   @write_off_set_backs()
