@@ -10,6 +10,8 @@
 - **What's a sample's time?** It's when its logger read the line, by the machine's clock. Lines that
   waited in the pipe through a stall come just after its hole, and a delay of under half a second
   isn't shown at all.
+- **Which account counts when the clock is set back, and the same time comes twice?** The first that
+  was handed over. Lines from the second pass through that time are left out, and no hole shows it.
 
 ## Rules that must always hold
 1. Every trigger belongs to exactly one incident, which spans all the time that it asked for.
@@ -17,6 +19,7 @@
 3. No sample appears twice in an incident, and none that a logger handed over is left out.
 4. A sealed incident never changes, and nobody sees half of one.
 5. Time that a logger can't account for is shown as missing, with the exact span, and no other is.
+   So no sample lies in a hole of its own logger.
 6. A dead or late logger doesn't cost the others their history.
 
 ## Other rules
@@ -32,12 +35,14 @@
   its folder in loggers/. An incident on a bench that has had no loggers lists none, and no holes.
 - A logger whose input ends, or that gets SIGINT, SIGTERM or SIGHUP, first hands over what the open
   incidents want and its last `--before` of history. If its input ended, it then acts as `seal` does.
-- A logger that can't write says so once, goes on listening, and tries again.
+- A logger that can't write says so once, goes on listening, and tries again. But it tries its last
+  hand-over only once, and what that leaves unsaved is shown as `dead`.
 - A process that's frozen in the middle of sealing holds up all sealing until it resumes or dies. The
   loggers go on saving meanwhile.
-- If the clock is set back into time that a logger has already handed over, the first account stands,
-  and the lines of the second pass are left out with no hole. What the open incidents wanted and it
-  hadn't saved yet is a hole, even once that time comes round again.
+- If the clock is set back, what the open incidents wanted and a logger hadn't saved yet stays a hole,
+  even once that time comes round again.
+- A saved piece is removed once no open incident wants it and a new fault wouldn't reach it. So a
+  trigger about the past may find that a dead logger's pieces are gone.
 - An incident is named for its first fault's time, with `_2` and so on if that's taken. Nothing ever
   removes one. To do that by hand, make it writable first.
 - In the timeline, a backslash, a control character or a byte that isn't UTF-8 is written as `\xNN`.

@@ -51,27 +51,69 @@ Every span includes its start and not its end.
 | `expired` | had already forgotten this |
 | `stalled` | didn't look at its input for over half a second |
 | `clock_changed` | dropped its history, because the clock was set back |
-| `damaged` | left a file that can't be decoded |
+| `damaged` | left a file that can't be decoded, or that has a sample outside its own span |
 
 Sealing is done in memory. A full minute of three loggers at 10,000 lines a second each took about
 400 MB, and had no holes.
 
 ## What's proved
 
-These hold for every input to the functions that work out an incident:
+These hold for every input to the functions named. Each says where its proof stops.
 
-- Grouping puts each trigger in exactly one incident, whose window runs from before its first fault
-  to after its last, and is never longer than the limit.
+**Triggers** (`incidents.group`)
+- Each trigger is in exactly one incident, which spans all the time that it asked for, runs from
+  before its first fault to after its last, and is never longer than the limit.
 - A new incident begins only if its first trigger doesn't overlap the one before, or would make that
   too long. A fault that happens after an incident closes couldn't have widened it, short of the
   clock's very end in 18,000 years.
-- The merged timeline is in order of time, has no sample twice, and has exactly the samples in the
-  window that the loggers' pieces hold.
-- A moment of the window is among a logger's holes exactly if none of its pieces recorded it.
+- Finding the trigger files is only tested.
+
+**What a logger hands over** (`History`, `Logger.contribute`)
+- Its pieces cover exactly the requested time that has passed and isn't saved yet. A round that
+  succeeds has saved every one of them.
+- A recorded piece has exactly the lines that were added to the history in its span, in order, and a
+  line that's recent enough to be kept is never written off as lost.
+- A piece is lost only for time before the history began, time that has rolled away, or a gap of
+  over half a second between two looks at the clock, and it gives that cause.
+- A piece comes back from its file's bytes unchanged, and one that has a sample outside its span is
+  read as `damaged`.
+- The history begins again when the clock is set back by over half a second, so these say nothing of
+  the lines before that. Marking those as lost is only tested, and so are reading the input into the
+  history and asking it for the right spans.
+
+**A sealed incident's contents** (`report.build`)
+- The timeline is in order of time, has no sample twice, and has exactly the samples in the window
+  that the loggers' pieces hold.
+- A moment of the window is among a logger's holes exactly if none of its pieces recorded it. The
+  holes are in order, none is empty or overlaps another, and two touch only if their causes differ.
+- A hole's cause is the one given by the last piece that calls that time lost. If none does, it's
+  the cause that the sealer passed in.
+- No sample lies in a hole of its own logger. That needs the loggers' names to differ, which is
+  checked at run time for each incident.
+- The three files are written from that timeline and those holes, and the summary counts them
+  correctly. Turning them into text is only tested, and so are loading the right pieces and choosing
+  between `dead` and `late`.
+
+**Sealing and tidying** (`sealer`, `archive`)
+- An incident is due only once it has closed. A logger counts as having answered exactly if the spans
+  listed for it leave out no moment until then. Given who is running and who has answered, sealing
+  may go ahead exactly if no running logger has yet to answer, or the grace period is over.
+- Every file's contents are written, and then a sync of the folder succeeds, before the rename that
+  commits an incident. Only the triggers that its summary lists are removed, and that comes before
+  it's published. This is the order of the calls, and not which paths they get or what a crash leaves.
+- Only tidying removes a piece. It never removes one with a moment that a waiting trigger asked for,
+  nor one that a fault from now on would ask for, unless the piece is dated in the future. That's
+  about the triggers that it has just listed, so one about the past can still come too late.
 
 ## What's only tested
 
-Everything else: the rolling history and the pieces that it gives, the causes of holes, when to seal,
-the text of the files, and all the work on disk. That includes that a sealed incident never changes,
-and that no trigger is lost or sealed twice in a crash. src/faults.tests tries those under simulated
-kills, power cuts, disk errors and races, and test/bench.py runs real processes and signals.
+Everything else, which includes telling who is running, timing the grace period, raising alarms, and
+what the work on disk leaves behind. So it's only tested that a sealed incident never changes, that
+no trigger is lost or sealed twice in a crash, and that a dead or late logger costs the others nothing.
+
+- src/losses.tests takes two loggers through an incident with every single disk error, kill and power
+  cut that the simulator offers, and with either one frozen at each step. A logger that's unharmed
+  must have every line and no hole, and the other must have just the holes that it didn't save.
+- src/faults.tests tries sealing under the same faults and under races, and the loggers under pauses
+  and changes of the clock.
+- test/bench.py runs real processes, signals and locks.
