@@ -113,7 +113,7 @@ no trigger is lost or sealed twice in a crash, and that a dead or late logger co
 
 - src/losses.tests takes two loggers through an incident with every single disk error, kill and power
   cut that the simulator offers, and with either one frozen at each step. A logger that's unharmed
-  must have every line and no hole, and the other must have just the holes that it didn't save.
+  must have every line and no hole, and the other's holes must be just what it didn't save.
 - src/faults.tests tries sealing under the same faults and under races, and the loggers under pauses
   and changes of the clock.
 - test/bench.py runs real processes, signals and locks.
