@@ -2,7 +2,7 @@
 import io
 import sim
 import tasks
-import server/scenarios { main_host, move_clock, power_loss, run_command, wait }
+import server/scenarios { main_host, move_clock, power_loss, run_command, set_disk_fault, wait }
 import ./scenes {
   Sealed, ms, names_in, rounded_ms, sealed, start_logger, trigger_at, trigger_for, type_at,
   wait_until, with_bench,
@@ -197,5 +197,31 @@ test "lines that are dropped when the clock is set back during an incident leave
     wait_until(8400)
     expect sealed()[0].samples == ["volts saved", "volts new clock"]
     expect sealed()[0].holes is [("volts clock_changed", from, 5400)] and 5250 <= from <= 5270
+  })
+}
+
+// The loggers' rounds are out of step, so one of them is the first to find that there's room.
+fn fill_disk_during_incident(from: Int, to: Int) -> Sealed {
+  volts = start_logger("volts")
+  heat = start_logger("heat")
+  trigger_at(5000)
+  wait_until(from)
+  set_disk_fault(:full)
+  heat.signal(:stop)
+  wait(400ms)
+  heat.signal(:cont)
+  type_at(5900, volts, "3.1")
+  type_at(5900, heat, "58")
+  wait_until(to)
+  set_disk_fault(:ok)
+  wait(600ms)
+  [incident] = sealed() else panic("there should be one incident")
+  incident
+}
+
+test "a disk that's full for longer than the grace period costs no history" {
+  with_bench(() => {
+    incident = fill_disk_during_incident(5100, 12_000)
+    expect incident.samples.sorted() == ["heat 58", "volts 3.1"] and incident.holes == []
   })
 }
