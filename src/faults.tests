@@ -2,7 +2,9 @@
 import io
 import sim
 import tasks
-import server/scenarios { main_host, move_clock, power_loss, run_command, set_disk_fault, wait }
+import server/scenarios {
+  DiskFault, main_host, move_clock, power_loss, run_command, set_disk_fault, wait,
+}
 import ./scenes {
   Sealed, ms, names_in, rounded_ms, sealed, start_logger, trigger_at, trigger_for, type_at,
   wait_until, with_bench,
@@ -200,28 +202,37 @@ test "lines that are dropped when the clock is set back during an incident leave
   })
 }
 
-// The loggers' rounds are out of step, so one of them is the first to find that there's room.
-fn fill_disk_during_incident(from: Int, to: Int) -> Sealed {
+// `lag` puts the loggers' rounds out of step, so that one is the first to find the disk working.
+fn expect_whole_history(fault: DiskFault, until: Int, lag: Duration) {
   volts = start_logger("volts")
   heat = start_logger("heat")
   trigger_at(5000)
-  wait_until(from)
-  set_disk_fault(:full)
+  wait_until(5100)
+  set_disk_fault(fault)
   heat.signal(:stop)
-  wait(400ms)
+  wait(lag)
   heat.signal(:cont)
   type_at(5900, volts, "3.1")
   type_at(5900, heat, "58")
-  wait_until(to)
+  wait_until(until)
   set_disk_fault(:ok)
-  wait(600ms)
+  wait_until(max(until, 8000) + 600)
   [incident] = sealed() else panic("there should be one incident")
-  incident
+  expect incident.samples.sorted() == ["heat 58", "volts 3.1"] and incident.holes == []
 }
 
 test "a disk that's full for longer than the grace period costs no history" {
-  with_bench(() => {
-    incident = fill_disk_during_incident(5100, 12_000)
-    expect incident.samples.sorted() == ["heat 58", "volts 3.1"] and incident.holes == []
-  })
+  with_bench(() => expect_whole_history(:full, 12_000, 400ms))
+}
+
+type OutageEnd = Int where 6000 <= it <= 20_000
+type Lag = Int where 0 <= it <= 400
+
+test "however long the disk fails, running loggers hand over all that they remember" (
+  is_full: Bool,
+  until: OutageEnd,
+  lag: Lag,
+) {
+  set_time_limit(120s)
+  with_bench(() => expect_whole_history(if is_full { :full } else { :error }, until, 1ms * lag))
 }
