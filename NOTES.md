@@ -37,6 +37,8 @@
   incidents want and its last `--before` of history. If its input ended, it then acts as `seal` does.
 - A logger that can't write says so once, goes on listening, and tries again. But it tries its last
   hand-over only once, and what that leaves unsaved is shown as `dead`.
+- A logger that can't save its own pieces gives up on nobody, since the disk may be failing them all.
+  The grace period begins again for it once it can.
 - A process that's frozen in the middle of sealing holds up all sealing until it resumes or dies. The
   loggers go on saving meanwhile.
 - If the clock is set back, what the open incidents wanted and a logger hadn't saved yet stays a hole,

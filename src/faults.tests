@@ -1,4 +1,5 @@
 // The rules, under kills, power cuts, bad disks, frozen processes and races.
+import file_details
 import io
 import sim
 import tasks
@@ -235,4 +236,18 @@ test "however long the disk fails, running loggers hand over all that they remem
 ) {
   set_time_limit(120s)
   with_bench(() => expect_whole_history(if is_full { :full } else { :error }, until, 1ms * lag))
+}
+
+test "a logger that alone can't save doesn't keep an incident open" {
+  with_bench(() => {
+    _ = start_logger("heat")
+    type_at(4000, start_logger("volts"), "3.7")
+    main_host().run_function(() => {
+      file_details.chmod("b/loggers/heat", 0o555) catch e { panic("{e}") }
+    })
+
+    trigger_at(5000)
+    wait_until(10_600)
+    expect sealed()[0].samples == ["volts 3.7"] and sealed()[0].holes == [("heat late", 3000, 6000)]
+  })
 }

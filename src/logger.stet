@@ -152,6 +152,8 @@ fn Logger.perform(edit self, job: Job, now: Moment) {
     :raise => @raise_alarms()
     :pick_up => triggers.pick_up(@bench)
     :contribute => {
+      // The loggers share a disk, so if this one couldn't save, the others may not have either.
+      if @failing.has(:contribute) { @sealer.restart_grace() }
       @write_off_set_backs()
 
       // An alarm since the round began isn't raised yet, so the incident mustn't close without it.

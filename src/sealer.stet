@@ -22,6 +22,9 @@ pub type Sealer {
 
 pub fn Sealer.new() -> Sealer { Sealer {} }
 
+// Call this after a time in which a logger may have been unable to contribute.
+pub fn Sealer.restart_grace(edit self) { @waiting_since.clear() }
+
 data Attendance { logger: Text, is_running: Bool, has_answered: Bool }
 data Due { incident: Incident, attendance: List<Attendance> }
 
@@ -56,7 +59,7 @@ pub fn Sealer.seal_due(edit self, bench: Bench) {
   if @find_due(bench).is_empty() and not archive.has_unpublished(bench) { return }
   turn = archive.take_turn(bench) else {
     // A logger can't contribute while it seals, so that time mustn't count against it.
-    @waiting_since.clear()
+    @restart_grace()
     return
   }
 
