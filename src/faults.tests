@@ -4,7 +4,7 @@ import io
 import sim
 import tasks
 import server/scenarios {
-  DiskFault, main_host, move_clock, power_loss, run_command, set_disk_fault, wait,
+  DiskFault, main_host, move_clock, power_loss, remove_file, run_command, set_disk_fault, wait,
 }
 import ./scenes {
   Sealed, ms, names_in, rounded_ms, sealed, start_logger, trigger_at, trigger_for, type_at,
@@ -15,6 +15,14 @@ with scenarios
 
 fn fault_times(incidents: [Sealed]) -> List<List<Moment>> {
   incidents.map(incident => incident.summary.triggers.map(fault => fault.at))
+}
+
+// Keeps the right to seal for that long, as a slow sealer would.
+fn hold_up_sealing(time: Duration) {
+  main_host().run_function(() => {
+    _turn = io.lock("b/incidents/") catch e { panic("{e}") }
+    _ = tasks.sleep(time)
+  })
 }
 
 // Leaves two closed incidents for somebody to seal. Two triggers aren't picked up yet.
@@ -147,11 +155,7 @@ test "time that somebody spends sealing doesn't use up a logger's grace period" 
     trigger_at(5000)
     wait_until(7000)
     heat.signal(:stop)
-    main_host().run_function(() => {
-      _turn = io.lock("b/incidents/") catch e { panic("{e}") }
-      _ = tasks.sleep(3600ms)
-    })
-
+    hold_up_sealing(3600ms)
     wait_until(11_900)
     expect sealed() == []
     wait_until(13_000)
@@ -249,5 +253,34 @@ test "a logger that alone can't save doesn't keep an incident open" {
     trigger_at(5000)
     wait_until(10_600)
     expect sealed()[0].samples == ["volts 3.7"] and sealed()[0].holes == [("heat late", 3000, 6000)]
+  })
+}
+
+// A process that's tidying removes the pieces that no trigger wanted when it looked. So a trigger
+// about the past can find them at first, and lose them at any point of its sealing.
+test "a running logger gets to save again what's tidied away during a sealing" {
+  set_time_limit(120s)
+  with_bench(() => {
+    volts = start_logger("volts")
+    type_at(4000, volts, "3.7")
+    trigger_at(5000)
+    wait_until(7900)
+    hold_up_sealing(500ms)
+    volts.signal(:stop)
+    [first_piece, ..] = names_in("loggers/volts") else panic("it has answered")
+
+    operation = each(1..=200)
+    (outcome, removed) = sim.pause_at_file_operation(
+      operation,
+      1m,
+      () => run_command("seal b"),
+      _ => {
+        remove_file("b/loggers/volts/{first_piece}")
+        volts.signal(:cont)
+      },
+    )
+    if operation == 200 { expect removed is none }  // So no operation was left out.
+    expect outcome.exit_code == 0
+    expect sealed().map(one => (copy one.samples, copy one.holes)) == [(["volts 3.7"], [])]
   })
 }
