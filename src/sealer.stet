@@ -26,7 +26,7 @@ pub fn Sealer.new() -> Sealer { Sealer {} }
 pub fn Sealer.restart_grace(edit self) { @waiting_since.clear() }
 
 data Attendance { logger: Text, is_running: Bool, has_answered: Bool }
-data Due { incident: Incident, attendance: List<Attendance> }
+data Due { incident: Incident, attendance: List<Attendance>, is_overdue: Bool }
 
 fn attend(
   logger: Str,
@@ -100,15 +100,25 @@ fn Sealer.find_due(edit self, bench: Bench) -> List<Due> {
     })
 
     waited = clock.since(@waiting_since.get_or_insert(incident.window, Clock.monotonic()))
-    if may_seal(attendance, waited >= bench.policy.grace) {
-      Due { incident, attendance }
-    } else {
-      none
-    }
+    is_overdue = waited >= bench.policy.grace
+    if may_seal(attendance, is_overdue) { Due { incident, attendance, is_overdue } } else { none }
   })
 }
 
+spec fn accounts_for(window: Span, given: Contribution) -> Bool {
+  every t: Moment {
+    if window.from <= t < window.to {
+      any piece in given.pieces { piece.span.from <= t < piece.span.to }
+    }
+  }
+}
+
 fn seal(turn: Turn, bench: Bench, due: Due) {
+  // Until the grace period is over, no time is written off because a logger is late.
+  claim before report.build(sealed, _, given) {
+    due.is_overdue or every one in given { one.absence != :late or accounts_for(sealed, one) }
+  }
+
   window = due.incident.window
   faults = due.incident.triggers.map(trigger => {
     report.Fault { id: trigger.id, at: trigger.at, reason: triggers.reason(bench, trigger) }
