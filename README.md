@@ -98,12 +98,15 @@ These hold for every input to the functions named. Each says where its proof sto
 - An incident is due only once it has closed. A logger counts as having answered exactly if the spans
   listed for it leave out no moment until then. Given who is running and who has answered, sealing
   may go ahead exactly if no running logger has yet to answer, or the grace period is over.
+- Unless the grace period was found to be over, an incident is built only from pieces that leave out
+  none of its window for a logger that was found running.
 - Every file's contents are written, and then a sync of the folder succeeds, before the rename that
   commits an incident. Only the triggers that its summary lists are removed, and that comes before
   it's published. This is the order of the calls, and not which paths they get or what a crash leaves.
 - Only tidying removes a piece. It never removes one with a moment that a waiting trigger asked for,
   nor one that a fault from now on would ask for, unless the piece is dated in the future. That's
-  about the triggers that it has just listed, so one about the past can still come too late.
+  about the triggers that it has just listed, so one about the past can still come too late. A logger
+  that's running then saves those pieces again, which is only tested.
 
 ## What's only tested
 

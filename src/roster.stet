@@ -79,9 +79,13 @@ pub fn load(bench: Bench, logger: Str, window: Span) -> List<Piece> {
   saved_spans(bench, logger)
     .filter(span => span.overlaps(window))
     .sorted_by(span => span.from)
-    .map(span => {
+    .filter_map(span => {
       _ = tasks.yield_now()  // The sealer is a logger too, and has to go on listening.
-      pieces.decode(span, io.read(piece_path(bench, logger, span)))
+      saved = io.read(piece_path(bench, logger, span)) catch io.Error { reason: :missing, .. } {
+        return none  // It was tidied away after the listing.
+      }
+
+      some(pieces.decode(span, saved))
     })
 }
 

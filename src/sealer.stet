@@ -113,6 +113,12 @@ spec fn accounts_for(window: Span, given: Contribution) -> Bool {
   }
 }
 
+fn is_awaited(given: Contribution, window: Span) -> Bool {
+  claim result == (given.absence == :late and not accounts_for(window, given))
+
+  given.absence is :late and not window.is_covered_by(given.pieces.map(piece => piece.span))
+}
+
 fn seal(turn: Turn, bench: Bench, due: Due) {
   // Until the grace period is over, no time is written off because a logger is late.
   claim before report.build(sealed, _, given) {
@@ -129,6 +135,10 @@ fn seal(turn: Turn, bench: Bench, due: Due) {
     pieces: roster.load(bench, one.logger, window),
     absence: if one.is_running { Cause.late } else { Cause.dead },
   })
+
+  // A process that began tidying before the trigger came may have removed pieces since they were
+  // listed. Their logger will save them again.
+  if not due.is_overdue and contributions.any(one => is_awaited(one, window)) { return }
 
   // On another thread, so that this logger goes on listening through a long merge.
   files = cores.compute(() => Frozen.of(report.build(window, faults, contributions)))
