@@ -284,3 +284,30 @@ test "a running logger gets to save again what's tidied away during a sealing" {
     expect sealed().map(one => (copy one.samples, copy one.holes)) == [(["volts 3.7"], [])]
   })
 }
+
+// One logger is frozen while it waits for the other, which then seals the incident itself. So the
+// first never sees that incident end. Later, it's the first to see a trigger about the past.
+fn expect_grace_for_second_trigger(fault: Int, late_by: Duration) {
+  volts = start_logger("volts")
+  heat = start_logger("heat")
+  type_at(5000, heat, "41")
+  trigger_at(5000)
+  wait_until(7500)
+  heat.signal(:stop)
+  wait_until(8500)
+  volts.signal(:stop)
+  heat.signal(:cont)
+  wait_until(15_000)
+  heat.signal(:stop)
+  trigger_for(fault)
+  volts.signal(:cont)
+  wait(late_by)
+  heat.signal(:cont)
+  wait(600ms)
+  expect sealed().map(one => (copy one.samples, copy one.holes))
+    == [(["heat 41"], []), (["heat 41"], [])]
+}
+
+test "a second trigger for the same moment gets a grace period of its own" {
+  with_bench(() => expect_grace_for_second_trigger(5000, 100ms))
+}
