@@ -311,3 +311,9 @@ fn expect_grace_for_second_trigger(fault: Int, late_by: Duration) {
 test "a second trigger for the same moment gets a grace period of its own" {
   with_bench(() => expect_grace_for_second_trigger(5000, 100ms))
 }
+
+test "whatever was waited for before, a logger has the whole grace period for a new incident" {
+  with_bench(() => {
+    expect_grace_for_second_trigger(each(4100, 4999, 5000, 5001, 7000), each(10ms, 1s, 1950ms))
+  })
+}
