@@ -314,6 +314,6 @@ test "a second trigger for the same moment gets a grace period of its own" {
 
 test "whatever was waited for before, a logger has the whole grace period for a new incident" {
   with_bench(() => {
-    expect_grace_for_second_trigger(each(4100, 4999, 5000, 5001, 7000), each(10ms, 1s, 1950ms))
+    expect_grace_for_second_trigger(each(4100, 4999, 5000, 5001, 5900), each(10ms, 1s, 1950ms))
   })
 }

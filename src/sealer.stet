@@ -17,7 +17,15 @@ const poll_interval = 100ms
 pub type Sealer {
   // When this process first saw each closed incident. The grace period runs from then, and not from
   // the incident's own times, so that loggers get all of it for a trigger about the past too.
-  waiting_since: Map<Span, MonotonicTime> = Map(),
+  waiting_since: Map<Request, MonotonicTime> = Map(),
+}
+
+// What the grace period is for. A later incident can have the same window, but not the same
+// trigger.
+data Request { window: Span, first_trigger: Trigger? }
+
+fn request_of(incident: Incident) -> Request {
+  Request { window: incident.window, first_trigger: incident.triggers.first() }
 }
 
 pub fn Sealer.new() -> Sealer { Sealer {} }
@@ -87,8 +95,8 @@ fn Sealer.find_due(edit self, bench: Bench) -> List<Due> {
   // The time comes first, so that every trigger raised before it is counted.
   now = Clock.now()
   closed = open_incidents(bench).filter(incident => incident.closes_at(bench.policy) <= now)
-  windows = Set.of(closed.map(incident => incident.window))
-  @waiting_since.retain((window, _) => windows.has(window))
+  requests = Set.of(closed.map(request_of))
+  @waiting_since.retain((request, _) => requests.has(request))
   if closed.is_empty() { return [] }
 
   // A logger saves before it exits, so ask whether it's running before looking at what it saved.
@@ -99,7 +107,7 @@ fn Sealer.find_due(edit self, bench: Bench) -> List<Due> {
       attend(logger, is_running, saved, incident, bench.policy)
     })
 
-    waited = clock.since(@waiting_since.get_or_insert(incident.window, Clock.monotonic()))
+    waited = clock.since(@waiting_since.get_or_insert(request_of(incident), Clock.monotonic()))
     is_overdue = waited >= bench.policy.grace
     if may_seal(attendance, is_overdue) { Due { incident, attendance, is_overdue } } else { none }
   })
