@@ -317,3 +317,35 @@ test "whatever was waited for before, a logger has the whole grace period for a 
     expect_grace_for_second_trigger(each(4100, 4999, 5000, 5001, 5900), each(10ms, 1s, 1950ms))
   })
 }
+
+// The alarm is noticed 5 ms before the second incident closes, and is slow to be raised. The first
+// incident is due, which brings a sealer along.
+test "an alarm that's noticed before an incident closes widens it, wherever a sealer has got to" {
+  set_time_limit(120s)
+  with_bench(() => {
+    volts = start_logger("volts --trigger-on LOW")
+    for time in [5000, 7000] { trigger_at(time) }
+    trigger_for(8500)
+    wait_until(7900)
+    hold_up_sealing(ms(11_495) - Clock.now())
+    volts.type_text("LOW\n")
+    wait(1ms)
+    volts.signal(:stop)
+    expect names_in("triggers").any(name => name.starts_with(".new.volts"))
+    wait_until(11_510)
+
+    operation = each(1..=300)
+    _ = sim.pause_at_file_operation(
+      operation,
+      1m,
+      () => run_command("seal b"),
+      _ => {
+        if operation == 300 { expect sealed().size == 1 }  // So no step of that one was left out.
+        volts.signal(:cont)
+        wait(50ms)
+      },
+    )
+    wait(5s)
+    expect sealed().map(one => one.summary.triggers.size) == [2, 2]
+  })
+}
