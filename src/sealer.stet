@@ -92,6 +92,15 @@ fn Sealer.find_due(edit self, bench: Bench) -> List<Due> {
     }
   }
 
+  // A logger raises its alarms before it answers or exits. So none is left out, since what's due
+  // comes from a listing of the triggers that follows every look at a logger.
+  claim if succeeds {
+    (after roster.is_running(_, _) returned _ { open_incidents returned _ })
+      and (after roster.saved_spans(_, _) returned _ { open_incidents returned _ })
+      and last open_incidents returned open
+      and every due in result { open.has(due.incident) }
+  }
+
   // The time comes first, so that every trigger raised before it is counted.
   now = Clock.now()
   closed = open_incidents(bench).filter(incident => incident.closes_at(bench.policy) <= now)
