@@ -98,6 +98,8 @@ These hold for every input to the functions named. Each says where its proof sto
 - An incident is due only once it has closed. A logger counts as having answered exactly if the spans
   listed for it leave out no moment until then. Given who is running and who has answered, sealing
   may go ahead exactly if no running logger has yet to answer, or the grace period is over.
+- The triggers of a due incident come from a listing made after every look at the loggers. That a
+  logger raises its alarms before it answers is only tested.
 - Unless the grace period was found to be over, an incident is built only from pieces that leave out
   none of its window for a logger that was found running.
 - Every file's contents are written, and then a sync of the folder succeeds, before the rename that

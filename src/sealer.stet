@@ -103,14 +103,17 @@ fn Sealer.find_due(edit self, bench: Bench) -> List<Due> {
 
   // The time comes first, so that every trigger raised before it is counted.
   now = Clock.now()
-  closed = open_incidents(bench).filter(incident => incident.closes_at(bench.policy) <= now)
-  requests = Set.of(closed.map(request_of))
-  @waiting_since.retain((request, _) => requests.has(request))
-  if closed.is_empty() { return [] }
+  if not open_incidents(bench).any(incident => incident.closes_at(bench.policy) <= now) {
+    @waiting_since.clear()
+    return []
+  }
 
   // A logger saves before it exits, so ask whether it's running before looking at what it saved.
   loggers = roster.names(bench)
     .map(name => (copy name, roster.is_running(bench, name), roster.saved_spans(bench, name)))
+  closed = open_incidents(bench).filter(incident => incident.closes_at(bench.policy) <= now)
+  requests = Set.of(closed.map(request_of))
+  @waiting_since.retain((request, _) => requests.has(request))
   closed.filter_map(incident => {
     attendance = loggers.map(((logger, is_running, saved)) => {
       attend(logger, is_running, saved, incident, bench.policy)
