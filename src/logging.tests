@@ -2,7 +2,7 @@
 import bytes
 import server/scenarios { CommandResult, read_file_bytes, run_command, set_disk_fault, wait }
 import ./pieces { Piece }
-import ./scenes { ms, names_in, start_logger, trigger_at, wait_until, with_bench }
+import ./scenes { ms, names_in, sealed, start_logger, trigger_at, wait_until, with_bench }
 
 with scenarios
 
@@ -81,5 +81,22 @@ test "a full disk is reported once, and the pieces are saved when there's room" 
     wait(500ms)
     expect saved_lines("volts") == ["3.1"]
     expect volts.stderr().count("can't save pieces") == 1
+  })
+}
+
+fn reasons() -> List<List<Text>> {
+  sealed().map(incident => incident.summary.triggers.map(fault => copy fault.reason))
+}
+
+test "an alarm is one trigger, though the sync of its folder fails" {
+  with_bench(() => {
+    volts = start_logger("volts --trigger-on LOW")
+    wait_until(5000)
+    set_disk_fault(:error_after(1))
+    volts.type_text("2.4 LOW\n")
+    wait(100ms)
+    set_disk_fault(:ok)
+    wait(5s)
+    expect reasons() == [["2.4 LOW"]]
   })
 }
