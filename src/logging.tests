@@ -1,5 +1,6 @@
 // What a logger saves, and when.
 import bytes
+import sim
 import server/scenarios { CommandResult, read_file_bytes, run_command, set_disk_fault, wait }
 import ./pieces { Piece }
 import ./scenes { ms, names_in, sealed, start_logger, trigger_at, wait_until, with_bench }
@@ -97,6 +98,45 @@ test "an alarm is one trigger, though the sync of its folder fails" {
     wait(100ms)
     set_disk_fault(:ok)
     wait(5s)
+    expect reasons() == [["2.4 LOW"]]
+  })
+}
+
+test "whatever fails while an alarm is raised, it becomes exactly one trigger" {
+  set_time_limit(120s)
+  with_bench(() => {
+    volts = start_logger("volts --trigger-on LOW")
+    wait_until(5000)
+    volts.type_text("2.4 LOW\n")
+    simulate(only: [:error], () => wait(50ms))
+    wait(5s)
+    expect run_command("seal b").exit_code == 0
+
+    // If its input failed, it has ended, perhaps without reading the line.
+    expect reasons() == [["2.4 LOW"]] or (reasons() == [] and volts.exit_code() == 1)
+  })
+}
+
+test "a logger that's stopped at any step of raising an alarm raises it once" {
+  set_time_limit(120s)
+  with_bench(() => {
+    volts = start_logger("volts --trigger-on LOW")
+    wait_until(5000)
+    operation = each(1..=60)
+    _ = sim.pause_at_file_operation(
+      operation,
+      1m,
+      () => {
+        volts.type_text("2.4 LOW\n")
+        wait(50ms)
+      },
+      _ => {
+        // So no step of raising it was left out.
+        if operation == 60 { expect names_in("triggers")[0].starts_with(".pending.") }
+        volts.signal(:term)
+      },
+    )
+    expect volts.wait_for_exit(1s) is not none and run_command("seal b").exit_code == 0
     expect reasons() == [["2.4 LOW"]]
   })
 }
