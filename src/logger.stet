@@ -168,6 +168,7 @@ fn Logger.raise_alarms(self) {
   while Noticed.oldest() is some(alarm) {
     triggers.raise(@bench, @name, alarm.at, alarm.line)
     Noticed.drop_oldest()
+    triggers.sync(@bench)
   }
 }
 

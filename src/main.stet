@@ -41,7 +41,9 @@ fn run(command: Command) {
     :log(top, name, options) => logger.run(bench.open(top.path()), name, options)
     :trigger(top, options) => {
       at = options.at else Clock.now()
-      triggers.raise(bench.open(top.path()), "manual", at, options.reason)
+      opened = bench.open(top.path())
+      triggers.raise(opened, "manual", at, options.reason)
+      triggers.sync(opened)
     }
     :seal(top) => sealer.seal_begun(bench.open(top.path()))
     :status(top) => io.write_stdout(status.describe(bench.open(top.path())))

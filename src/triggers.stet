@@ -27,12 +27,15 @@ fn look_up(path: Path, id: Str) -> Trigger? {
   if stat.kind is :file { Trigger { at: stat.modified.moment(), id } } else { none }
 }
 
+// If this fails there's no trigger, so it's safe to try again. The trigger survives a power cut
+// once `sync` has succeeded.
 pub fn raise(bench: Bench, source: Str, at: Moment, reason: [u8]) {
   name = with_unique_tag(source)
   hidden = bench.entry(:triggers, ".new.{name}")
   io.save(hidden, reason, durable: false)
   file_details.set_times(hidden, FileTime.of(at), FileTime.of(at))
-  io.rename(hidden, bench.entry(:triggers, name))
+  io.sync(hidden)
+  io.rename(hidden, bench.entry(:triggers, name), durable: false)
 }
 
 // Returns the triggers that no logger has picked up yet. A hidden name is how a writer prepares one
