@@ -140,3 +140,14 @@ test "a logger that's stopped at any step of raising an alarm raises it once" {
     expect reasons() == [["2.4 LOW"]]
   })
 }
+
+test "an alarm that can't be raised doesn't fill the triggers' folder" {
+  with_bench(() => {
+    volts = start_logger("volts --trigger-on LOW")
+    wait_until(5000)
+    set_disk_fault(:error)
+    volts.type_text("2.4 LOW\n")
+    wait(1s)
+    expect names_in("triggers").size <= 1
+  })
+}
