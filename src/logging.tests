@@ -1,7 +1,9 @@
 // What a logger saves, and when.
 import bytes
 import sim
-import server/scenarios { CommandResult, read_file_bytes, run_command, set_disk_fault, wait }
+import server/scenarios {
+  CommandResult, DiskFault, read_file_bytes, run_command, set_disk_fault, wait,
+}
 import ./pieces { Piece }
 import ./scenes { ms, names_in, sealed, start_logger, trigger_at, wait_until, with_bench }
 
@@ -149,5 +151,32 @@ test "an alarm that can't be raised doesn't fill the triggers' folder" {
     volts.type_text("2.4 LOW\n")
     wait(1s)
     expect names_in("triggers").size <= 1
+  })
+}
+
+test "while the disk fails, a logger keeps to its rounds, and afterward it leaves no litter" {
+  with_bench(() => {
+    volts = start_logger("volts --trigger-on LOW")
+    trigger_at(5000)
+    wait_until(each(5100, 7900))
+    set_disk_fault(each(DiskFault.error, DiskFault.full))
+    for _ in 0..each(0, 1, 3) {
+      volts.type_text("2.4 LOW\n")
+      wait(100ms)
+    }
+
+    // A round does its work within 20 ms, and there are four in a second.
+    var busy_ticks = 0
+    for _ in 0..150 {
+      operations = sim.file_operations()
+      wait(20ms)
+      if sim.file_operations() > operations { busy_ticks += 1 }
+    }
+
+    expect busy_ticks <= 2 * 4 * 3
+    set_disk_fault(:ok)
+    wait(10s)
+    expect names_in("triggers") == [] and names_in("loggers/volts") == []
+    expect names_in("incidents").all(name => not name.starts_with("."))
   })
 }
