@@ -57,6 +57,7 @@ table Job    | action: LogLine {
 type Logger {
   bench: Bench,
   name: Text,
+  source: triggers.Source,
   watch: file_watch.TreeWatch,
   sealer: Sealer = Sealer(),
   failing: Set<Job> = Set(),
@@ -72,7 +73,13 @@ pub fn run(bench: Bench, name: roster.Name, options: Options) {
 
 fn record(bench: Bench, name: roster.Name, options: Options) {
   _enrolled = roster.enroll(bench, name)
-  var logger = Logger { bench, name, watch: file_watch.watch_tree(bench.folder(:triggers), []) }
+  var logger = Logger {
+    bench,
+    name,
+    source: triggers.Source(name),
+    watch: file_watch.watch_tree(bench.folder(:triggers), []),
+  }
+
   keep = options.history else max(30s, bench.policy.before * 2)
   with Recent = History.new(keep, Clock.now()),
       Noticed = Alarms.new(options.trigger_on, bench.policy) {
@@ -118,14 +125,19 @@ fn Logger.serve(edit self) {
 
 // Waits for a trigger file, an alarm or the time for the next round.
 fn Logger.wait_for_news(edit self) {
-  can_raise = not @failing.has(:raise)
+  // An alarm that can't be raised would end the wait at once, and so would its own hidden file.
+  if @failing.has(:raise) {
+    _ = tasks.sleep(round_interval)
+    return
+  }
+
   tasks.cancel_when(
     // The watch only starts a round sooner, so the logger can do without it.
     () => {
       _ = @watch.next() catch _ { _ = tasks.sleep(forever) }
     },
     () => {
-      _ = alarm_noticed.wait_until(round_interval, () => can_raise and Noticed.oldest() is not none)
+      _ = alarm_noticed.wait_until(round_interval, () => Noticed.oldest() is not none)
     },
   )
 }
@@ -166,7 +178,7 @@ fn Logger.perform(edit self, job: Job, now: Moment) {
 
 fn Logger.raise_alarms(self) {
   while Noticed.oldest() is some(alarm) {
-    triggers.raise(@bench, @name, alarm.at, alarm.line)
+    @source.raise(@bench, alarm.at, alarm.line)
     Noticed.drop_oldest()
     triggers.sync(@bench)
   }

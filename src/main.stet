@@ -42,7 +42,7 @@ fn run(command: Command) {
     :trigger(top, options) => {
       at = options.at else Clock.now()
       opened = bench.open(top.path())
-      triggers.raise(opened, "manual", at, options.reason)
+      triggers.Source("manual").raise(opened, at, options.reason)
       triggers.sync(opened)
     }
     :seal(top) => sealer.seal_begun(bench.open(top.path()))

@@ -27,15 +27,20 @@ fn look_up(path: Path, id: Str) -> Trigger? {
   if stat.kind is :file { Trigger { at: stat.modified.moment(), id } } else { none }
 }
 
+// One process's way to raise triggers. It prepares each under the same hidden name, so that failed
+// tries don't pile up.
+pub type Source { name: Text, draft: Text }
+
+pub fn Source.new(name: Str) -> Source { Source { name, draft: ".new.{with_unique_tag(name)}" } }
+
 // If this fails there's no trigger, so it's safe to try again. The trigger survives a power cut
 // once `sync` has succeeded.
-pub fn raise(bench: Bench, source: Str, at: Moment, reason: [u8]) {
-  name = with_unique_tag(source)
-  hidden = bench.entry(:triggers, ".new.{name}")
-  io.save(hidden, reason, durable: false)
-  file_details.set_times(hidden, FileTime.of(at), FileTime.of(at))
-  io.sync(hidden)
-  io.rename(hidden, bench.entry(:triggers, name), durable: false)
+pub fn Source.raise(self, bench: Bench, at: Moment, reason: [u8]) {
+  draft = bench.entry(:triggers, @draft)
+  io.save(draft, reason, durable: false)
+  file_details.set_times(draft, FileTime.of(at), FileTime.of(at))
+  io.sync(draft)
+  io.rename(draft, bench.entry(:triggers, with_unique_tag(@name)), durable: false)
 }
 
 // Returns the triggers that no logger has picked up yet. A hidden name is how a writer prepares one
