@@ -1,11 +1,12 @@
 // What a logger saves, and when.
 import bytes
+import file_details
 import sim
 import server/scenarios {
-  CommandResult, DiskFault, read_file_bytes, run_command, set_disk_fault, wait,
+  CommandResult, DiskFault, main_host, read_file_bytes, run_command, set_disk_fault, wait,
 }
 import ./pieces { Piece }
-import ./scenes { ms, names_in, sealed, start_logger, trigger_at, wait_until, with_bench }
+import ./scenes { ms, names_in, sealed, start_logger, trigger_at, type_at, wait_until, with_bench }
 
 with scenarios
 
@@ -178,5 +179,34 @@ test "while the disk fails, a logger keeps to its rounds, and afterward it leave
     wait(10s)
     expect names_in("triggers") == [] and names_in("loggers/volts") == []
     expect names_in("incidents").all(name => not name.starts_with("."))
+  })
+}
+
+test "a disk that's full for a moment as a logger ends costs it nothing" {
+  with_bench(() => {
+    volts = start_logger("volts")
+    type_at(4000, volts, "3.7")
+    wait_until(5000)
+    set_disk_fault(:full)
+    if each(true, false) { volts.close_input() } else { volts.signal(:term) }
+    wait(1s)
+    set_disk_fault(:ok)
+    expect volts.wait_for_exit(1s) is not none
+    expect saved_lines("volts") == ["3.7"]
+  })
+}
+
+test "a logger that can never raise its alarm still hands over its lines, and says that it failed" {
+  with_bench(() => {
+    volts = start_logger("volts --trigger-on LOW")
+    main_host().run_function(() => {
+      file_details.chmod("b/triggers", 0o555) catch e { panic("{e}") }
+    })
+
+    type_at(5000, volts, "2.4 LOW")
+    wait(10ms)
+    volts.close_input()
+    expect volts.wait_for_exit(2500ms) == 1
+    expect saved_lines("volts") == ["2.4 LOW"]
   })
 }
