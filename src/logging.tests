@@ -210,3 +210,24 @@ test "a logger that can never raise its alarm still hands over its lines, and sa
     expect saved_lines("volts") == ["2.4 LOW"]
   })
 }
+
+test "whatever errors a logger meets as it ends, its alarm and all of its lines are in the incident" {
+  set_time_limit(120s)
+  with_bench(() => {
+    volts = start_logger("volts --trigger-on LOW")
+    type_at(4000, volts, "3.7")
+    wait_until(5000)
+    volts.type_text("0.0 LOW")  // It isn't a line until the input ends.
+    wait(10ms)
+    is_stopped = each(false, true)
+    simulate(only: [:error], () => {
+      if is_stopped { volts.signal(:term) } else { volts.close_input() }
+      wait(1s)
+    })
+
+    expect volts.wait_for_exit(5s) is not none and run_command("seal b").exit_code == 0
+    expect reasons() == [["0.0 LOW"]]
+    expect sealed()[0].samples == ["volts 3.7", "volts 0.0 LOW"]
+    expect sealed()[0].holes == [("volts dead", 5010, 6010)]
+  })
+}

@@ -122,15 +122,11 @@ test "errors cost no history, unless a logger's own input fails" {
         continue
       }
 
-      // It hands over all that it had read, unless a second fault stops that too.
-      has_handed_over = logger.process.stderr().contains("moment: \"standard input\"")
-      expect has_handed_over or Sim.fault_count() > 1
-      expect incident.holes_of(logger).all(hole => hole.0 == "{logger.name} dead")
-      if has_handed_over {
-        end = incident.holes_of(logger).first()?.1 else window_end
-        expect min(logger.alive_at, window_end) <= end <= logger.alive_at + 20
-        incident.expect_history(logger, [Span { from: ms(window_start), to: ms(end) }], "dead")
-      }
+      // It hands over all that it had read, whatever else fails.
+      expect logger.process.stderr().contains("moment: \"standard input\"")
+      end = incident.holes_of(logger).first()?.1 else window_end
+      expect min(logger.alive_at, window_end) <= end <= logger.alive_at + 20
+      incident.expect_history(logger, [Span { from: ms(window_start), to: ms(end) }], "dead")
     }
   })
 }
