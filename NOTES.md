@@ -35,8 +35,9 @@
   its folder in loggers/. An incident on a bench that has had no loggers lists none, and no holes.
 - A logger whose input ends, or that gets SIGINT, SIGTERM or SIGHUP, first hands over what the open
   incidents want and its last `--before` of history. If its input ended, it then acts as `seal` does.
-- A logger that can't write says so once, goes on listening, and tries again. But it tries its last
-  hand-over only once, and what that leaves unsaved is shown as `dead`.
+- A logger that can't write says so once, goes on listening, and tries again. It tries its last
+  hand-over for the grace period, or after a signal for at most 5 s. Then it reports the failure, and
+  what's unsaved is shown as `dead`.
 - A logger that can't save its own pieces gives up on nobody, since the disk may be failing them all.
   The grace period begins again for it once it can.
 - A process that's frozen in the middle of sealing holds up all sealing until it resumes or dies. The

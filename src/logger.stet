@@ -1,6 +1,7 @@
 // One logger. One task listens to its input, and another does the bench's file work, so that a slow
 // disk doesn't make it miss anything.
 import cli
+import clock
 import file_watch
 import io
 import streams
@@ -227,16 +228,44 @@ fn Logger.contribute(self, requests: [Span]) {
   }
 }
 
+// Keeps trying for as long as the others would wait for it. After a signal, `as_cleanup` may end
+// that sooner.
+fn Logger.hand_over_last(self) {
+  Recent.finish()
+  started = Clock.monotonic()
+  loop {
+    @run_last_round() catch e {
+      if clock.since(started) >= @bench.policy.grace { fail e }
+      if tasks.sleep(round_interval) is not :woke { fail e }
+      continue
+    }
+
+    return
+  }
+}
+
+// Trouble with the triggers doesn't keep the lines from being saved.
+fn Logger.run_last_round(self) {
+  claim Logger.save_last called
+
+  {
+    @raise_alarms()
+    triggers.pick_up(@bench)
+  } catch e {
+    @save_last()
+    fail e
+  }
+
+  @save_last()
+}
+
 // A logger may be ending because of a fault that nobody has reported yet. So it also leaves behind
 // as much as a new trigger would ask for.
-fn Logger.hand_over_last(self) {
+fn Logger.save_last(self) {
   claim before Logger.contribute(_, _) { Logger.write_off_set_backs returned _ }
 
-  Recent.finish()
-  @raise_alarms()
   @write_off_set_backs()
   end = Recent.latest_time()
   @contribute([Span { from: end - @bench.policy.before, to: end }])
-  triggers.pick_up(@bench)
   @contribute(@requests())
 }
