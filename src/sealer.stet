@@ -145,6 +145,10 @@ fn seal(turn: Turn, bench: Bench, due: Due) {
     due.is_overdue or every one in given { one.absence != :late or accounts_for(sealed, one) }
   }
 
+  claim before report.build(_, listed, _) {
+    every fault in listed { fault.reason.size <= 200_000 }
+  }
+
   window = due.incident.window
   faults = due.incident.triggers.map(trigger => {
     report.Fault { id: trigger.id, at: trigger.at, reason: triggers.reason(bench, trigger) }

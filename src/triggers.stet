@@ -78,6 +78,9 @@ pub fn sync(bench: Bench) { io.sync(bench.folder(:triggers)) }
 
 // A file that this user may not read is still a trigger.
 pub fn reason(bench: Bench, trigger: Trigger) -> Text {
+  // However large the file is, its reason is small enough for every process to hold.
+  claim if succeeds { result.size <= 200_000 }
+
   text = io.read(pending_path(bench, trigger.id)) catch io.Error { reason: :denied, .. } {
     return "(the trigger file couldn't be read)"
   }
