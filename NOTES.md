@@ -26,6 +26,7 @@
 - Windows that only touch don't overlap. Triggers are grouped in order of their faults' times.
 - A trigger dated in the future stays open until then, and `seal` doesn't wait for it.
 - Only regular files in triggers/ count. Two writes to one name before it's picked up are one trigger.
+- A reason of over 64 KiB ends with "(cut short)", and the rest is removed with the trigger's file.
 - A line that matches `--trigger-on` within 100 ms of that logger's last alarm is the same alarm, or
   within `--after` if that's shorter.
 - A bench's settings can't be changed. Running `init` again with the same ones does no harm.

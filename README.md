@@ -29,7 +29,7 @@ middle of it, and prints the incident. By hand, the steps are:
 | `simulate INSTRUMENT` | Prints a made-up `voltage`, `temperature` or `commands` |
 
 Any program can raise a trigger by creating a file in `BENCH/triggers/`. Its modification time is the
-time of the fault, and its text is the reason. It's renamed at once, so if you need several steps to
+time of the fault, and its first 64 KiB are the reason. It's renamed at once, so if you need several steps to
 make it, use a name that begins with a dot and rename it at the end.
 
 ## An incident

@@ -252,10 +252,10 @@ test "a logger's very last line can be the alarm" {
 test "a huge trigger file is a trigger like any other, and only its start is the reason" {
   with_bench(() => {
     wait_until(5000)
-    write_file("b/triggers/dump", "x".repeat(1_000_000))
+    size = each(65_536, 65_537, 1_000_000)
+    write_file("b/triggers/dump", "x".repeat(size))
     expect run_command("seal b").exit_code == 0
-    reason = sealed()[0].summary.triggers[0].reason
-    expect reason.size < 70_000
-    expect reason == "x".repeat(65_536) + " (cut short)"
+    expect sealed()[0].summary.triggers[0].reason
+      == "x".repeat(65_536) + if size > 65_536 { " (cut short)" } else { "" }
   })
 }

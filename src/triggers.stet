@@ -15,6 +15,9 @@ const pending_prefix = ".pending."
 // Leaves room for the prefix and a tag within the 255 bytes that Linux allows a name.
 const max_name_bytes = 200
 
+// Sealing takes many times a reason's size in memory, and any program can make a huge file.
+const max_reason_bytes = 65_536
+
 fn with_unique_tag(name: Str) -> Text {
   "{name.first_bytes(max_name_bytes)}.{codec.hex(Random.bytes(8))}"
 }
@@ -81,11 +84,14 @@ pub fn reason(bench: Bench, trigger: Trigger) -> Text {
   // However large the file is, its reason is small enough for every process to hold.
   claim if succeeds { result.size <= 200_000 }
 
-  text = io.read(pending_path(bench, trigger.id)) catch io.Error { reason: :denied, .. } {
+  file = io.open(pending_path(bench, trigger.id)) catch io.Error { reason: :denied, .. } {
     return "(the trigger file couldn't be read)"
   }
 
-  text.trim().utf8_lossy()
+  var buffer = List.filled(max_reason_bytes + 1, u8(0))
+  size = file.read_at(0, edit buffer)
+  if size <= max_reason_bytes { return buffer[..size].trim().utf8_lossy() }
+  buffer[..max_reason_bytes].trim_partial_char().trim().utf8_lossy() + " (cut short)"
 }
 
 pub fn remove(bench: Bench, ids: [Text]) {

@@ -158,11 +158,21 @@ def odd_names_and_bytes():
     assert rows(sealed("d")[2] / "timeline.tsv")[0][3] == "x" * 20_000_000 + r"\x09\xff FAULT"
 
 
+def a_huge_trigger_file():
+    moment("init", "e", "--before", "0s", "--after", "100ms")
+    with open("e/triggers/dump", "wb") as file:
+        file.truncate(4 << 30)
+    moment("seal", "e")
+    summary, _ = check(sealed("e")[0])
+    assert summary["triggers"][0]["reason"] == "\0" * 65536 + " (cut short)"
+
+
 try:
     dead_and_frozen_loggers()
     a_stuck_sealer_costs_no_history()
     a_storm_of_triggers_on_busy_loggers()
     odd_names_and_bytes()
+    a_huge_trigger_file()
 finally:
     for child in children:
         child.kill()
