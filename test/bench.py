@@ -120,6 +120,18 @@ def a_stuck_sealer_costs_no_history():
     assert holes == [] and summary["loggers"][0]["samples"] > 0
 
 
+def a_logger_whose_messages_nobody_reads_holds_up_nobody():
+    moment("init", "f", "--before", "0s", "--after", "100ms", "--grace", "1s")
+    _, full_pipe = os.pipe()
+    os.write(full_pipe, b"x" * fcntl.fcntl(full_pipe, fcntl.F_GETPIPE_SZ))
+    children.append(subprocess.Popen([PROGRAM, "log", "f", "volts"], stdin=subprocess.PIPE, stderr=full_pipe))
+    moment("trigger", "f")
+    wait_for(lambda: sealed("f"))  # Now it's stuck on saying so.
+    moment("trigger", "f")
+    subprocess.run([PROGRAM, "seal", "f"], check=True, capture_output=True, timeout=30)
+    assert len(sealed("f")) == 2
+
+
 def a_storm_of_triggers_on_busy_loggers():
     moment("init", "c", "--before", "1s", "--after", "500ms", "--max-length", "3s", "--grace", "30s")
     loggers = [start_logger("c", f"cell{i}", lines_per_tick=100) for i in range(4)]
@@ -170,6 +182,7 @@ def a_huge_trigger_file():
 try:
     dead_and_frozen_loggers()
     a_stuck_sealer_costs_no_history()
+    a_logger_whose_messages_nobody_reads_holds_up_nobody()
     a_storm_of_triggers_on_busy_loggers()
     odd_names_and_bytes()
     a_huge_trigger_file()
