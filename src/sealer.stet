@@ -71,12 +71,21 @@ pub fn Sealer.seal_due(edit self, bench: Bench) {
     return
   }
 
-  if archive.has_unpublished(bench) { announce(turn.publish(bench)) }
-  for due in @find_due(bench) { seal(turn, bench, due) }
-  _ = take turn
+  @use_turn(turn, bench)
 
   // A running logger tidies up after itself, but a dead one can't.
   for logger in roster.names(bench) { tidy(bench, logger) }
+}
+
+fn Sealer.use_turn(edit self, take turn: Turn, bench: Bench) {
+  // A print blocks while nobody reads it, and that would hold up all sealing. A lock that's tried
+  // just once prints nothing.
+  claim never uses Log except [roster.is_running]
+  claim never uses Console
+  claim never uses Stdout
+
+  if archive.has_unpublished(bench) { announce(turn.publish(bench)) }
+  for due in @find_due(bench) { seal(turn, bench, due) }
 }
 
 fn open_incidents(bench: Bench) -> List<Incident> {
