@@ -71,21 +71,30 @@ pub fn Sealer.seal_due(edit self, bench: Bench) {
     return
   }
 
-  @use_turn(turn, bench)
+  var sealed = List<Text>()
+  @use_turn(turn, bench, edit sealed) catch e {
+    announce(sealed)
+    fail e
+  }
+
+  announce(sealed)
 
   // A running logger tidies up after itself, but a dead one can't.
   for logger in roster.names(bench) { tidy(bench, logger) }
 }
 
-fn Sealer.use_turn(edit self, take turn: Turn, bench: Bench) {
+// Adds the name of each incident that it seals to `sealed`.
+fn Sealer.use_turn(edit self, take turn: Turn, bench: Bench, edit sealed: List<Text>) {
   // A print blocks while nobody reads it, and that would hold up all sealing. A lock that's tried
   // just once prints nothing.
   claim never uses Log except [roster.is_running]
   claim never uses Console
   claim never uses Stdout
 
-  if archive.has_unpublished(bench) { announce(turn.publish(bench)) }
-  for due in @find_due(bench) { seal(turn, bench, due) }
+  if archive.has_unpublished(bench) { sealed.push(turn.publish(bench)) }
+  for due in @find_due(bench) {
+    if seal(turn, bench, due) is some(name) { sealed.push(name) }
+  }
 }
 
 fn open_incidents(bench: Bench) -> List<Incident> {
@@ -148,7 +157,8 @@ fn is_awaited(given: Contribution, window: Span) -> Bool {
   given.absence is :late and not window.is_covered_by(given.pieces.map(piece => piece.span))
 }
 
-fn seal(turn: Turn, bench: Bench, due: Due) {
+// Returns the incident's name, or none if it has to wait after all.
+fn seal(turn: Turn, bench: Bench, due: Due) -> Text? {
   // Until the grace period is over, no time is written off because a logger is late.
   claim before report.build(sealed, _, given) {
     due.is_overdue or every one in given { one.absence != :late or accounts_for(sealed, one) }
@@ -171,15 +181,17 @@ fn seal(turn: Turn, bench: Bench, due: Due) {
 
   // A process that began tidying before the trigger came may have removed pieces since they were
   // listed. Their logger will save them again.
-  if not due.is_overdue and contributions.any(one => is_awaited(one, window)) { return }
+  if not due.is_overdue and contributions.any(one => is_awaited(one, window)) { return none }
 
   // On another thread, so that this logger goes on listening through a long merge.
   files = cores.compute(() => Frozen.of(report.build(window, faults, contributions)))
     else fail NoAnswer {}
-  announce(turn.seal(bench, files))
+  turn.seal(bench, files)
 }
 
-fn announce(name: Str) { Log.line("sealed {name}") }
+fn announce(sealed: [Text]) {
+  for name in sealed { Log.line("sealed {name}") }
+}
 
 // Removes the logger's pieces that neither an open incident nor a new trigger could want.
 pub fn tidy(bench: Bench, logger: Str) {
