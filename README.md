@@ -63,9 +63,10 @@ These hold for every input to the functions named. Each says where its proof sto
 **Triggers** (`incidents.group`)
 - Each trigger is in exactly one incident, which spans all the time that it asked for, runs from
   before its first fault to after its last, and is never longer than the limit.
-- A new incident begins only if its first trigger doesn't overlap the one before, or would make that
-  too long. A fault that happens after an incident closes couldn't have widened it, short of the
-  clock's very end in 18,000 years.
+- Within an incident, each trigger overlaps the one before. A new incident begins only if its first
+  trigger doesn't overlap the last incident, or would make that too long.
+- An incident closes at most `--before` after its end. A fault that happens after that couldn't have
+  widened it, short of the clock's very end in 18,000 years.
 - Finding the trigger files is only tested.
 
 **What a logger hands over** (`History`, `Logger.contribute`)

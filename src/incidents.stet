@@ -20,6 +20,13 @@ spec fn Incident.fits_its_triggers(self, policy: Policy) -> Bool {
     and every trigger in @triggers { first.at <= trigger.at <= last.at }
 }
 
+// Each fault asks for time that overlaps the time of the fault before it.
+spec fn form_a_chain(triggers: [Trigger], policy: Policy) -> Bool {
+  every i in 1..triggers.size {
+    triggers[i].at - policy.before < triggers[i - 1].at + policy.after
+  }
+}
+
 spec fn are_apart(earlier: Span, later: Incident, policy: Policy) -> Bool {
   first = later.triggers.first() else return false
   first.at - policy.before >= earlier.to
@@ -47,6 +54,9 @@ pub fn group(triggers: [Trigger], policy: Policy) -> List<Incident> {
         and trigger.at + policy.after <= incident.window.to
     }
   }
+
+  // Faults that have nothing to do with each other don't share an incident.
+  claim every incident in result { form_a_chain(incident.triggers, policy) }
 
   // A new incident begins only if the last one is over, or would get too long.
   claim every i in 1..result.size { are_apart(result[i - 1].window, result[i], policy) }
@@ -76,7 +86,7 @@ pub fn group(triggers: [Trigger], policy: Policy) -> List<Incident> {
 // Returns the time from which no new fault can widen the incident. That's usually after its window
 // ends, because a trigger reaches back in time.
 pub fn Incident.closes_at(self, policy: Policy) -> Moment {
-  claim result >= @window.to
+  claim @window.to <= result <= @window.to + policy.before
 
   stops_overlapping = @window.to + policy.before
   stops_fitting = @window.from + (policy.max_length - policy.after) + 1us
