@@ -70,8 +70,8 @@ These hold for every input to the functions named. Each says where its proof sto
 - Finding the trigger files is only tested.
 
 **What a logger hands over** (`History`, `Logger.contribute`)
-- Its pieces cover exactly the requested time that has passed and isn't saved yet. A round that
-  succeeds has saved every one of them.
+- Its pieces cover exactly the requested time that has passed and isn't saved yet. If a round's
+  saving succeeds, every one of them was written and synced. Under which name is only tested.
 - A recorded piece has exactly the lines that were added to the history in its span, in order, and a
   line that's recent enough to be kept is never written off as lost.
 - A piece is lost only for time before the history began, time that has rolled away, or a gap of
@@ -92,8 +92,7 @@ These hold for every input to the functions named. Each says where its proof sto
 - No sample lies in a hole of its own logger. That needs the loggers' names to differ, which is
   checked at run time for each incident.
 - The three files are written from that timeline and those holes, and the summary counts them
-  correctly. Turning them into text is only tested, and so are loading the right pieces and choosing
-  between `dead` and `late`.
+  correctly. Turning them into text is only tested, and so is loading the right pieces.
 
 **Sealing and tidying** (`sealer`, `archive`)
 - An incident is due only once it has closed. A logger counts as having answered exactly if the spans
@@ -101,15 +100,18 @@ These hold for every input to the functions named. Each says where its proof sto
   may go ahead exactly if no running logger has yet to answer, or the grace period is over.
 - The triggers of a due incident come from a listing made after every look at the loggers. That a
   logger raises its alarms before it answers is only tested.
+- An incident is built with its own window and triggers, and no reason is over 200 kB. Every logger
+  that was found is in it, as `late` if it was found running and otherwise as `dead`.
 - Unless the grace period was found to be over, an incident is built only from pieces that leave out
   none of its window for a logger that was found running.
 - Every file's contents are written, and then a sync of the folder succeeds, before the rename that
   commits an incident. Only the triggers that its summary lists are removed, and that comes before
   it's published. This is the order of the calls, and not which paths they get or what a crash leaves.
-- Only tidying removes a piece. It never removes one with a moment that a waiting trigger asked for,
-  nor one that a fault from now on would ask for, unless the piece is dated in the future. That's
-  about the triggers that it has just listed, so one about the past can still come too late. A logger
-  that's running then saves those pieces again, which is only tested.
+- Only tidying calls the function that removes a piece, though that no other code writes to a piece's
+  path is only tested. It never removes one with a moment that a waiting trigger asked for, nor one
+  that a fault from now on would ask for, unless the piece is dated in the future. That's about the
+  triggers that it has just listed, so one about the past can still come too late. A logger that's
+  running then saves those pieces again, which is only tested.
 
 ## What's only tested
 
@@ -122,4 +124,7 @@ no trigger is lost or sealed twice in a crash, and that a dead or late logger co
   must have every line and no hole, and the other's holes must be just what it didn't save.
 - src/faults.tests tries sealing under the same faults and under races, and the loggers under pauses
   and changes of the clock.
+- src/logging.tests raises an alarm and ends a logger under disk errors and signals.
+- src/days.tests draws runs of faults, kills, freezes and restarts. Each fault must be in one
+  incident, and each line near it must be there or in a hole.
 - test/bench.py runs real processes, signals and locks.

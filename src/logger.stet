@@ -161,6 +161,8 @@ fn Logger.perform(edit self, job: Job, now: Moment) {
     Logger.write_off_set_backs returned _ and every request in requests { request.to <= now }
   }
 
+  claim if succeeds and job == :contribute { Logger.contribute returned _ }
+
   match job {
     :raise => @raise_alarms()
     :pick_up => triggers.pick_up(@bench)

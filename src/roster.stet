@@ -67,6 +67,12 @@ pub fn saved_spans(bench: Bench, logger: Str) -> List<Span> {
 }
 
 pub fn save(bench: Bench, logger: Str, piece: Piece) {
+  claim if succeeds {
+    last io.save(_, contents, is_durable) returned _
+      and contents == bytes.encode(piece)
+      and is_durable
+  }
+
   io.save(piece_path(bench, logger, piece.span), bytes.encode(piece))
 }
 

@@ -164,6 +164,20 @@ fn seal(turn: Turn, bench: Bench, due: Due) -> Text? {
     due.is_overdue or every one in given { one.absence != :late or accounts_for(sealed, one) }
   }
 
+  // It's built with the incident's own window and triggers, and leaves out no logger.
+  claim before report.build(sealed, listed, given) {
+    sealed == due.incident.window
+      and listed.size == due.incident.triggers.size
+      and (every i, trigger in due.incident.triggers {
+        listed[i].id == trigger.id and listed[i].at == trigger.at
+      })
+      and given.size == due.attendance.size
+      and every i, one in due.attendance {
+        given[i].logger == one.logger
+          and given[i].absence == if one.is_running { :late } else { :dead }
+      }
+  }
+
   claim before report.build(_, listed, _) {
     every fault in listed { fault.reason.size <= 200_000 }
   }
