@@ -11,7 +11,22 @@
   waited in the pipe through a stall come just after its hole, and a delay of under half a second
   isn't shown at all.
 - **Which account counts when the clock is set back, and the same time comes twice?** The first that
-  was handed over. Lines from the second pass through that time are left out, and no hole shows it.
+  was handed over. Lines from the second pass through that time are left out, and no hole shows it,
+  which goes against rule 5. That can be the very line that raised the alarm, even in a logger that
+  was restarted meanwhile. The alternative is to keep both passes, mixed together in the timeline.
+  Also, a trigger within 250 ms after a set-back is taken for one from before it, so its window is a
+  `clock_changed` hole as far as the old clock had got.
+- **When is the fault, if its trigger file is written to for a long time?** At the last write. So
+  with `diagnose > triggers/x`, the incident moves along, and the time when the file was made can
+  drop out of it. The alternative is to fix the time at pick-up, which `touch -d` would race with.
+- **Should an incident be sealed without a piece that can't be read?** It isn't, since the error may
+  pass. The sealer says why and tries again, and later incidents wait behind it, until the piece is
+  readable or removed. The alternative is to call it `damaged` after the grace period.
+- **Should a frozen sealer be overtaken?** It isn't. It holds up all sealing until it resumes or
+  dies, and the loggers go on saving meanwhile. The alternative is a time limit on the right to seal.
+- **Is an unfinished line a sample?** Yes, when the input ends or a signal comes, and nothing marks
+  it. So a logger's last sample can be `3.7` where `3.712 V` was on its way. The alternative is to
+  drop it after a signal.
 
 ## Rules that must always hold
 1. Every trigger belongs to exactly one incident, which spans all the time that it asked for.
@@ -29,6 +44,7 @@
 - A reason of over 64 KiB ends with "(cut short)", and the rest is removed with the trigger's file.
 - A line that matches `--trigger-on` within 100 ms of that logger's last alarm is the same alarm, or
   within `--after` if that's shorter.
+- An alarm that can't be raised until its incident is sealed starts a new one.
 - A bench's settings can't be changed. Running `init` again with the same ones does no harm.
 - A logger's history is 30 s by default, or twice `--before` if that's more, and at least 1 s.
 - A logger's name has only letters, digits, `-` and `_`, and one process has it at a time.
@@ -41,8 +57,6 @@
   what's unsaved is shown as `dead`.
 - A logger that can't save its own pieces gives up on nobody, since the disk may be failing them all.
   The grace period begins again for it once it can.
-- A process that's frozen in the middle of sealing holds up all sealing until it resumes or dies. The
-  loggers go on saving meanwhile.
 - If the clock is set back, what the open incidents wanted and a logger hadn't saved yet stays a hole,
   even once that time comes round again.
 - A saved piece is removed once no open incident wants it and a new fault wouldn't reach it. So a
