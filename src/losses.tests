@@ -125,7 +125,10 @@ test "errors cost no history, unless a logger's own input fails" {
       // It hands over all that it had read, whatever else fails.
       expect logger.process.stderr().contains("moment: \"standard input\"")
       end = incident.holes_of(logger).first()?.1 else window_end
-      expect min(logger.alive_at, window_end) <= end <= logger.alive_at + 20
+
+      // Each further fault can make it try again, and so live for one round without listening.
+      listened_until = logger.alive_at - 270 * (Sim.fault_count() - 1)
+      expect min(listened_until, window_end) <= end <= logger.alive_at + 20
       incident.expect_history(logger, [Span { from: ms(window_start), to: ms(end) }], "dead")
     }
   })
