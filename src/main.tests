@@ -2,7 +2,7 @@
 import server/scenarios {
   CommandResult, check_all_or_nothing, check_concurrent, read_file, run_command, write_file,
 }
-import ./scenes { with_bench }
+import ./scenes { names_in, with_bench }
 
 with scenarios
 
@@ -39,6 +39,14 @@ test "status groups the triggers that are waiting" {
       open 2027-03-01T08:00:28.000Z to 2027-03-01T08:00:31.000Z: 1 trigger
 
       """
+  })
+}
+
+test "a fault in 3027 is a wrong command line" {
+  with_bench(() => {
+    outcome = run_command("trigger b --at 3027-01-09T10:00:00Z")
+    expect outcome.exit_code == 2 and outcome.stderr.contains("--at")
+    expect names_in("triggers") == []
   })
 }
 
