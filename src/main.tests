@@ -1,4 +1,5 @@
 // These tests run the real main on a simulated machine.
+import time
 import server/scenarios {
   CommandResult, check_all_or_nothing, check_concurrent, read_file, run_command, write_file,
 }
@@ -47,6 +48,22 @@ test "a fault in 3027 is a wrong command line" {
     outcome = run_command("trigger b --at 3027-01-09T10:00:00Z")
     expect outcome.exit_code == 2 and outcome.stderr.contains("--at")
     expect names_in("triggers") == []
+  })
+}
+
+test "a fault is recorded at its own time if that's from 1970 to 2399 in UTC, and is else refused" {
+  with_bench(() => {
+    year = each("0000", "1901", "1969", "1970", "2038", "2399", "2400", "2447", "9999")
+    text = year + each("-01-01T00:00:00", "-12-31T23:59:59.999999") + each("Z", "+01:00", "-01:00")
+    at = time.parse(text) else panic("{text} isn't a time")
+    outcome = run_command("trigger b --at {text}")
+    if at.seconds() >= 0 and time.date(at).year <= 2399 {
+      expect outcome == CommandResult {}
+      expect run_command("status b").stdout.contains("open {at - 2s} to {at + 1s}: 1 trigger\n")
+    } else {
+      expect outcome.exit_code == 2 and outcome.stdout == "" and outcome.stderr.contains("--at")
+      expect names_in("triggers") == []
+    }
   })
 }
 
