@@ -23,7 +23,7 @@ middle of it, and prints the incident. By hand, the steps are:
 |-|-|
 | `init BENCH` | Makes the shared folder. Its settings are `--before` (5s) and `--after` (2s) a fault, an incident's `--max-length` (60s), and the `--grace` (5s) that a late logger gets |
 | `log BENCH NAME` | Keeps each line of standard input for `--history`, and contributes to incidents. With `--trigger-on TEXT`, a line that has the text is a fault |
-| `trigger BENCH` | Reports a fault, with a `--reason`, now or `--at` a time |
+| `trigger BENCH` | Reports a fault, with a `--reason`, now or `--at` a time in the years 1970 to 2399 (UTC) |
 | `seal BENCH` | Waits for the incidents that have begun and seals them, for when no logger is left |
 | `status BENCH` | Lists the loggers and the incidents |
 | `simulate INSTRUMENT` | Prints a made-up `voltage`, `temperature` or `commands` |

@@ -29,8 +29,14 @@ type Command =
 
 data Raise {
   reason: Text = "",  // what went wrong
-  at: Moment?,        // when it did, if that's not now
+  at: FaultTime?,     // when it did, if that's not now
 }
+
+// It's kept as a file's time, and a disk silently clamps one that's outside its range.
+type FaultTime = Moment
+  where Moment.epoch() <= it < start_of_2400, "must be in the years 1970 to 2399, in UTC"
+
+const start_of_2400 = Moment.from_seconds(13_569_465_600)
 
 Command is cli.Cli
 Raise is cli.Cli

@@ -55,9 +55,8 @@ test "a fault is recorded at its own time if that's from 1970 to 2399 in UTC, an
   with_bench(() => {
     year = each("0000", "1901", "1969", "1970", "2038", "2399", "2400", "2447", "9999")
     text = year + each("-01-01T00:00:00", "-12-31T23:59:59.999999") + each("Z", "+01:00", "-01:00")
-    at = time.parse(text) else panic("{text} isn't a time")
     outcome = run_command("trigger b --at {text}")
-    if at.seconds() >= 0 and time.date(at).year <= 2399 {
+    if time.parse(text) is some(at) and at.seconds() >= 0 and time.date(at).year <= 2399 {
       expect outcome == CommandResult {}
       expect run_command("status b").stdout.contains("open {at - 2s} to {at + 1s}: 1 trigger\n")
     } else {

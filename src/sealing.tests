@@ -183,14 +183,14 @@ test "`seal` finishes an incident whose loggers all died, and doesn't wait for t
   with_bench(() => {
     volts = start_logger("volts")
     trigger_at(5000)
-    expect run_command("trigger b --at 2400-01-01T00:00:00Z").exit_code == 0
+    expect run_command("trigger b --at 2399-12-31T23:59:59Z").exit_code == 0
     wait(100ms)
     volts.signal(:kill)
     expect run_command("seal b").exit_code == 0
     expect run_command("status b").stdout.lines()[1..] == [
       "logger volts: not running",
       "sealed 2027-03-01T09-00-05.000Z: 1 trigger, 0 samples, 1 hole",
-      "open 2399-12-31T23:59:58.000Z to 2400-01-01T00:00:01.000Z: 1 trigger",
+      "open 2399-12-31T23:59:57.000Z to 2400-01-01T00:00:00.000Z: 1 trigger",
     ]
   })
 }
