@@ -231,3 +231,15 @@ test "whatever errors a logger meets as it ends, its alarm and all of its lines 
     expect sealed()[0].holes == [("volts dead", 5010, 6010)]
   })
 }
+
+test "half a line isn't shown as a reading" {
+  with_bench(() => {
+    volts = start_logger("volts")
+    trigger_at(5000)
+    volts.type_text("3.711 V\n3.7")
+    wait(10ms)
+    volts.signal(:term)
+    expect run_command("seal b").exit_code == 0
+    expect sealed()[0].samples == ["volts 3.711 V", "volts 3.7 (cut short)"]
+  })
+}
