@@ -243,3 +243,41 @@ test "half a line isn't shown as a reading" {
     expect sealed()[0].samples == ["volts 3.711 V", "volts 3.7 (cut short)"]
   })
 }
+
+type Ending = end_of_input | failed_read | int | term | hup
+
+test "wherever the input is cut and however it ends, only a whole line is shown as one" {
+  set_time_limit(120s)
+  with_bench(() => {
+    input = "3.7 V\n\n41\r\n"
+    came = input[..each(0..=input.size)]
+    volts = start_logger("volts --trigger-on short")
+    trigger_at(5000)
+    for part in if each(true, false) {
+      [came]
+    } else {
+      came.bytes.chunks(1).map(byte => byte.utf8_lossy())
+    } {
+      volts.type_text(part)
+      wait(1ms)
+    }
+
+    ending = each(Ending.all)
+    match ending {
+      :end_of_input => volts.close_input()
+      :failed_read => Stdin.read.answer_next(:failed(:other))
+      :int => volts.signal(:int)
+      :term => volts.signal(:term)
+      :hup => volts.signal(:hup)
+    }
+
+    expect volts.wait_for_exit(5s) is not none and run_command("seal b").exit_code == 0
+    expect volts.stderr().contains("standard input") == (ending is :failed_read)
+    parts = came.split('\n').list()
+    var expected = parts[..parts.size - 1].map(line => "volts {line.trim_suffix("\r")}")
+    rest = parts[parts.size - 1].replace("\r", `\x0d`)
+    if not rest.is_empty() { expected.push("volts {rest} (cut short)") }
+    expect sealed()[0].samples == expected
+    expect reasons() == [[""]]  // The mark itself raises no alarm.
+  })
+}
