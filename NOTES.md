@@ -24,9 +24,6 @@
   readable or removed. The alternative is to call it `damaged` after the grace period.
 - **Should a frozen sealer be overtaken?** It isn't. It holds up all sealing until it resumes or
   dies, and the loggers go on saving meanwhile. The alternative is a time limit on the right to seal.
-- **Is an unfinished line a sample?** Yes, when the input ends or a signal comes, and nothing marks
-  it. So a logger's last sample can be `3.7` where `3.712 V` was on its way. The alternative is to
-  drop it after a signal.
 
 ## Rules that must always hold
 1. Every trigger belongs to exactly one incident, which spans all the time that it asked for.
@@ -36,6 +33,7 @@
 5. Time that a logger can't account for is shown as missing, with the exact span, and no other is.
    So no sample lies in a hole of its own logger.
 6. A dead or late logger doesn't cost the others their history.
+7. Part of a line is never shown as a whole one.
 
 ## Other rules
 - Windows that only touch don't overlap. Triggers are grouped in order of their faults' times.
@@ -44,6 +42,7 @@
 - A reason of over 64 KiB ends with "(cut short)", and the rest is removed with the trigger's file.
 - A line that matches `--trigger-on` within 100 ms of that logger's last alarm is the same alarm, or
   within `--after` if that's shorter.
+- An alarm's reason is the text that came. Only the timeline marks that line as cut short.
 - An alarm that can't be raised until its incident is sealed starts a new one.
 - A bench's settings can't be changed. Running `init` again with the same ones does no harm.
 - A logger's history is 30 s by default, or twice `--before` if that's more, and at least 1 s.

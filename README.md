@@ -37,7 +37,9 @@ make it, use a name that begins with a dot and rename it at the end.
 An incident stays open as long as a new fault could still widen it, which is up to `--before` after
 its end. Then the last logger to contribute seals it, as a read-only folder in `BENCH/incidents/`:
 
-- `timeline.tsv` has every sample: time (UTC), logger, line number and text.
+- `timeline.tsv` has every sample: time (UTC), logger, line number and text. If a line's break
+  never came, because of a signal, a failed read or the end of the input, its text ends with
+  ` (cut short)`. `--trigger-on` sees only the text that came.
 - `holes.tsv` has every span that a logger can't account for, and the cause.
 - `incident.json` has the window, the triggers, and each logger's counts.
 

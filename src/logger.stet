@@ -106,7 +106,8 @@ fn listen() -> system.FsError? {
     }
 
     while lines.next_from_buffer(edit chunk, has_ended) catch _ { panic("lines have no limit") } {
-      Recent.add(lines.line())
+      is_whole = lines.line_with_ending().ends_with("\n")
+      Recent.add(if is_whole { copy lines.line() } else { concat([lines.line(), " (cut short)"]) })
       if Noticed.notice(Recent.latest_time(), lines.line()) { alarm_noticed.wake_all() }
     }
 

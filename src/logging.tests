@@ -54,7 +54,7 @@ test "a logger leaves its last moments behind, whether its input ends or it's st
     wait(10ms)
     if each(true, false) { volts.close_input() } else { volts.signal(:term) }
     expect volts.wait_for_exit(1s) is not none
-    expect saved_lines("volts") == ["one", "", "two"]
+    expect saved_lines("volts") == ["one", "", "two (cut short)"]
   })
 }
 
@@ -227,7 +227,7 @@ test "whatever errors a logger meets as it ends, its alarm and all of its lines 
 
     expect volts.wait_for_exit(5s) is not none and run_command("seal b").exit_code == 0
     expect reasons() == [["0.0 LOW"]]
-    expect sealed()[0].samples == ["volts 3.7", "volts 0.0 LOW"]
+    expect sealed()[0].samples == ["volts 3.7", "volts 0.0 LOW (cut short)"]
     expect sealed()[0].holes == [("volts dead", 5010, 6010)]
   })
 }

@@ -244,7 +244,7 @@ test "a logger's very last line can be the alarm" {
   with_bench(() => {
     wait_until(5000)
     expect run_command("log b volts --trigger-on LOW", input: "3.7\n0.0 LOW").exit_code == 0
-    expect sealed()[0].samples == ["volts 3.7", "volts 0.0 LOW"]
+    expect sealed()[0].samples == ["volts 3.7", "volts 0.0 LOW (cut short)"]
     expect sealed()[0].holes == [("volts not_started", 3000, 5000), ("volts dead", 5000, 6000)]
   })
 }

@@ -167,7 +167,7 @@ def odd_names_and_bytes():
     line = b"x" * 20_000_000 + b"\t\xff FAULT"
     subprocess.run([PROGRAM, "log", "d", "volts", "--trigger-on", "FAULT"], input=line, check=True)
     assert len(sealed("d")) == 3 and os.listdir("d/triggers") == ["pipe"]
-    assert rows(sealed("d")[2] / "timeline.tsv")[0][3] == "x" * 20_000_000 + r"\x09\xff FAULT"
+    assert rows(sealed("d")[2] / "timeline.tsv")[0][3] == "x" * 20_000_000 + r"\x09\xff FAULT (cut short)"
 
 
 def a_huge_trigger_file():
