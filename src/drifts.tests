@@ -1,40 +1,80 @@
 // A trigger's file can change after it's picked up, through a handle that its writer still has.
+import file_details
 import io
-import tasks
-import server/scenarios { main_host, wait }
-import ./scenes { ms, rounded_ms, sealed, start_logger, type_at, wait_until, with_bench }
+import system { FileTime }
+import server/scenarios { main_host, move_clock, run_command, wait }
+import ./scenes {
+  ms, names_in, sealed, start_logger, type_at, wait_until, with_bench, with_settings,
+}
 
 with scenarios
 
-// Runs `writer` as another program, which has made the file triggers/x and keeps it open.
-fn with_open_trigger(writer: fn(edit io.File) fails io.Error) {
-  main_host().run_function(() => {
-    {
-      var file = io.create_new("b/triggers/x", replacing: none)
-      writer(edit file)
-    } catch e {
-      panic("{e}")
-    }
-  })
+// Does this as another program on the bench's machine.
+fn outside<T: Owned>(action: fn() -> T fails io.Error) -> T {
+  main_host().run_function(() => action() catch e { panic("{e}") })
 }
 
-fn fault_times() -> List<Int> {
-  sealed().flat_map(one => one.summary.triggers.map(fault => rounded_ms(fault.at)))
+fn open_trigger() -> io.File {
+  outside(() => io.create_new("b/triggers/x", replacing: none))
+}
+
+fn time_of(file: io.File) -> Moment { outside(() => file.stat()).modified.moment() }
+
+fn fault_times() -> List<Moment> {
+  sealed().flat_map(one => one.summary.triggers.map(fault => fault.at))
 }
 
 test "a trigger whose file is written for six seconds stays at its fault" {
   with_bench(() => {
     type_at(4000, start_logger("volts"), "3.7")
     wait_until(5000)
-    with_open_trigger((edit file) => {
-      for second in 0..=6 {
-        file.add("{second} ")
-        _ = tasks.sleep(950ms)
-      }
-    })
+    var file = open_trigger()
+    made = time_of(file)
+    for second in 0..=6 {
+      outside(() => file.add("{second} "))
+      wait(950ms)
+    }
 
     wait(5s)
-    expect fault_times() == [5000] and sealed()[0].samples == ["volts 3.7"]
+    expect fault_times() == [made] and sealed()[0].samples == ["volts 3.7"]
     expect sealed()[0].summary.triggers[0].reason == "0 1 2 3"  // It's sealed just after 8000.
+  })
+}
+
+type Tenths = Int where 0 <= it <= 100
+type Step = write | give_time(Tenths) | set_back | restart
+type Steps = List<Step> where it.size <= 8
+
+test "whatever happens to its file, a trigger has its time at pick-up, or the earliest given since" (
+  steps: Steps,
+) {
+  set_time_limit(120s)
+  with_settings("--before 1s --after 10s", () => {
+    var volts = start_logger("volts")
+    wait_until(5000)
+    var file = open_trigger()
+    var expected = time_of(file)
+    for step in steps {
+      wait(400ms)
+      match step {
+        :write => outside(() => file.add("x"))
+        :give_time(tenths) => {
+          outside(() => file_details.set_metadata(file, modified: FileTime.of(ms(100 * tenths))))
+          expected = min(expected, ms(100 * tenths))
+        }
+        :set_back => move_clock(-1350ms)
+        :restart => {
+          volts.signal(:kill)
+          volts = start_logger("volts")
+        }
+      }
+    }
+
+    wait(400ms)
+    volts.signal(:kill)
+    move_clock(1m)
+    expect run_command("seal b").exit_code == 0
+    expect fault_times() == [expected] and names_in("triggers") == []
+    expect sealed()[0].summary.triggers[0].reason == "x".repeat(steps.count(step => step is :write))
   })
 }
