@@ -16,9 +16,6 @@
   was restarted meanwhile. The alternative is to keep both passes, mixed together in the timeline.
   Also, a trigger within 250 ms after a set-back is taken for one from before it, so its window is a
   `clock_changed` hole as far as the old clock had got.
-- **When is the fault, if its trigger file is written to for a long time?** At the last write. So
-  with `diagnose > triggers/x`, the incident moves along, and the time when the file was made can
-  drop out of it. The alternative is to fix the time at pick-up, which `touch -d` would race with.
 - **Should an incident be sealed without a piece that can't be read?** It isn't, since the error may
   pass. The sealer says why and tries again, and later incidents wait behind it, until the piece is
   readable or removed. The alternative is to call it `damaged` after the grace period.
@@ -34,11 +31,15 @@
    So no sample lies in a hole of its own logger.
 6. A dead or late logger doesn't cost the others their history.
 7. Part of a line is never shown as a whole one.
+8. However long a trigger's file is written to after it's picked up, its incident covers the time that
+   it had then, unless it's given an earlier one.
 
 ## Other rules
 - Windows that only touch don't overlap. Triggers are grouped in order of their faults' times.
 - A trigger dated in the future stays open until then, and `seal` doesn't wait for it.
 - Only regular files in triggers/ count. Two writes to one name before it's picked up are one trigger.
+- A trigger keeps the earliest time that a logger or `seal` has seen it given. A write gives no time,
+  even after the clock is set back. With neither running, a file isn't picked up, and moves with each write.
 - A reason of over 64 KiB ends with "(cut short)", and the rest is removed with the trigger's file.
 - A line that matches `--trigger-on` within 100 ms of that logger's last alarm is the same alarm, or
   within `--after` if that's shorter.

@@ -28,9 +28,14 @@ middle of it, and prints the incident. By hand, the steps are:
 | `status BENCH` | Lists the loggers and the incidents |
 | `simulate INSTRUMENT` | Prints a made-up `voltage`, `temperature` or `commands` |
 
-Any program can raise a trigger by creating a file in `BENCH/triggers/`. Its modification time is the
-time of the fault, and its first 64 KiB are the reason. It's renamed at once, so if you need several steps to
-make it, use a name that begins with a dot and rename it at the end.
+Any program can raise a trigger by creating a file in `BENCH/triggers/`. A running logger picks it up
+at once and renames it, and its modification time then is the time of the fault. Nothing moves that
+later, so `diagnose > triggers/x` may go on writing. The reason is the first 64 KiB that the file holds
+when its incident is sealed.
+
+Giving the file an earlier time still counts, so `touch -d '3 seconds ago' triggers/x` works. A future
+time needs `trigger --at`, or a hidden name: make the file under a name that begins with a dot, set
+its time, and then rename it.
 
 ## An incident
 
@@ -69,7 +74,8 @@ These hold for every input to the functions named. Each says where its proof sto
   trigger doesn't overlap the last incident, or would make that too long.
 - An incident closes at most `--before` after its end. A fault that happens after that couldn't have
   widened it, short of the clock's very end in 18,000 years.
-- Finding the trigger files is only tested.
+- The time that's worked out for a trigger's file is never later than the one fixed for it
+  (`triggers.fault_time`). Finding the files, and fixing their times, are only tested.
 
 **What a logger hands over** (`History`, `Logger.contribute`)
 - Its pieces cover exactly the requested time that has passed and isn't saved yet. If a round's
@@ -129,4 +135,5 @@ no trigger is lost or sealed twice in a crash, and that a dead or late logger co
 - src/logging.tests raises an alarm and ends a logger under disk errors and signals.
 - src/days.tests draws runs of faults, kills, freezes and restarts. Each fault must be in one
   incident, and each line near it must be there or in a hole.
+- src/drifts.tests draws what can happen to a trigger's file after it's picked up.
 - test/bench.py runs real processes, signals and locks.

@@ -1,10 +1,11 @@
 // A trigger's file can change after it's picked up, through a handle that its writer still has.
 import file_details
 import io
+import sim
 import system { FileTime }
 import server/scenarios { main_host, move_clock, run_command, wait }
 import ./scenes {
-  ms, names_in, sealed, start_logger, type_at, wait_until, with_bench, with_settings,
+  ms, names_in, sealed, start_logger, trigger_for, type_at, wait_until, with_bench, with_settings,
 }
 
 with scenarios
@@ -76,5 +77,57 @@ test "whatever happens to its file, a trigger has its time at pick-up, or the ea
     expect run_command("seal b").exit_code == 0
     expect fault_times() == [expected] and names_in("triggers") == []
     expect sealed()[0].summary.triggers[0].reason == "x".repeat(steps.count(step => step is :write))
+  })
+}
+
+fn only_trigger() -> Path { "b/triggers/{names_in("triggers")[0]}" }
+
+test "a plain touch brings a trigger in the future back to the present" {
+  with_bench(() => {
+    _ = start_logger("volts")
+    trigger_for(60_000)
+    wait_until(5000)
+    path = only_trigger()
+    outside(() => file_details.chmod(path, 0o644))
+    now = (outside(() => file_details.metadata(path, follow: false))
+      else panic("it's there")).changed
+    outside(() => file_details.set_times(path, now, now))
+    wait(5s)
+    expect fault_times() == [now.moment()]
+  })
+}
+
+test "a trigger that an older version picked up is sealed, and stays where it's found" {
+  with_bench(() => {
+    wait_until(5000)
+    var file = outside(() => io.create_new("b/triggers/.pending.a@1.0123456789012345", none))
+    made = time_of(file)
+    _ = start_logger("volts")
+    wait(1s)
+    outside(() => file.add("x"))
+    wait(5s)
+    expect fault_times() == [made] and names_in("triggers") == []
+  })
+}
+
+test "a name that's used again at any step of a pick-up gets its own time" {
+  with_bench(() => {
+    wait_until(5000)
+    first = time_of(open_trigger())
+    operation = each(1..=30)
+    (_, second) = sim.pause_at_file_operation(
+      operation,
+      1m,
+      () => run_command("seal b"),
+      _ => {
+        // So no step was left out.
+        if operation == 30 { expect names_in("triggers")[0].starts_with(".pending.") }
+        _ = start_logger("volts")
+        wait(500ms)
+        time_of(open_trigger())
+      },
+    )
+    wait(5s)
+    expect fault_times() == [first, second else panic("it was paused")]
   })
 }

@@ -166,7 +166,10 @@ fn Logger.perform(edit self, job: Job, now: Moment) {
 
   match job {
     :raise => @raise_alarms()
-    :pick_up => triggers.pick_up(@bench)
+    :pick_up => {
+      triggers.pick_up(@bench)
+      triggers.note_earlier_times(@bench)
+    }
     :contribute => {
       // The loggers share a disk, so if this one couldn't save, the others may not have either.
       if @failing.has(:contribute) { @sealer.restart_grace() }

@@ -271,6 +271,7 @@ pub fn seal_begun(bench: Bench) {
   var sealer = Sealer()
   loop {
     sealer.seal_due(bench)
+    triggers.note_earlier_times(bench)
     is_waiting = open_incidents(bench).any(incident => incident.window.from <= started)
     if not is_waiting and not archive.has_unpublished(bench) { break }
     if tasks.sleep(poll_interval) is not :woke { return }

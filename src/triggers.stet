@@ -3,16 +3,21 @@
 //
 // A trigger that has been picked up gets a hidden name, which it keeps until its incident is
 // sealed. It stays in the same folder, because a power cut during a move could leave it in both.
+// That name has the time that it had then. If it's given an earlier one, that goes in the name of
+// an empty note beside it, since a sealer may be using the trigger's own name.
 import codec
 import file_details
 import io
 import system { FileTime }
+import unix { Metadata }
 import ./bench { Bench }
 import ./incidents { Trigger }
 
+const taken_prefix = ".taken."
 const pending_prefix = ".pending."
+const note_prefix = ".earlier."
 
-// Leaves room for the prefix and a tag within the 255 bytes that Linux allows a name.
+// Leaves room for a prefix, a tag and a time within the 255 bytes that Linux allows a name.
 const max_name_bytes = 200
 
 // Sealing takes many times a reason's size in memory, and any program can make a huge file.
@@ -20,6 +25,14 @@ const max_reason_bytes = 65_536
 
 fn with_unique_tag(name: Str) -> Text {
   "{name.first_bytes(max_name_bytes)}.{codec.hex(Random.bytes(8))}"
+}
+
+fn with_time(stem: Str, at: Moment) -> Text { "{stem}@{at.micros()}" }
+
+fn split_time(name: Str) -> (Str, Moment?) {
+  (stem, digits) = name.cut_last('@')
+  micros = digits?.to_int() else return (name, none)
+  (stem, Moment.checked_from_micros(micros))
 }
 
 fn pending_path(bench: Bench, id: Str) -> Path { bench.entry(:triggers, "{pending_prefix}{id}") }
@@ -46,35 +59,91 @@ pub fn Source.raise(self, bench: Bench, at: Moment, reason: [u8]) {
   io.rename(draft, bench.entry(:triggers, with_unique_tag(@name)), durable: false)
 }
 
-// Returns the triggers that no logger has picked up yet. A hidden name is how a writer prepares one
-// before anyone may act on it.
-pub fn arrived(bench: Bench) -> List<Trigger> {
+// A hidden name is how a writer prepares a trigger before anyone may act on it.
+fn untaken(bench: Bench) -> List<Trigger> {
   io.list_names(bench.folder(:triggers))
     .filter(name => not name.starts_with("."))
     .filter_map(name => look_up(bench.entry(:triggers, name), name))
 }
 
-// Returns the triggers that have been picked up, and whose incidents aren't sealed yet.
-pub fn pending(bench: Bench) -> List<Trigger> {
+fn taken(bench: Bench) -> List<Trigger> {
   io.list_names(bench.folder(:triggers)).filter_map(name => {
-    look_up(bench.entry(:triggers, name), try name.strip_prefix(pending_prefix))
+    look_up(bench.entry(:triggers, name), try name.strip_prefix(taken_prefix))
   })
 }
 
-// Gives each new trigger an id of its own, so that whoever wrote it can use its name again. Only
-// one rename of a file can succeed, so this needs no lock.
+// Returns the triggers that haven't been picked up yet.
+pub fn arrived(bench: Bench) -> List<Trigger> { untaken(bench) + taken(bench) }
+
+// Returns the triggers that have been picked up, and whose incidents aren't sealed yet.
+pub fn pending(bench: Bench) -> List<Trigger> { list_pending(bench).map(one => copy one.trigger) }
+
+// `fixed` is the earliest time that names have for the trigger. One that an older version picked up
+// begins with none.
+data Pending { trigger: Trigger, fixed: Moment? }
+
+fn list_pending(bench: Bench) -> List<Pending> {
+  names = io.list_names(bench.folder(:triggers))
+  var notes = Map<Text, List<Moment>>()
+  for name in names {
+    if name.strip_prefix(note_prefix) is some(note) and split_time(note) is (stem, some(at)) {
+      notes.get_or_insert(stem, []).push(at)
+    }
+  }
+
+  names.filter_map(name => {
+    id = try name.strip_prefix(pending_prefix)
+    file = try file_details.metadata(pending_path(bench, id), follow: false)
+    if file.kind is not :file { return none }
+    (stem, at_pick_up) = split_time(id)
+    fixed = notes.get(stem)?.min() else at_pick_up
+    some(Pending { trigger: Trigger { at: fault_time(fixed, file), id }, fixed })
+  })
+}
+
+fn fault_time(fixed: Moment?, file: Metadata) -> Moment {
+  // Nothing that's done to its file moves a trigger later.
+  claim if fixed is some(at) { result <= at }
+
+  latest = fixed else return file.modified.moment()
+
+  // A write gives no time, though its stamp can be earlier after the clock is set back. It stamps
+  // the contents and the inode alike, and unlike a plain `touch`, leaves the time of access alone.
+  was_written = file.modified == file.changed and file.modified != file.accessed
+  if was_written { latest } else { min(latest, file.modified.moment()) }
+}
+
+// Gives each new trigger an id of its own, so that whoever wrote it can use its name again, and
+// fixes its time. Only one rename of a file can succeed, so this needs no lock.
 pub fn pick_up(bench: Bench) {
-  news = arrived(bench)
-  for trigger in news {
-    target = pending_path(bench, with_unique_tag(trigger.id))
-    io.rename(
-      bench.entry(:triggers, trigger.id),
-      target,
-      durable: false,
-    ) catch io.Error { reason: :missing, .. } {}
+  // The time is read after this first rename. Until then, the name could pass to another trigger.
+  for trigger in untaken(bench) {
+    rename_if_there(bench, trigger.id, "{taken_prefix}{with_unique_tag(trigger.id)}")
+  }
+
+  news = taken(bench)
+  for Trigger { at, id } in news {
+    rename_if_there(bench, "{taken_prefix}{id}", "{pending_prefix}{with_time(id, at)}")
   }
 
   if not news.is_empty() { sync(bench) }
+}
+
+fn rename_if_there(bench: Bench, from: Str, to: Str) {
+  io.rename(
+    bench.entry(:triggers, from),
+    bench.entry(:triggers, to),
+    durable: false,
+  ) catch io.Error { reason: :missing, .. } {}
+}
+
+// Fixes each earlier time that a file has been given, so that a later write can't take it back.
+pub fn note_earlier_times(bench: Bench) {
+  for Pending { trigger, fixed } in list_pending(bench) {
+    if fixed == trigger.at { continue }
+    note = with_time(split_time(trigger.id).0, trigger.at)
+    _ = io.open_to_write(bench.entry(:triggers, "{note_prefix}{note}"))
+  }
 }
 
 pub fn sync(bench: Bench) { io.sync(bench.folder(:triggers)) }
@@ -96,5 +165,15 @@ pub fn reason(bench: Bench, trigger: Trigger) -> Text {
 
 pub fn remove(bench: Bench, ids: [Text]) {
   for id in ids { io.remove(pending_path(bench, id), durable: false) }
+
+  // A note can be written just after its trigger goes, so this takes all that have none.
+  names = io.list_names(bench.folder(:triggers))
+  stems = Set.of(names.filter_map(name => copy split_time(try name.strip_prefix(pending_prefix)).0))
+  for name in names {
+    if name.strip_prefix(note_prefix) is some(note) and not stems.has(split_time(note).0) {
+      io.remove(bench.entry(:triggers, name), durable: false)
+    }
+  }
+
   sync(bench)
 }

@@ -170,6 +170,22 @@ def odd_names_and_bytes():
     assert rows(sealed("d")[2] / "timeline.tsv")[0][3] == "x" * 20_000_000 + r"\x09\xff FAULT (cut short)"
 
 
+def triggers_that_change_after_they_are_picked_up():
+    moment("init", "g", "--before", "1s", "--after", "2s")
+    logger = start_logger("g", "volts")
+    with open("g/triggers/slow", "wb", buffering=0) as slow, open("g/triggers/" + "n" * 255, "wb", buffering=0) as dated:
+        made = os.fstat(slow.fileno()).st_mtime_ns // 1000
+        wait_for(lambda: len(list(Path("g/triggers").glob(".pending.*"))) == 2)
+        os.utime(dated.fileno(), ns=(0, (made - 500_000) * 1000))
+        wait_for(lambda: list(Path("g/triggers").glob(".earlier.*")))
+        wait_for(lambda: slow.write(b"s") and dated.write(b"d") and sealed("g"))
+    summary, _ = check(sealed("g")[0])
+    found = [(round(seconds(one["at"]) * 1e6), set(one["reason"])) for one in summary["triggers"]]
+    assert found == [(made - 500_000, {"d"}), (made, {"s"})], found
+    assert os.listdir("g/triggers") == []
+    logger.terminate()
+
+
 def a_huge_trigger_file():
     moment("init", "e", "--before", "0s", "--after", "100ms")
     with open("e/triggers/dump", "wb") as file:
@@ -185,6 +201,7 @@ try:
     a_logger_whose_messages_nobody_reads_holds_up_nobody()
     a_storm_of_triggers_on_busy_loggers()
     odd_names_and_bytes()
+    triggers_that_change_after_they_are_picked_up()
     a_huge_trigger_file()
 finally:
     for child in children:
