@@ -207,6 +207,23 @@ test "lines that are dropped when the clock is set back during an incident leave
   })
 }
 
+test "lines that are dropped with the clock leave a hole, though the disk is full at the time" {
+  with_bench(() => {
+    volts = start_logger("volts")
+    trigger_at(5000)
+    type_at(5100, volts, "saved")
+    type_at(5400, volts, "dropped")
+    wait(1ms)
+    set_disk_fault(:full)
+    move_clock(-2s)
+    wait(each(1s, 3s))
+    set_disk_fault(:ok)
+    wait_until(8400)
+    expect sealed()[0].samples == ["volts saved"]
+    expect sealed()[0].holes is [("volts clock_changed", from, 5400)] and 5250 <= from <= 5270
+  })
+}
+
 // `lag` puts the loggers' rounds out of step, so that one is the first to find the disk working.
 fn expect_whole_history(fault: DiskFault, until: Int, lag: Duration) {
   volts = start_logger("volts")

@@ -200,14 +200,26 @@ fn Logger.requests(self) -> List<Span> {
 // Marks as lost what the open incidents wanted of a history that was dropped with the clock. That
 // time will come round again, and recording it then would hide the loss.
 fn Logger.write_off_set_backs(self) {
-  while Recent.oldest_set_back() is some(end) {
-    for request in @requests() {
-      for span in request.before(end).without(roster.saved_spans(@bench, @name)) {
-        roster.save(@bench, @name, Piece { span, content: :lost(:clock_changed) })
-      }
-    }
+  // A set-back is forgotten only once its loss is on the disk.
+  claim before Recent.drop_oldest_set_back() {
+    last Recent.oldest_set_back returned some(oldest)
+      and last Logger.write_off(_, written) returned _
+      and written == oldest
+  }
 
+  while Recent.oldest_set_back() is some(end) {
+    @write_off(end)
     Recent.drop_oldest_set_back()
+  }
+}
+
+fn Logger.write_off(self, end: Moment) {
+  claim if succeeds { roster.save never failed }
+
+  for request in @requests() {
+    for span in request.before(end).without(roster.saved_spans(@bench, @name)) {
+      roster.save(@bench, @name, Piece { span, content: :lost(:clock_changed) })
+    }
   }
 }
 
