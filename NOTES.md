@@ -10,11 +10,8 @@
 - **What's a sample's time?** It's when its logger read the line, by the machine's clock. Lines that
   waited in the pipe through a stall come just after its hole, and a delay of under half a second
   isn't shown at all.
-- **Which account counts when the clock is set back, and the same time comes twice?** The first that
-  was handed over. Lines from the second pass through that time are left out, and no hole shows it,
-  which goes against rule 5. That can be the very line that raised the alarm, even in a logger that
-  was restarted meanwhile. The alternative is to keep both passes, mixed together in the timeline.
-  Also, a trigger within 250 ms after a set-back is taken for one from before it, so its window is a
+- **Which triggers are from before a set-back of the clock?**
+  A trigger within 250 ms after a set-back is taken for one from before it, so its window is a
   `clock_changed` hole as far as the old clock had got.
 - **Should an incident be sealed without a piece that can't be read?** It isn't, since the error may
   pass. The sealer says why and tries again, and later incidents wait behind it, until the piece is
@@ -33,6 +30,9 @@
 7. Part of a line is never shown as a whole one.
 8. However long a trigger's file is written to after it's picked up, its incident covers the time that
    it had then, unless it's given an earlier one.
+9. A line that a running logger heard in an incident's window, after a set-back too, is in the timeline
+   once, or its time is in a hole of that logger. Where only another pass's samples could make way for
+   that hole, rules 3 and 5 come first: README.md lists those cases.
 
 ## Other rules
 - Windows that only touch don't overlap. Triggers are grouped in order of their faults' times.
@@ -57,8 +57,8 @@
   what's unsaved is shown as `dead`.
 - A logger that can't save its own pieces gives up on nobody, since the disk may be failing them all.
   The grace period begins again for it once it can.
-- If the clock is set back, what the open incidents wanted and a logger hadn't saved yet stays a hole,
-  even once that time comes round again.
+- Where several passes of the clock leave a hole, it has the earliest one's cause.
+- After a set-back, a running logger is waited for again, though it had answered in an earlier pass.
 - A saved piece is removed once no open incident wants it and a new fault wouldn't reach it. So a
   trigger about the past may find that a dead logger's pieces are gone.
 - An incident is named for its first fault's time, with `_2` and so on if that's taken. Nothing ever

@@ -63,6 +63,22 @@ Every span includes its start and not its end.
 Sealing is done in memory. A full minute of three loggers at 10,000 lines a second each took about
 400 MB, and had no holes.
 
+## When the clock is set back
+
+If the clock goes back by over half a second, a logger drops its history and begins another *pass*
+through that time. What the open incidents wanted and it hadn't saved is written off as
+`clock_changed`. That stays a hole, with no samples in it, when its time comes round again. So does
+time that had `expired` or is `damaged`.
+
+For other time, an unsealed incident keeps every pass, even across a restart of the logger. **Passes
+can be mixed in the timeline,** which is in order of the stamps and doesn't mark them. Within one run
+of a logger, the line numbers give the order in which the lines were heard.
+
+**A hole can't show that one pass is missing where another was recorded,** since no sample may lie in
+a hole. So if a logger was dead, late or stalled for one pass, or that pass's lines expired or were
+damaged, the time looks whole as long as another pass has it. That also goes for lines from before a
+set-back that no open incident wanted, which are dropped.
+
 ## What's proved
 
 These hold for every input to the functions named. Each says where its proof stops.
@@ -77,7 +93,7 @@ These hold for every input to the functions named. Each says where its proof sto
 - The time that's worked out for a trigger's file is never later than the one fixed for it
   (`triggers.fault_time`). Finding the files, and fixing their times, are only tested.
 
-**What a logger hands over** (`History`, `Logger.contribute`)
+**What a logger hands over** (`History`, `Passes`, `Logger.contribute`)
 - Its pieces cover exactly the requested time that has passed and isn't saved yet. If a round's
   saving succeeds, every one of them was written and synced. Under which name is only tested.
 - A recorded piece has exactly the lines that were added to the history in its span, in order, and a
@@ -86,9 +102,10 @@ These hold for every input to the functions named. Each says where its proof sto
   over half a second between two looks at the clock, and it gives that cause.
 - A piece comes back from its file's bytes unchanged, and one that has a sample outside its span is
   read as `damaged`.
-- The history begins again when the clock is set back by over half a second, so these say nothing of
-  the lines before that. Marking those as lost is only tested, and so are reading the input into the
-  history and asking it for the right spans.
+- These are about one pass. Another begins exactly when the clock is set back by over half a second,
+  and the last is kept with its lines until writing it off has succeeded. Which time is written off,
+  and keeping that a hole, are only tested. So are reading the input into the history and asking it
+  for the right spans.
 
 **A sealed incident's contents** (`report.build`)
 - The timeline is in order of time, has no sample twice, and has exactly the samples in the window
@@ -107,7 +124,7 @@ These hold for every input to the functions named. Each says where its proof sto
   listed for it leave out no moment until then. Given who is running and who has answered, sealing
   may go ahead exactly if no running logger has yet to answer, or the grace period is over.
 - The triggers of a due incident come from a listing made after every look at the loggers. That a
-  logger raises its alarms before it answers is only tested.
+  logger raises its alarms before it answers, and answers again after a set-back, is only tested.
 - An incident is built with its own window and triggers, and no reason is over 200 kB. Every logger
   that was found is in it, as `late` if it was found running and otherwise as `dead`.
 - Unless the grace period was found to be over, an incident is built only from pieces that leave out
@@ -135,5 +152,6 @@ no trigger is lost or sealed twice in a crash, and that a dead or late logger co
 - src/logging.tests raises an alarm and ends a logger under disk errors and signals.
 - src/days.tests draws runs of faults, kills, freezes and restarts. Each fault must be in one
   incident, and each line near it must be there or in a hole.
+- src/set_backs.tests draws set-backs of the clock, with restarts and a full disk.
 - src/drifts.tests draws what can happen to a trigger's file after it's picked up.
 - test/bench.py runs real processes, signals and locks.

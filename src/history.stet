@@ -1,4 +1,5 @@
-// A logger's rolling history: its recent samples, and the times when it wasn't listening.
+// A logger's rolling history: its recent samples, and the times when it wasn't listening. It covers
+// one pass of the clock.
 import ./pieces { Cause, Piece, Sample }
 import ./spans { Span, is_in_any }
 
@@ -8,6 +9,7 @@ pub const stall_limit = 500ms
 
 pub type History {
   keep: Duration,
+  pub readonly pass: Int,
   started: Moment,
   cause_before_start: Cause = :not_started,
   // The latest time seen. No later sample is stamped earlier, so all before this is final.
@@ -15,8 +17,6 @@ pub type History {
   line_count: Int = 0,
   samples: Deque<Sample> = Deque(),
   stalls: Deque<Span> = Deque(),
-  // Where the history ended each time that the clock was set back, until that has been dealt with.
-  set_backs: Deque<Moment> = Deque(),
   // The samples that have rolled away. Only proofs keep them.
   forgotten: ProofOnly<List<Sample>> = proof_only([]),
 }
@@ -41,7 +41,7 @@ spec fn are_apart(spans: [Span]) -> Bool {
 }
 
 // Every line that was added since the history began, whether or not it's still kept.
-spec fn History.heard(self) -> [Sample] { @forgotten + @samples.items() }
+pub spec fn History.heard(self) -> [Sample] { @forgotten + @samples.items() }
 
 // Why the logger can't vouch for a moment that has passed, or none if it can.
 spec fn History.loss_at(self, t: Moment) -> Cause? {
@@ -50,37 +50,46 @@ spec fn History.loss_at(self, t: Moment) -> Cause? {
   if is_in_any(t, @stalls.items()) { :stalled } else { none }
 }
 
-pub fn History.new(keep: Duration, now: Moment) -> History {
-  claim result.keep == keep and result.started == now and result.now == now
+pub fn History.new(keep: Duration, now: Moment, pass: Int = 0) -> History {
+  claim result.keep == keep and result.pass == pass and result.started == now and result.now == now
   claim result.heard() == [] and result.line_count == 0
   claim result.stalls.is_empty() and result.cause_before_start == :not_started
 
-  History { keep, started: now, now }
+  History { keep, pass, started: now, now }
+}
+
+// It has nothing of the earlier pass but the count of lines, and says why.
+pub spec fn History.is_next_after(self, earlier: History, clock: Moment) -> Bool {
+  @pass == earlier.pass + 1
+    and @keep == earlier.keep
+    and @line_count == earlier.line_count
+    and @now == clock
+    and @started == clock
+    and @heard() == []
+    and @cause_before_start == :clock_changed
+    and @stalls.is_empty()
+}
+
+// Returns the history that begins when the clock is found to be set back to this time.
+pub fn History.next_pass(self, clock: Moment) -> History {
+  History {
+    ..History.new(@keep, clock, @pass + 1),
+    cause_before_start: :clock_changed,
+    line_count: @line_count,
+  }
 }
 
 // Notes that the logger is listening at this time, and drops what's too old.
 pub fn History.advance(edit self, clock: Moment) {
-  claim @keep == old @keep and @line_count == old @line_count
+  claim @keep == old @keep and @pass == old @pass and @line_count == old @line_count
 
-  // Unless the clock is set well back, time doesn't run backward and what was heard stays the same.
-  claim if old @now - clock > 500ms {
-    @now == clock
-      and @heard() == []
-      and @started == clock
-      and @cause_before_start == :clock_changed
-      and @stalls.is_empty()
-      and @set_backs.items() == (old @set_backs).items() + [old @now + 1us]
-  } else {
-    @now == max(old @now, clock)
-      and @heard() == (old self).heard()
-      and @started == old @started
-      and @cause_before_start == old @cause_before_start
-      and @set_backs == old @set_backs
-  }
+  // Time doesn't run backward, and what was heard stays the same.
+  claim @now == max(old @now, clock) and @heard() == (old self).heard()
+  claim @started == old @started and @cause_before_start == old @cause_before_start
 
   // A stall is exactly the time between two looks that are over half a second apart.
   claim every t: Moment {
-    if @started <= t and @now - @keep <= t and old @now - clock <= 500ms {
+    if @started <= t and @now - @keep <= t {
       is_in_any(t, @stalls.items())
         == (is_in_any(t, (old @stalls).items())
           or (clock - old @now > 500ms and old @now < t < clock))
@@ -90,18 +99,7 @@ pub fn History.advance(edit self, clock: Moment) {
   // It keeps only a short history.
   claim every sample in @samples { sample.at >= @now - @keep }
 
-  if @now - clock > stall_limit {
-    // The stamps so far belong to another timescale, and would put samples in the wrong incidents.
-    @set_backs.push_back(@now + 1us)
-    self = History {
-      ..History.new(@keep, clock),
-      cause_before_start: :clock_changed,
-      line_count: @line_count,
-      set_backs: @set_backs,
-    }
-  } else if clock - @now > stall_limit {
-    @stalls.push_back(Span { from: @now + 1us, to: clock })
-  }
+  if clock - @now > stall_limit { @stalls.push_back(Span { from: @now + 1us, to: clock }) }
 
   // After a small step back, time stands still until the clock catches up.
   @now = max(@now, clock)
@@ -124,13 +122,6 @@ fn drop_while<T>(edit queue: Deque<T>, is_old: pure fn(T) -> Bool) {
 fn History.oldest_kept(self) -> Moment { max(@started, @now - @keep) }
 
 pub fn History.latest_time(self) -> Moment { @now }
-pub fn History.oldest_set_back(self) -> Moment? { @set_backs.first() }
-
-pub fn History.drop_oldest_set_back(edit self) {
-  claim identical(self, History { ..old self, set_backs: @set_backs })
-
-  @set_backs.pop_front()
-}
 
 // Adds a line, stamped with the time of the last `advance`.
 pub fn History.add(edit self, take text: List<u8>) {
@@ -142,7 +133,7 @@ pub fn History.add(edit self, take text: List<u8>) {
   @samples.push_back(Sample { at: @now, number: @line_count, text })
 }
 
-// Makes the latest samples final. Call it once the input has ended.
+// Makes the latest samples final. Call it once the input or the pass has ended.
 pub fn History.finish(edit self) {
   claim identical(self, History { ..old self, now: old @now + 1us })
 

@@ -41,19 +41,6 @@ test "a stall is missing, and the samples on either side of it are kept" {
   ]
 }
 
-test "a small step back holds time still, and a large one drops the history" {
-  var history = History.new(30s, at(10))
-  history.advance(at(10) - 100ms)
-  expect history.now == at(10)
-  history.add("on the old clock")
-  history.advance(at(5))
-  history.listen_until(11)
-  expect history.pieces(span(3, 11)) == [
-    Piece { span: span(3, 5), content: :lost(:clock_changed) },
-    Piece { span: span(5, 11), content: :recorded([]) },
-  ]
-}
-
 test "time that's requested twice, or is already saved, is handed over once" {
   var history = History.new(30s, at(10))
   history.listen_until(20)

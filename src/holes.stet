@@ -59,6 +59,12 @@ pub fn find(window: Span, pieces: [Piece], absence: Cause) -> List<Hole> {
   holes
 }
 
+// Returns the holes that may hide lines which the logger heard. If that time comes round again they
+// have to stay, since recording it would hide the loss.
+pub fn written_off(span: Span, pieces: [Piece]) -> List<Hole> {
+  find(span, pieces, :dead).filter(hole => hole.cause is :clock_changed | :expired | :damaged)
+}
+
 spec fn is_cause_after(piece: Piece, holes: [Hole], cause: Cause, t: Moment) -> Bool {
   if piece.content is :lost(given) and piece.span.from <= t < piece.span.to {
     cause == given

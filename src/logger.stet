@@ -9,12 +9,13 @@ import system
 import tasks
 import ./alarms { Alarms }
 import ./bench { Bench }
-import ./history { History }
+import ./holes
 import ./incidents
+import ./passes { Passes, SetBack }
 import ./pieces { Piece }
 import ./roster
 import ./sealer { Sealer }
-import ./spans { Span }
+import ./spans { Span, is_in_any }
 import ./triggers
 
 pub data Options {
@@ -33,18 +34,21 @@ const heartbeat = 100ms
 // How often pieces are saved while an incident is open, and so how much a kill can lose.
 const round_interval = 250ms
 
-shared port Recent = History {
+shared port Recent = Passes {
   advance,
   add,
   finish,
   latest_time,
+  pass,
   owed,
   oldest_set_back,
   drop_oldest_set_back,
 }
 
 shared port Noticed = Alarms { notice, oldest, drop_oldest }
-const alarm_noticed = tasks.Notify.new()
+
+// Starts a round at once, for an alarm or a set-back.
+const urgent = tasks.Notify.new()
 
 // The jobs in a round. One that fails is tried again in the next, and doesn't stop the others.
 table Job    | action: LogLine {
@@ -54,6 +58,9 @@ table Job    | action: LogLine {
   seal       | "seal an incident"
   tidy       | "remove old pieces"
 }
+
+// When a round began.
+data Round { pass: Int, now: Moment }
 
 type Logger {
   bench: Bench,
@@ -82,7 +89,8 @@ fn record(bench: Bench, name: roster.Name, options: Options) {
   }
 
   keep = options.history else max(30s, bench.policy.before * 2)
-  with Recent = History.new(keep, Clock.now()),
+  now = Clock.now()
+  with Recent = Passes.new(keep, roster.pass_at_start(bench, name, now), now),
       Noticed = Alarms.new(options.trigger_on, bench.policy) {
     input_failure = tasks.cancel_when_with(edit logger, listen, (edit lent) => lent.serve())
     as_cleanup(() => logger.hand_over_last())
@@ -96,6 +104,7 @@ fn listen() -> system.FsError? {
   loop {
     input = tasks.limit_waits(heartbeat, () => Stdin.read(65_536))
     Recent.advance(Clock.now())
+    if Recent.oldest_set_back() is not none { urgent.wake_all() }
     var chunk = List<u8>(), has_ended = tasks.is_canceled(), failure: system.FsError? = none
     match take input {
       :ok(bytes) => chunk = bytes
@@ -108,7 +117,7 @@ fn listen() -> system.FsError? {
     while lines.next_from_buffer(edit chunk, has_ended) catch _ { panic("lines have no limit") } {
       is_whole = lines.line_with_ending().ends_with("\n")
       Recent.add(if is_whole { copy lines.line() } else { concat([lines.line(), " (cut short)"]) })
-      if Noticed.notice(Recent.latest_time(), lines.line()) { alarm_noticed.wake_all() }
+      if Noticed.notice(Recent.latest_time(), lines.line()) { urgent.wake_all() }
     }
 
     if has_ended { return failure }
@@ -119,14 +128,14 @@ fn listen() -> system.FsError? {
 fn Logger.serve(edit self) {
   while not tasks.is_canceled() {
     Recent.advance(Clock.now())
-    now = Recent.latest_time()
-    for job in Job.all { @attempt(job, now) }
-    @wait_for_news()
+    round = Round { pass: Recent.pass(), now: Recent.latest_time() }
+    for job in Job.all { @attempt(job, round) }
+    @wait_for_news(round.pass)
   }
 }
 
-// Waits for a trigger file, an alarm or the time for the next round.
-fn Logger.wait_for_news(edit self) {
+// Waits for a trigger file, an alarm, the end of this pass or the time for the next round.
+fn Logger.wait_for_news(edit self, pass: Int) {
   // An alarm that can't be raised would end the wait at once, and so would its own hidden file.
   if @failing.has(:raise) {
     _ = tasks.sleep(round_interval)
@@ -139,14 +148,17 @@ fn Logger.wait_for_news(edit self) {
       _ = @watch.next() catch _ { _ = tasks.sleep(forever) }
     },
     () => {
-      _ = alarm_noticed.wait_until(round_interval, () => Noticed.oldest() is not none)
+      _ = urgent.wait_until(
+        round_interval,
+        () => Noticed.oldest() is not none or Recent.pass() != pass,
+      )
     },
   )
 }
 
 // Reports a failure only as it begins, and not in every round.
-fn Logger.attempt(edit self, job: Job, now: Moment) {
-  @perform(job, now) catch e {
+fn Logger.attempt(edit self, job: Job, round: Round) {
+  @perform(job, round) catch e {
     if not tasks.is_canceled() and @failing.add(job) {
       Log.line("{@name}: can't {job.action}: {e}")
     }
@@ -157,12 +169,14 @@ fn Logger.attempt(edit self, job: Job, now: Moment) {
   if @failing.swap_remove(job) { Log.line("{@name}: can {job.action} again") }
 }
 
-fn Logger.perform(edit self, job: Job, now: Moment) {
-  claim before Logger.contribute(_, requests) {
-    Logger.write_off_set_backs returned _ and every request in requests { request.to <= now }
+fn Logger.perform(edit self, job: Job, round: Round) {
+  claim before Logger.hand_over(_, pass, requests) {
+    Logger.write_off_set_backs returned _
+      and pass == round.pass
+      and every request in requests { request.to <= round.now }
   }
 
-  claim if succeeds and job == :contribute { Logger.contribute returned _ }
+  claim if succeeds and job == :contribute { Logger.hand_over returned _ }
 
   match job {
     :raise => @raise_alarms()
@@ -176,7 +190,7 @@ fn Logger.perform(edit self, job: Job, now: Moment) {
       @write_off_set_backs()
 
       // An alarm since the round began isn't raised yet, so the incident mustn't close without it.
-      @contribute(@requests().map(request => request.before(now)))
+      @hand_over(round.pass, @requests().map(request => request.before(round.now)))
     }
     :seal => @sealer.seal_due(@bench)
     :tidy => sealer.tidy(@bench, @name)
@@ -207,42 +221,87 @@ fn Logger.write_off_set_backs(self) {
       and written == oldest
   }
 
-  while Recent.oldest_set_back() is some(end) {
-    @write_off(end)
+  roster.mark_pass(@bench, @name, Recent.pass())
+  while Recent.oldest_set_back() is some(set_back) {
+    @write_off(set_back)
     Recent.drop_oldest_set_back()
   }
 }
 
-fn Logger.write_off(self, end: Moment) {
+fn Logger.write_off(self, set_back: SetBack) {
   claim if succeeds { roster.save never failed }
 
-  for request in @requests() {
-    for span in request.before(end).without(roster.saved_spans(@bench, @name)) {
-      roster.save(@bench, @name, Piece { span, content: :lost(:clock_changed) })
+  requests = @requests().map(request => request.before(set_back.end))
+  for request in requests {
+    for span in request.without(@spans_of_any_pass()) {
+      roster.save(@bench, @name, set_back.pass, Piece { span, content: :lost(:clock_changed) })
+    }
+  }
+
+  // A hole can't show a loss in time that an earlier pass saved, so those lines are handed over.
+  @keep_written_off(set_back.pass, requests)
+  @contribute(set_back.pass, requests)
+}
+
+fn Logger.spans_of_any_pass(self) -> List<Span> { roster.list(@bench, @name).map(one => one.span) }
+
+// Saves what this pass owes of `requests`.
+fn Logger.hand_over(self, pass: Int, requests: [Span]) {
+  claim before Logger.contribute(_, given, asked) {
+    given == pass and every t: Moment {
+      if is_in_any(t, asked) { is_in_any(t, requests) }
+    }
+  }
+
+  claim if succeeds {
+    last Logger.contribute(_, given, asked) returned _ and given == pass and asked == requests
+  }
+
+  @keep_written_off(pass, requests) catch e {
+    // A piece that can't be read holds up only the time that's coming round again.
+    repeated = @spans_of_any_pass()
+    @contribute(pass, requests.flat_map(request => request.without(repeated)))
+    fail e
+  }
+
+  @contribute(pass, requests)
+}
+
+// Saves in this pass the holes that earlier ones wrote off, so that it records nothing there.
+fn Logger.keep_written_off(self, pass: Int, requests: [Span]) {
+  if pass == 0 { return }
+  for request in requests {
+    for span in request.without(roster.saved_spans(@bench, @name, pass)) {
+      for hole in holes.written_off(span, roster.load(@bench, @name, span)) {
+        roster.save(@bench, @name, pass, Piece { span: hole.span, content: :lost(hole.cause) })
+      }
     }
   }
 }
 
-// Saves the parts of `requests` that have passed, unless this run or an earlier one has saved them.
-// It takes no lock, so no other process can hold it up.
-fn Logger.contribute(self, requests: [Span]) {
-  claim before Recent.owed(asked, saved) {
-    asked == requests
-      and last roster.saved_spans(_, owner) returned listed
+// Saves the parts of `requests` that have passed, unless this run or an earlier one has saved them
+// in this pass. It takes no lock, so no other process can hold it up.
+fn Logger.contribute(self, pass: Int, requests: [Span]) {
+  claim before Recent.owed(owing, asked, saved) {
+    owing == pass
+      and asked == requests
+      and last roster.saved_spans(_, owner, listed_pass) returned listed
       and owner == @name
+      and listed_pass == pass
       and listed == saved
   }
 
-  claim before roster.save(_, owner, piece) {
-    owner == @name and last Recent.owed returned owed and owed.has(piece)
+  claim before roster.save(_, owner, saved_pass, piece) {
+    owner == @name and saved_pass == pass and last Recent.owed returned owed and owed.has(piece)
   }
 
   claim if succeeds {
-    last Recent.owed returned owed and every piece in owed { roster.save(_, _, piece) returned _ }
+    last Recent.owed returned owed
+      and every piece in owed { roster.save(_, _, _, piece) returned _ }
   }
 
-  for piece in Recent.owed(requests, roster.saved_spans(@bench, @name)) {
-    roster.save(@bench, @name, piece)
+  for piece in Recent.owed(pass, requests, roster.saved_spans(@bench, @name, pass)) {
+    roster.save(@bench, @name, pass, piece)
   }
 }
 
@@ -280,10 +339,10 @@ fn Logger.run_last_round(self) {
 // A logger may be ending because of a fault that nobody has reported yet. So it also leaves behind
 // as much as a new trigger would ask for.
 fn Logger.save_last(self) {
-  claim before Logger.contribute(_, _) { Logger.write_off_set_backs returned _ }
+  claim before Logger.hand_over(_, _, _) { Logger.write_off_set_backs returned _ }
 
   @write_off_set_backs()
   end = Recent.latest_time()
-  @contribute([Span { from: end - @bench.policy.before, to: end }])
-  @contribute(@requests())
+  @hand_over(Recent.pass(), [Span { from: end - @bench.policy.before, to: end }])
+  @hand_over(Recent.pass(), @requests())
 }

@@ -48,53 +48,109 @@ pub fn is_running(bench: Bench, logger: Str) -> Bool {
   false
 }
 
+// Which of a logger's pieces a file holds. Passes are numbered upward from 0, across all its runs.
+pub data Saved { pass: Int, span: Span }
+
 // A piece is named for its span, so a listing shows how much a logger has accounted for.
-fn piece_path(bench: Bench, logger: Str, span: Span) -> Path {
-  name = "{span.from.micros()}_{span.to.micros()}"
+fn piece_path(bench: Bench, logger: Str, saved: Saved) -> Path {
+  suffix: Text = if saved.pass == 0 { "" } else { "_{saved.pass}" }
+  name = "{saved.span.from.micros()}_{saved.span.to.micros()}{suffix}"
   "{bench.entry(:loggers, logger)}/{name}"
 }
 
-fn parse_piece_name(name: Str) -> Span? {
-  (from, some(to)) = name.cut('_') else return none
-  Span {
-    from: try Moment.checked_from_micros(try from.to_int()),
-    to: try Moment.checked_from_micros(try to.to_int()),
+fn parse_piece_name(name: Str) -> Saved? {
+  (from, some(rest)) = name.cut('_') else return none
+  (to, suffix) = rest.cut('_')
+  Saved {
+    pass: if suffix is some(digits) { try digits.to_int() } else { 0 },
+    span: Span {
+      from: try Moment.checked_from_micros(try from.to_int()),
+      to: try Moment.checked_from_micros(try to.to_int()),
+    },
   }
 }
 
-pub fn saved_spans(bench: Bench, logger: Str) -> List<Span> {
+// An empty file names the pass that the logger is in, unless that's 0.
+const mark_prefix = "pass_"
+
+fn mark_path(bench: Bench, logger: Str, pass: Int) -> Path {
+  name = "{mark_prefix}{pass}"
+  "{bench.entry(:loggers, logger)}/{name}"
+}
+
+fn marked_pass(names: [Text]) -> Int? {
+  names.filter_map(name => name.strip_prefix(mark_prefix)?.to_int()).max()
+}
+
+// Tells the sealers that the logger's earlier passes no longer answer for it. This writes no bytes,
+// so that a full disk doesn't stop it.
+pub fn mark_pass(bench: Bench, logger: Str, pass: Int) {
+  mark = mark_path(bench, logger, pass)
+  if pass == 0 or io.exists(mark) { return }
+  if marked_pass(io.list_names(bench.entry(:loggers, logger))) is some(earlier) {
+    io.rename(mark_path(bench, logger, earlier), mark, durable: false)
+  } else {
+    _ = io.open_to_write(mark, durable: false)
+  }
+}
+
+// Returns the number of the logger's latest pass, and the spans that it has saved in that.
+pub fn latest_pass(bench: Bench, logger: Str) -> (Int, List<Span>) {
+  names = io.list_names(bench.entry(:loggers, logger))
+  all = names.filter_map(name => parse_piece_name(name))
+  pass = max(marked_pass(names) else 0, all.map(one => one.pass).max() else 0)
+  (pass, spans_in(pass, all))
+}
+
+// Returns the pass for a run that starts now. That's a new one if the clock has been set back.
+pub fn pass_at_start(bench: Bench, logger: Str, now: Moment) -> Int {
+  (pass, spans) = latest_pass(bench, logger)
+  if spans.any(span => span.to > now) { pass + 1 } else { pass }
+}
+
+// Lists the logger's pieces, of every pass.
+pub fn list(bench: Bench, logger: Str) -> List<Saved> {
   io.list_names(bench.entry(:loggers, logger)).filter_map(name => parse_piece_name(name))
 }
 
-pub fn save(bench: Bench, logger: Str, piece: Piece) {
+pub fn saved_spans(bench: Bench, logger: Str, pass: Int) -> List<Span> {
+  spans_in(pass, list(bench, logger))
+}
+
+fn spans_in(pass: Int, all: [Saved]) -> List<Span> {
+  all.filter(one => one.pass == pass).map(one => one.span)
+}
+
+pub fn save(bench: Bench, logger: Str, pass: Int, piece: Piece) {
   claim if succeeds {
     last io.save(_, contents, is_durable) returned _
       and contents == bytes.encode(piece)
       and is_durable
   }
 
-  io.save(piece_path(bench, logger, piece.span), bytes.encode(piece))
+  io.save(piece_path(bench, logger, Saved { pass, span: piece.span }), bytes.encode(piece))
 }
 
-// Returns the logger's pieces that overlap the window.
+// Returns the logger's pieces that overlap the window. The earliest pass comes last, so that its
+// cause for a hole is the one that stands.
 pub fn load(bench: Bench, logger: Str, window: Span) -> List<Piece> {
   claim if succeeds {
     every piece in result { piece.is_sound() }
   }
 
-  saved_spans(bench, logger)
-    .filter(span => span.overlaps(window))
-    .sorted_by(span => span.from)
-    .filter_map(span => {
+  list(bench, logger)
+    .filter(one => one.span.overlaps(window))
+    .sorted_by(one => (-one.pass, one.span.from))
+    .filter_map(one => {
       _ = tasks.yield_now()  // The sealer is a logger too, and has to go on listening.
-      saved = io.read(piece_path(bench, logger, span)) catch io.Error { reason: :missing, .. } {
+      saved = io.read(piece_path(bench, logger, one)) catch io.Error { reason: :missing, .. } {
         return none  // It was tidied away after the listing.
       }
 
-      some(pieces.decode(span, saved))
+      some(pieces.decode(one.span, saved))
     })
 }
 
-pub fn discard(bench: Bench, logger: Str, span: Span) {
-  io.remove(piece_path(bench, logger, span), durable: false)
+pub fn discard(bench: Bench, logger: Str, saved: Saved) {
+  io.remove(piece_path(bench, logger, saved), durable: false)
 }

@@ -48,14 +48,25 @@ pub fn names_in(folder: Str) -> List<Text> {
 }
 
 // A sealed incident as its files give it. Each hole is "logger cause", and its span is in
-// milliseconds.
-pub data Sealed { summary: Summary, samples: List<Text>, holes: List<(Text, Int, Int)> }
+// milliseconds. `missing` has the same holes by logger, without rounding.
+pub data Sealed {
+  summary: Summary,
+  samples: List<Text>,
+  holes: List<(Text, Int, Int)>,
+  missing: List<(Text, Span)>,
+}
+
+pub fn Sealed.is_missing(self, logger: Str, at: Moment) -> Bool {
+  @missing.any(((name, span)) => name == logger and span.from <= at < span.to)
+}
 
 pub fn sealed() -> List<Sealed> {
   names_in("incidents").filter(name => not name.starts_with(".")).map(name => Sealed {
     summary: json.decode<Summary>(incident_file(name, "incident.json")) catch e { panic("{e}") },
     samples: rows(name, "timeline.tsv").map(row => "{row[1]} {row[3]}"),
     holes: rows(name, "holes.tsv").map(row => ("{row[0]} {row[4]}", to_ms(row[1]), to_ms(row[2]))),
+    missing: rows(name, "holes.tsv")
+      .map(row => (copy row[0], Span { from: to_moment(row[1]), to: to_moment(row[2]) })),
   })
 }
 
@@ -70,9 +81,8 @@ fn rows(incident: Str, file: Str) -> List<List<Text>> {
 // Rounds to the nearest 10 ms, since each simulated sync takes a moment.
 pub fn rounded_ms(moment: Moment) -> Int { (moment - ms(0) + 5ms).round_down(10ms).ms() }
 
-fn to_ms(stamp: Str) -> Int {
-  rounded_ms(time.parse(stamp) else panic("{stamp} isn't a time"))
-}
+fn to_moment(stamp: Str) -> Moment { time.parse(stamp) else panic("{stamp} isn't a time") }
+fn to_ms(stamp: Str) -> Int { rounded_ms(to_moment(stamp)) }
 
 pub fn type_at(count: Int, logger: HostProcess, line: Str) {
   wait_until(count)

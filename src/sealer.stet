@@ -114,7 +114,7 @@ fn Sealer.find_due(edit self, bench: Bench) -> List<Due> {
   // comes from a listing of the triggers that follows every look at a logger.
   claim if succeeds {
     (after roster.is_running(_, _) returned _ { open_incidents returned _ })
-      and (after roster.saved_spans(_, _) returned _ { open_incidents returned _ })
+      and (after roster.latest_pass(_, _) returned _ { open_incidents returned _ })
       and last open_incidents returned open
       and every due in result { open.has(due.incident) }
   }
@@ -127,8 +127,9 @@ fn Sealer.find_due(edit self, bench: Bench) -> List<Due> {
   }
 
   // A logger saves before it exits, so ask whether it's running before looking at what it saved.
+  // Only its latest pass answers for it, since it may be hearing saved time again.
   loggers = roster.names(bench)
-    .map(name => (copy name, roster.is_running(bench, name), roster.saved_spans(bench, name)))
+    .map(name => (copy name, roster.is_running(bench, name), roster.latest_pass(bench, name).1))
   closed = open_incidents(bench).filter(incident => incident.closes_at(bench.policy) <= now)
   requests = Set.of(closed.map(request_of))
   @waiting_since.retain((request, _) => requests.has(request))
@@ -209,23 +210,25 @@ fn announce(sealed: [Text]) {
 
 // Removes the logger's pieces that neither an open incident nor a new trigger could want.
 pub fn tidy(bench: Bench, logger: Str) {
-  claim before roster.discard(_, owner, span) {
+  claim before roster.discard(_, owner, piece) {
     owner == logger
-      and (last triggers.pending returned waiting and spares_triggers(span, waiting, bench.policy))
-      and any Clock.now returned now { spares_new_faults(span, now, bench.policy) }
+      and (last triggers.pending returned waiting
+        and spares_triggers(piece.span, waiting, bench.policy))
+      and any Clock.now returned now { spares_new_faults(piece.span, now, bench.policy) }
   }
 
   // The pieces are listed before the triggers, so whichever trigger one was saved for is seen too.
   claim before triggers.pending(_) { triggers.pick_up returned _ }
-  claim before triggers.pick_up(_) { roster.saved_spans returned _ and Clock.now called }
-  claim before roster.saved_spans(_, _) { not triggers.pick_up called }
+  claim before triggers.pick_up(_) { roster.list returned _ and Clock.now called }
+  claim before roster.list(_, _) { not triggers.pick_up called }
 
-  saved = roster.saved_spans(bench, logger)
+  saved = roster.list(bench, logger)
   if saved.is_empty() { return }
   now = Clock.now()
   triggers.pick_up(bench)
-  for span in unwanted(saved, triggers.pending(bench), now, bench.policy) {
-    roster.discard(bench, logger, span)
+  spare = unwanted(saved.map(piece => piece.span), triggers.pending(bench), now, bench.policy)
+  for piece in saved {
+    if spare.has(piece.span) { roster.discard(bench, logger, piece) }
   }
 }
 

@@ -1,7 +1,11 @@
 // The clock is set back, and time comes round again. A fault at 5000 asks for 3000 to 6000, and its
 // incident closes at 8000.
-import server/scenarios { HostProcess, move_clock, set_disk_fault, wait }
-import ./scenes { Sealed, sealed, start_logger, trigger_at, type_at, wait_until, with_bench }
+import file_details
+import server/scenarios { HostProcess, main_host, move_clock, set_disk_fault, start_command, wait }
+import ./scenes {
+  Sealed, names_in, sealed, start_logger, trigger_at, type_at, wait_until, with_bench,
+  with_settings,
+}
 
 with scenarios
 
@@ -29,19 +33,79 @@ test "when saved time comes round again both passes are kept, even across a rest
   })
 }
 
+test "a logger that had answered before a set-back is waited for again, even on a full disk" {
+  with_settings("--before 500ms --after 1s --max-length 1500ms", () => {
+    volts = start_logger("volts")
+    heat = start_logger("heat")
+    wait_until(4000)
+    heat.signal(:stop)  // This keeps the incident unsealed after it closes, at 6000.
+    trigger_at(5000)
+    type_at(5700, volts, "first")
+    wait_until(6400)
+    if each(false, true) { set_disk_fault(:full, optional: true) }
+    move_clock(-1s)
+    type_at(5450, volts, "second")
+    wait(10ms)
+    volts.signal(:stop)
+    heat.signal(:kill)
+    set_disk_fault(:ok)
+    sealer = start_command("seal b")
+    wait_until(6400)
+    volts.signal(:cont)
+    expect sealer.wait_for_exit(1s) == 0
+    expect sealed()[0].samples == ["volts second", "volts first"]
+  })
+}
+
+test "a second pass fills a hole only if the logger heard nothing there" {
+  with_bench(() => {
+    wait_until(3500)
+    volts = start_logger("volts --history 1s")
+    type_at(3700, volts, "forgotten")
+    trigger_at(5000)
+    wait_until(5100)
+    move_clock(-2s)
+    for time in [3150, 3700, 4200] { type_at(time, volts, "{time}") }
+    wait_until(8400)
+    expect sealed()[0].samples == ["volts 3150", "volts 4200"]
+    expect sealed()[0].holes is [("volts not_started", 3000, met), ("volts expired", 3500, 4000), _]
+      and 3100 <= met <= 3150
+  })
+}
+
+test "an unreadable piece of an earlier pass doesn't stop new time from being saved" {
+  with_bench(() => {
+    volts = start_logger("volts --history 2500ms")
+    trigger_at(5000)
+    wait_until(5100)
+    piece: Path = "b/loggers/volts/{names_in("loggers/volts")[0]}"
+    set_mode(piece, 0)
+    move_clock(-1s)
+    type_at(5500, volts, "3.7")
+    wait_until(20_000)
+    expect sealed() == [] and volts.stderr().contains("can't save pieces")
+    set_mode(piece, 0o644)
+    wait(1s)
+    expect sealed()[0].samples == ["volts 3.7"]
+  })
+}
+
+fn set_mode(path: Path, mode: Int) {
+  main_host().run_function(() => file_details.chmod(path, mode) catch e { panic("{e}") })
+}
+
 type Jump = Int where 7 <= it <= 30  // in tenths of a second
 type Step = idle | set_back(Jump) | restart | restart_and_set_back(Jump) | fill_disk | free_disk
 type Steps = List<Step> where it.size <= 10
 
 // `heard` has the time of each line, whose text is its position.
-data Logger { name: Text, process: HostProcess, heard: List<Int> = [] }
+data Logger { name: Text, process: HostProcess, heard: List<Moment> = [] }
 
 fn Sealed.expect_honest_about(self, logger: Logger) {
-  holes = @holes.filter(hole => hole.0.starts_with(logger.name))
   for i, time in logger.heard {
     count = @samples.count(sample => sample == "{logger.name} {i}")
-    is_in_hole = holes.any(((_, from, to)) => from <= time < to)
-    expect count == if 3000 <= time < 6000 and not is_in_hole { 1 } else { 0 }
+    is_in_hole = @is_missing(logger.name, time)
+    expect count == if @summary.from <= time < @summary.to and not is_in_hole { 1 } else { 0 }
   }
 }
 
@@ -80,7 +144,7 @@ test "however often time comes round again, each line is there or in a hole, and
       if is_restart { loggers[1].process = start_logger("volts") }
       for edit logger in loggers {
         type_at(time + 150, logger.process, "{logger.heard.size}")
-        logger.heard.push(time + 150)
+        logger.heard.push(Clock.now())
       }
 
       time += 300

@@ -1,0 +1,22 @@
+import ./helpers { at, span }
+import ./pieces { Sample }
+
+test "a small step back holds time still, and a large one begins another pass" {
+  var passes = Passes.new(30s, 0, at(10))
+  passes.advance(at(10) - 100ms)
+  expect passes.latest_time() == at(10) and passes.oldest_set_back() is none
+  passes.add("on the old clock")
+  for tenth in 0..=60 { passes.advance(at(5) + 100ms * tenth) }
+  expect passes.owed(1, [span(3, 11)], []) == [
+    Piece { span: span(3, 5), content: :lost(:clock_changed) },
+    Piece { span: span(5, 11), content: :recorded([]) },
+  ]
+
+  end = at(10) + 1us
+  line = Sample { at: at(10), number: 1, text: "on the old clock" }
+  expect passes.oldest_set_back() == SetBack { pass: 0, end }
+  expect passes.owed(0, [span(10, 11)], [])
+    == [Piece { span: Span { from: at(10), to: end }, content: :recorded([line]) }]
+  passes.drop_oldest_set_back()
+  expect passes.oldest_set_back() is none and passes.owed(0, [span(10, 11)], []) == []
+}
