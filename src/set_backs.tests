@@ -3,7 +3,7 @@
 import file_details
 import server/scenarios { HostProcess, main_host, move_clock, set_disk_fault, start_command, wait }
 import ./scenes {
-  Sealed, names_in, sealed, start_logger, trigger_at, type_at, wait_until, with_bench,
+  Sealed, ms, names_in, sealed, start_logger, trigger_at, type_at, wait_until, with_bench,
   with_settings,
 }
 
@@ -157,5 +157,28 @@ test "however often time comes round again, each line is there or in a hole, and
     for (_, from, to) in incident.holes {
       for t in from..to by 10 { expect excused.any(((start, end)) => start <= t < end) }
     }
+  })
+}
+
+test "an alarm just after a set-back gets its lines" {
+  with_bench(() => {
+    volts = start_logger(volts_options)
+    wait_until(20_100)
+
+    // The logger meets the new clock either at a look of its own, or as it reads the line.
+    if each(true, false) {
+      move_clock(ms(5000) - Clock.now())
+      type_at(5020, volts, "FAULT soon")
+    } else {
+      volts.signal(:stop)
+      volts.type_text("FAULT soon\n")
+      move_clock(ms(5020) - Clock.now())
+      volts.signal(:cont)
+    }
+
+    type_at(5600, volts, "later")
+    wait_until(8400)
+    expect sealed()[0].samples == ["volts FAULT soon", "volts later"]
+    expect sealed()[0].holes is [("volts clock_changed", 3020, met)] and 5000 <= met <= 5020
   })
 }
