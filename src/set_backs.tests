@@ -3,8 +3,8 @@
 import file_details
 import server/scenarios { HostProcess, main_host, move_clock, set_disk_fault, start_command, wait }
 import ./scenes {
-  Sealed, ms, names_in, sealed, start_logger, trigger_at, type_at, wait_until, with_bench,
-  with_settings,
+  Sealed, ms, names_in, sealed, start_logger, trigger_at, trigger_for, type_at, wait_until,
+  with_bench, with_settings,
 }
 
 with scenarios
@@ -180,5 +180,60 @@ test "an alarm just after a set-back gets its lines" {
     wait_until(8400)
     expect sealed()[0].samples == ["volts FAULT soon", "volts later"]
     expect sealed()[0].holes is [("volts clock_changed", 3020, met)] and 5000 <= met <= 5020
+  })
+}
+
+type Delay = Int where 1 <= it <= 400
+
+test "a fault after a set-back loses no time that the loggers heard on the new clock" (
+  phase: Delay,
+  delay: Delay,
+  is_alarm: Bool,
+  is_full: Bool,
+  is_heat_asleep: Bool,
+) {
+  set_time_limit(120s)
+  with_bench(() => {
+    volts = start_logger(volts_options)
+    heat = start_logger("heat")
+    wait_until(9000 + phase)
+    if is_heat_asleep { heat.signal(:stop) }
+    move_clock(ms(5000) - Clock.now())
+    type_at(5000 + delay, volts, if is_alarm { "FAULT" } else { "3.7" })
+    if not is_alarm { trigger_for(5000 + delay) }
+    if is_full { set_disk_fault(:full, optional: true) }
+    wait(10ms)
+    heat.signal(:cont)
+    type_at(5600, heat, "41")
+    set_disk_fault(:ok)
+    wait_until(9000)
+    [incident] = sealed() else panic("there should be one incident")
+    expect incident.samples == [if is_alarm { "volts FAULT" } else { "volts 3.7" }, "heat 41"]
+
+    // A logger meets the new clock at its next look, within 100 ms.
+    heat_looks_by = if is_heat_asleep { 5020 + delay } else { 5100 }
+    expect incident.holes
+        is [("heat clock_changed", _, heat_met), ("volts clock_changed", _, volts_met)]
+      and 5000 <= heat_met <= heat_looks_by
+      and 5000 <= volts_met <= 5100
+  })
+}
+
+test "a fault just before a set-back leaves its line or a hole, however late its trigger is made" {
+  set_time_limit(120s)
+  with_bench(() => {
+    volts = start_logger(volts_options)
+    wait_until(4900)
+    outage = each(0s, 1s, 4s)
+    if outage > 0s { set_disk_fault(:full) }
+    type_at(5000, volts, "FAULT")
+    heard = Clock.now()
+    wait(each(1ms, 20ms, 300ms))
+    move_clock(each(-700ms, -3s))
+    wait(outage)
+    set_disk_fault(:ok)
+    wait(8s)
+    [incident] = sealed() else panic("there should be one incident")
+    expect incident.samples.has("volts FAULT") != incident.is_missing("volts", heard)
   })
 }
