@@ -10,9 +10,6 @@
 - **What's a sample's time?** It's when its logger read the line, by the machine's clock. Lines that
   waited in the pipe through a stall come just after its hole, and a delay of under half a second
   isn't shown at all.
-- **Which triggers are from before a set-back of the clock?**
-  A trigger within 250 ms after a set-back is taken for one from before it, so its window is a
-  `clock_changed` hole as far as the old clock had got.
 - **Should an incident be sealed without a piece that can't be read?** It isn't, since the error may
   pass. The sealer says why and tries again, and later incidents wait behind it, until the piece is
   readable or removed. The alternative is to call it `damaged` after the grace period.

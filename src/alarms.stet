@@ -25,6 +25,7 @@ pub fn Alarms.notice(edit self, at: Moment, line: [u8]) -> Bool {
   true
 }
 
+pub fn Alarms.times(self) -> List<Moment> { @unraised.map(alarm => alarm.at) }
 pub fn Alarms.oldest(self) -> Alarm? { @unraised.first() }
 pub fn Alarms.drop_oldest(edit self) { @unraised.pop_front() }
 
@@ -36,5 +37,5 @@ test "only matching lines are alarms, and a burst of them is one" {
   expect not alarms.notice(start + 99ms, "smoke")
   expect alarms.notice(start + 100ms, "smoke")
   expect alarms.notice(start - 1h, "smoke")  // The clock was set back.
-  expect alarms.unraised.map(alarm => alarm.at) == [start, start + 100ms, start - 1h]
+  expect alarms.times() == [start, start + 100ms, start - 1h]
 }

@@ -10,7 +10,7 @@ import tasks
 import ./alarms { Alarms }
 import ./bench { Bench }
 import ./holes
-import ./incidents
+import ./incidents { Trigger }
 import ./passes { Passes, SetBack }
 import ./pieces { Piece }
 import ./roster
@@ -41,11 +41,12 @@ shared port Recent = Passes {
   latest_time,
   pass,
   owed,
+  note_faults,
   oldest_set_back,
   drop_oldest_set_back,
 }
 
-shared port Noticed = Alarms { notice, oldest, drop_oldest }
+shared port Noticed = Alarms { notice, times, oldest, drop_oldest }
 
 // Starts a round at once, for an alarm or a set-back.
 const urgent = tasks.Notify.new()
@@ -187,10 +188,11 @@ fn Logger.perform(edit self, job: Job, round: Round) {
     :contribute => {
       // The loggers share a disk, so if this one couldn't save, the others may not have either.
       if @failing.has(:contribute) { @sealer.restart_grace() }
-      @write_off_set_backs()
+      waiting = triggers.pending(@bench)
+      @write_off_set_backs(waiting)
 
       // An alarm since the round began isn't raised yet, so the incident mustn't close without it.
-      @hand_over(round.pass, @requests().map(request => request.before(round.now)))
+      @hand_over(round.pass, @requests(waiting).map(request => request.before(round.now)))
     }
     :seal => @sealer.seal_due(@bench)
     :tidy => sealer.tidy(@bench, @name)
@@ -205,15 +207,14 @@ fn Logger.raise_alarms(self) {
   }
 }
 
-// Returns the spans that the open incidents ask each logger for.
-fn Logger.requests(self) -> List<Span> {
-  incidents.group(triggers.pending(@bench), @bench.policy)
-    .map(incident => incident.wanted(@bench.policy))
+// Returns the spans that these triggers' incidents ask each logger for.
+fn Logger.requests(self, waiting: [Trigger]) -> List<Span> {
+  incidents.group(waiting, @bench.policy).map(incident => incident.wanted(@bench.policy))
 }
 
 // Marks as lost what the open incidents wanted of a history that was dropped with the clock. That
 // time will come round again, and recording it then would hide the loss.
-fn Logger.write_off_set_backs(self) {
+fn Logger.write_off_set_backs(self, waiting: [Trigger]) {
   // A set-back is forgotten only once its loss is on the disk.
   claim before Recent.drop_oldest_set_back() {
     last Recent.oldest_set_back returned some(oldest)
@@ -221,6 +222,9 @@ fn Logger.write_off_set_backs(self) {
       and written == oldest
   }
 
+  // A fault counts from when it's first heard of, however long its trigger takes.
+  times = (waiting + triggers.arrived(@bench)).map(trigger => trigger.at) + Noticed.times()
+  Recent.note_faults(times, Clock.now())
   roster.mark_pass(@bench, @name, Recent.pass())
   while Recent.oldest_set_back() is some(set_back) {
     @write_off(set_back)
@@ -231,7 +235,8 @@ fn Logger.write_off_set_backs(self) {
 fn Logger.write_off(self, set_back: SetBack) {
   claim if succeeds { roster.save never failed }
 
-  requests = @requests().map(request => request.before(set_back.end))
+  faults = set_back.faults.map(at => Trigger { at, id: "" })
+  requests = @requests(faults).map(request => request.before(set_back.end))
   for request in requests {
     for span in request.without(@spans_of_any_pass()) {
       roster.save(@bench, @name, set_back.pass, Piece { span, content: :lost(:clock_changed) })
@@ -341,8 +346,9 @@ fn Logger.run_last_round(self) {
 fn Logger.save_last(self) {
   claim before Logger.hand_over(_, _, _) { Logger.write_off_set_backs returned _ }
 
-  @write_off_set_backs()
+  waiting = triggers.pending(@bench)
+  @write_off_set_backs(waiting)
   end = Recent.latest_time()
   @hand_over(Recent.pass(), [Span { from: end - @bench.policy.before, to: end }])
-  @hand_over(Recent.pass(), @requests())
+  @hand_over(Recent.pass(), @requests(waiting))
 }

@@ -8,10 +8,12 @@ pub type Passes {
   current: History,
   // The passes that a set-back ended, until their loss has been dealt with.
   ended: Deque<History> = Deque(),
+  // The time of each fault that's waiting for its incident, and the first pass that knew of it.
+  faults: Map<Moment, Int> = Map(),
 }
 
-// The pass that a set-back ended, and how far that had got.
-pub data SetBack { pass: Int, end: Moment }
+// The pass that a set-back ended, how far that had got, and the faults that came before it.
+pub data SetBack { pass: Int, end: Moment, faults: List<Moment> }
 
 pub fn Passes.new(keep: Duration, pass: Int, now: Moment) -> Passes {
   Passes { current: History.new(keep, now, pass) }
@@ -62,8 +64,22 @@ pub fn Passes.owed(self, pass: Int, requests: [Span], saved: [Span]) -> List<Pie
   []
 }
 
+// Notes the times of all the faults that are waiting. A fault came before a set-back if it was
+// noted before that, or if it's still in the future when it's first noted.
+pub fn Passes.note_faults(edit self, times: [Moment], clock: Moment) {
+  claim identical(self, Passes { ..old self, faults: @faults })
+
+  now = max(clock, @latest_time())
+  @faults = Map.of(times, at => (at, @faults.get(at) else if at > now { 0 } else { @current.pass }))
+}
+
 pub fn Passes.oldest_set_back(self) -> SetBack? {
-  @ended.first().map(ended => SetBack { pass: ended.pass, end: ended.latest_time() })
+  ended = try @ended.first()
+  SetBack {
+    pass: ended.pass,
+    end: ended.latest_time(),
+    faults: @faults.filter_map((at, pass) => if pass <= ended.pass { some(at) } else { none }),
+  }
 }
 
 pub fn Passes.drop_oldest_set_back(edit self) {

@@ -14,9 +14,21 @@ test "a small step back holds time still, and a large one begins another pass" {
 
   end = at(10) + 1us
   line = Sample { at: at(10), number: 1, text: "on the old clock" }
-  expect passes.oldest_set_back() == SetBack { pass: 0, end }
+  expect passes.oldest_set_back() == SetBack { pass: 0, end, faults: [] }
   expect passes.owed(0, [span(10, 11)], [])
     == [Piece { span: Span { from: at(10), to: end }, content: :recorded([line]) }]
   passes.drop_oldest_set_back()
   expect passes.oldest_set_back() is none and passes.owed(0, [span(10, 11)], []) == []
+}
+
+test "each set-back has the waiting faults that came before it" {
+  var passes = Passes.new(30s, 3, at(20))
+  passes.note_faults([at(4), at(5)], at(20))
+  passes.advance(at(10))
+  passes.note_faults([at(5), at(10), at(20)], at(10))  // The fault at 4 has been sealed.
+  passes.advance(at(8))
+  passes.note_faults([at(5), at(8), at(10), at(20)], at(8))
+  expect passes.oldest_set_back()?.faults == [at(5), at(20)]
+  passes.drop_oldest_set_back()
+  expect passes.oldest_set_back()?.faults == [at(5), at(10), at(20)]
 }

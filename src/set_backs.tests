@@ -211,7 +211,7 @@ test "a fault after a set-back loses no time that the loggers heard on the new c
     expect incident.samples == [if is_alarm { "volts FAULT" } else { "volts 3.7" }, "heat 41"]
 
     // A logger meets the new clock at its next look, within 100 ms.
-    heat_looks_by = if is_heat_asleep { 5020 + delay } else { 5100 }
+    heat_looks_by = if is_heat_asleep { max(5100, 5020 + delay) } else { 5100 }
     expect incident.holes
         is [("heat clock_changed", _, heat_met), ("volts clock_changed", _, volts_met)]
       and 5000 <= heat_met <= heat_looks_by
