@@ -85,6 +85,32 @@ test "a trigger that comes at any point of a sealing belongs to exactly one inci
   })
 }
 
+test "whatever happens to the loggers, each line is in the timeline once, or else in a hole" {
+  set_time_limit(120s)
+  with_bench(() => {
+    loggers = [("volts", start_logger("volts")), ("heat", start_logger("heat"))]
+    for (_, logger) in loggers { type_at(500, logger, "500") }
+    trigger_for(1000)
+    simulate(() => {
+      for (_, logger) in loggers { type_at(1200, logger, "1200") }
+      wait_until(4300)
+    })
+
+    for (_, logger) in loggers { logger.signal(:kill) }
+    expect run_command("seal b").exit_code == 0
+    [incident] = sealed() else panic("there should be one incident")
+    expect fault_times([incident]) == [[ms(1000)]]
+    for (name, _) in loggers {
+      for time in [500, 1200] {
+        is_in_hole =
+          incident.holes.any(((label, from, to)) => label.starts_with(name) and from <= time <= to)
+        count = incident.samples.count(sample => sample == "{name} {time}")
+        expect count == 1 or (count == 0 and is_in_hole)
+      }
+    }
+  })
+}
+
 test "if the machine pauses or its clock jumps, only the time that it skipped is a hole" {
   with_bench(() => {
     loggers = [("volts", start_logger("volts")), ("heat", start_logger("heat"))]

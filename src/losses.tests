@@ -4,7 +4,7 @@
 // The fault at 3000 asks for 1000 to 3300, and its incident closes at 3500. That takes three rounds
 // of saving and then the sealing, which is short enough for every single fault to be tried.
 import sim
-import server/scenarios { HostProcess, run_command }
+import server/scenarios { HostProcess, move_clock, run_command }
 import ./scenes {
   Sealed, ms, names_in, rounded_ms, saved_spans, sealed, start_logger, trigger_for, wait_until,
   with_settings,
@@ -152,6 +152,51 @@ test "a kill or a power cut costs the dead their last round, and the living noth
         safe_until = max(fault_time, logger.alive_at - 270)
         expect incident.holes_of(logger).all(((_, from, _)) => from >= safe_until)
       }
+    }
+  })
+}
+
+// The clock goes from 3200 back to 2500. The lines come in time that the first pass hadn't saved,
+// then in time that it had, in time that it wrote off, and in new time.
+fn go_through_set_back(edit loggers: List<Logger>) {
+  wait_until(3120)
+  for edit logger in loggers { logger.type_line() }
+  wait_until(3200)
+  move_clock(-700ms)
+  for edit logger in loggers { logger.alive_at = 2500 }
+  for time in 2520..=3600 by 20 {
+    wait_until(time)
+    for edit logger in loggers {
+      if not logger.has_ended() { logger.alive_at = time }
+      if time is 2600 | 3100 | 3280 { logger.type_line() }
+    }
+  }
+}
+
+test "whatever fails as the clock is set back, each line is in the timeline once, or in a hole" {
+  set_time_limit(120s)
+  with_two_loggers((edit loggers) => {
+    simulate(except: [:slow, :clock_jump], () => go_through_set_back(edit loggers))
+    wait_until(4200)
+    expect run_command("seal b").exit_code == 0
+    incident = only_incident()
+    for logger in loggers {
+      for i, at in logger.typed_at {
+        count = incident.samples.count(sample => sample == "{logger.name} {i}")
+
+        // If a logger dies with one of these unsaved, its first pass may leave no room for a hole.
+        // Saving takes one round, unless another fault has filled the disk.
+        may_be_unsaved = ms(logger.alive_at - 270) < at or Sim.fault_count() > 1
+        if i is 2 | 3 and logger.has_ended() and may_be_unsaved and count == 0 { continue }
+        expect count == if incident.is_missing(logger.name, at) { 0 } else { 1 }
+      }
+
+      // The living lose no more than what they hadn't saved by their last look at the old clock.
+      if logger.has_ended() { continue }
+      expect incident.holes_of(logger) is [(label, from, to)]
+        and label == "{logger.name} clock_changed"
+        and 3120 <= to <= 3200
+        and (from >= fault_time or (from == window_start and Sim.fault_count() > 0))
     }
   })
 }
