@@ -3,7 +3,7 @@ import time
 import server/scenarios {
   CommandResult, check_all_or_nothing, check_concurrent, read_file, run_command, write_file,
 }
-import ./scenes { names_in, with_bench }
+import ./scenes { names_in, with_bench, with_settings }
 
 with scenarios
 
@@ -63,6 +63,25 @@ test "a fault is recorded at its own time if that's from 1970 to 2399 in UTC, an
       expect outcome.exit_code == 2 and outcome.stdout == "" and outcome.stderr.contains("--at")
       expect names_in("triggers") == []
     }
+  })
+}
+
+test "the earliest and latest faults are kept, and the mark on a line raises no alarm" {
+  with_settings("", () => {
+    for at in ["1970-01-01T00:00:00Z", "2399-12-31T23:59:59Z"] {
+      expect run_command("trigger b --at {at}") == CommandResult {}
+    }
+
+    expect run_command("seal b").exit_code == 0
+    expect run_command(`log b volts --trigger-on "cut short"`, input: "3.711 V\n3.7")
+      == CommandResult {}
+    expect run_command("status b").stdout == """
+      before 5s, after 2s, max length 60s, grace 5s
+      logger volts: not running
+      sealed 1970-01-01T00-00-00.000Z: 1 trigger, 0 samples, 0 holes
+      open 2399-12-31T23:59:54.000Z to 2400-01-01T00:00:01.000Z: 1 trigger
+
+      """
   })
 }
 

@@ -73,6 +73,27 @@ test "a second pass fills a hole only if the logger heard nothing there" {
   })
 }
 
+test "a second set-back drops no line from saved time, and puts none in time that's written off" {
+  with_bench(() => {
+    volts = start_logger("volts")
+    trigger_at(5000)
+    type_at(5400, volts, "dropped")
+    wait(1ms)
+    move_clock(-1s)
+    wait_until(5000)
+    set_disk_fault(:full)  // So the next lines are unsaved when the clock goes back again.
+    type_at(5100, volts, "in saved time")
+    type_at(5350, volts, "in the hole")
+    wait(1ms)
+    move_clock(-1s)
+    wait(200ms)
+    set_disk_fault(:ok)
+    wait_until(8400)
+    expect sealed()[0].samples == ["volts in saved time"]
+    expect sealed()[0].holes is [("volts clock_changed", from, 5400)] and 5250 <= from <= 5270
+  })
+}
+
 test "an unreadable piece of an earlier pass doesn't stop new time from being saved" {
   with_bench(() => {
     volts = start_logger("volts --history 2500ms")
