@@ -1,20 +1,10 @@
 # Notes
 
 ## Open questions
-- **How much time is "around a fault", and how long is the limit?** The spec doesn't say. They're
-  settings of the bench, the same for every trigger.
-- **Where does a trigger go if it overlaps an incident that's full or sealed?** It starts a new
-  incident with its whole window. So two incidents can share samples, though neither repeats one.
-- **Who seals an incident whose last contributor never comes?** Any other logger does: at once if
-  the missing one is dead, and after a grace period if it's only late.
-- **What's a sample's time?** It's when its logger read the line, by the machine's clock. Lines that
-  waited in the pipe through a stall come just after its hole, and a delay of under half a second
-  isn't shown at all.
-- **Should an incident be sealed without a piece that can't be read?** It isn't, since the error may
-  pass. The sealer says why and tries again, and later incidents wait behind it, until the piece is
-  readable or removed. The alternative is to call it `damaged` after the grace period.
-- **Should a frozen sealer be overtaken?** It isn't. It holds up all sealing until it resumes or
-  dies, and the loggers go on saving meanwhile. The alternative is a time limit on the right to seal.
+- **Should a hole show that one pass of the clock is missing, where another was recorded?** It doesn't.
+  That would take samples inside a hole, against rule 5, or dropping saved ones, against rule 3. So
+  rule 9 gives way there, even for a running logger that's late or whose second pass expires. The
+  alternative is to number the passes in the timeline, and list holes for each.
 
 ## Rules that must always hold
 1. Every trigger belongs to exactly one incident, which spans all the time that it asked for.
@@ -28,18 +18,30 @@
 8. However long a trigger's file is written to after it's picked up, its incident covers the time that
    it had then, unless it's given an earlier one.
 9. A line that a running logger heard in an incident's window, after a set-back too, is in the timeline
-   once, or its time is in a hole of that logger. Where only another pass's samples could make way for
-   that hole, rules 3 and 5 come first: README.md lists those cases.
+   once, or its time is in a hole of that logger. The exception is time that another pass recorded, in
+   the cases that README.md lists.
 
 ## Other rules
+- The time around a fault and the length limit are settings of the bench, the same for every trigger.
+- A trigger that overlaps a full or sealed incident starts a new one, with its whole window. So two
+  incidents can share samples, though neither repeats one.
+- If an incident's last contributor never comes, any other logger seals it: at once if the missing one
+  is dead, and after the grace period if it's only late.
+- Sealing waits for a piece that can't be read, until it's readable or removed, and later incidents
+  wait behind it. The sealer says why. After a set-back, its logger also waits to save that time again.
+- Sealing waits for a frozen sealer, until it resumes or dies. The loggers go on saving meanwhile.
+- A sample's time is when its logger read the line, by the machine's clock. Lines that waited in the
+  pipe through a stall come just after its hole, and a delay of under half a second isn't shown at all.
 - Windows that only touch don't overlap. Triggers are grouped in order of their faults' times.
 - A trigger dated in the future stays open until then, and `seal` doesn't wait for it.
 - Only regular files in triggers/ count. Two writes to one name before it's picked up are one trigger.
 - A trigger keeps the earliest time that a logger or `seal` has seen it given. A write gives no time,
-  even after the clock is set back. With neither running, a file isn't picked up, and moves with each write.
+  even after the clock is set back. With neither running, nothing picks a file up, so it still moves.
+- `--at` needs a disk that can store the time. One whose times end in 2038 clamps a later one.
 - A reason of over 64 KiB ends with "(cut short)", and the rest is removed with the trigger's file.
 - A line that matches `--trigger-on` within 100 ms of that logger's last alarm is the same alarm, or
   within `--after` if that's shorter.
+- A logger's input is taken to begin at the start of a line, even if an earlier run read half of it.
 - An alarm's reason is the text that came. Only the timeline marks that line as cut short.
 - An alarm that can't be raised until its incident is sealed starts a new one.
 - A bench's settings can't be changed. Running `init` again with the same ones does no harm.

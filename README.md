@@ -57,7 +57,7 @@ Every span includes its start and not its end.
 | `not_started` | began later |
 | `expired` | had already forgotten this |
 | `stalled` | didn't look at its input for over half a second |
-| `clock_changed` | dropped its history, because the clock was set back |
+| `clock_changed` | dropped its history, because the clock was set back (see below) |
 | `damaged` | left a file that can't be decoded, or that has a sample outside its own span |
 
 Sealing is done in memory. A full minute of three loggers at 10,000 lines a second each took about
