@@ -47,7 +47,16 @@ pub fn Passes.advance(edit self, clock: Moment) {
   }
 }
 
-pub fn Passes.add(edit self, take text: List<u8>) { @current.add(text) }
+pub fn Passes.add(edit self, take text: List<u8>) {
+  claim identical(@ended, old @ended)
+  claim @current.heard() is [.., line]
+    and @current.heard() == (old @current).heard() + [line]
+    and line.at == @latest_time()
+    and line.text == old text
+
+  @current.add(text)
+}
+
 pub fn Passes.finish(edit self) { @current.finish() }
 pub fn Passes.latest_time(self) -> Moment { @current.latest_time() }
 pub fn Passes.pass(self) -> Int { @current.pass }
@@ -83,7 +92,8 @@ pub fn Passes.oldest_set_back(self) -> SetBack? {
 }
 
 pub fn Passes.drop_oldest_set_back(edit self) {
-  claim identical(@current, old @current)
+  claim identical(self, Passes { ..old self, ended: @ended })
+  claim if not (old @ended).is_empty() { identical(@ended.items(), (old @ended).items()[1..]) }
 
   @ended.pop_front()
 }
