@@ -52,8 +52,8 @@ fn with_two_loggers(options: Str = "", scene: fn(edit List<Logger>)) {
 }
 
 // Types the other lines, and notes how long each logger lives.
-fn go_through_incident(edit loggers: List<Logger>) {
-  for time in fault_time + 20..=3600 by 20 {
+fn go_through_incident(edit loggers: List<Logger>, from: Int = fault_time, to: Int = 3600) {
+  for time in from + 20..=to by 20 {
     wait_until(time)
     for edit logger in loggers {
       if not logger.has_ended() { logger.alive_at = time }
@@ -108,13 +108,14 @@ fn Sealed.expect_whole_history(self, logger: Logger) {
   @expect_history(logger, [Span { from: ms(window_start), to: ms(window_end) }], "")
 }
 
-test "errors cost no history, unless a logger's own input fails" {
-  set_time_limit(120s)
+fn expect_errors_cost_nothing(from: Int, to: Int) {
   with_two_loggers((edit loggers) => {
+    go_through_incident(edit loggers, to: from)
     simulate(
       except: [:crash, :power_loss, :slow, :clock_jump],
-      () => go_through_incident(edit loggers),
+      () => go_through_incident(edit loggers, from, to),
     )
+    go_through_incident(edit loggers, from: to)
     (incident, _) = finish(loggers)
     for logger in loggers {
       if not logger.has_ended() {
@@ -132,6 +133,17 @@ test "errors cost no history, unless a logger's own input fails" {
       incident.expect_history(logger, [Span { from: ms(window_start), to: ms(end) }], "dead")
     }
   })
+}
+
+// The whole incident has more errors than one test gets to try, so these take overlapping parts.
+test "errors while saving cost no history, unless a logger's own input fails" {
+  set_time_limit(120s)
+  expect_errors_cost_nothing(fault_time, 3400)
+}
+
+test "errors up to the sealing cost no history, unless a logger's own input fails" {
+  set_time_limit(120s)
+  expect_errors_cost_nothing(3200, 3600)
 }
 
 test "a kill or a power cut costs the dead their last round, and the living nothing" {
