@@ -70,13 +70,6 @@ through that time. What the open incidents wanted and it hadn't saved is written
 `clock_changed`. That stays a hole, with no samples in it, when its time comes round again. So does
 time that had `expired` or is `damaged`.
 
-A logger takes a trigger for one from before the set-back if it had already seen it, or if it's dated
-in the future when the logger first does. Any other is new, and loses only the time before the logger
-met the new clock. The limit is an old trigger that a logger first sees after the set-back, and that's
-either dated before the new time or comes once the logger has dropped the old pass. That can be one
-about the past, or another logger's alarm that a full disk held up. It's taken for new, so the old
-pass's lines for it are left out, and no hole shows that where the new pass has the time.
-
 For other time, an unsealed incident keeps every pass, even across a restart of the logger. **Passes
 can be mixed in the timeline,** which is in order of the stamps and doesn't mark them. Within one run
 of a logger, the line numbers give the order in which the lines were heard.
@@ -85,6 +78,12 @@ of a logger, the line numbers give the order in which the lines were heard.
 a hole. So if a logger was dead, late or stalled for one pass, or that pass's lines expired or were
 damaged, the time looks whole as long as another pass has it. That also goes for lines from before a
 set-back that no open incident wanted, which are dropped.
+
+A trigger counts as from before the set-back if the logger had already seen it, or if it's dated in the
+future when the logger first sees it, just after. Any other is new, and loses only the time before the
+logger met the new clock. **The limit** is an old trigger that arrives too late for that, such as one
+about the past, or another logger's alarm that a full disk held up. It's taken for new, so the old
+pass's lines are left out, with no hole where the new pass has the time.
 
 ## What's proved
 
@@ -111,8 +110,9 @@ These hold for every input to the functions named. Each says where its proof sto
   read as `damaged`.
 - These are about one pass. Another begins exactly when the clock is set back by over half a second,
   and the last is kept with its lines until writing it off has succeeded. Telling old triggers from
-  new, which time is written off, and keeping that a hole, are only tested. So are reading the input
-  into the history and asking it for the right spans.
+  new, which time is written off, and keeping that a hole, are only tested, and the claims above
+  leave that time out. Reading the input into the history and asking it for the right spans are only
+  tested too.
 
 **A sealed incident's contents** (`report.build`)
 - The timeline is in order of time, has no sample twice, and has exactly the samples in the window
