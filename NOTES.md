@@ -1,10 +1,7 @@
 # Notes
 
 ## Open questions
-- **Should a hole show that one pass of the clock is missing, where another was recorded?** It doesn't.
-  That would take samples inside a hole, against rule 5, or dropping saved ones, against rule 3. So
-  rule 9 gives way there, even for a running logger that's late or whose second pass expires. The
-  alternative is to number the passes in the timeline, and list holes for each.
+None.
 
 ## Rules that must always hold
 1. Every trigger belongs to exactly one incident, which spans all the time that it asked for.
@@ -20,6 +17,12 @@
 9. A line that a running logger heard in an incident's window, after a set-back too, is in the timeline
    once, or its time is in a hole of that logger. The exception is time that another pass recorded, in
    the cases that README.md lists.
+10. A vital logger's death gives exactly one trigger, however many processes notice it, and even if one
+    of them is killed meanwhile.
+11. A vital logger that's killed loses at most its last half second, so long as it wasn't stalled and
+    the disk kept up.
+12. A vital logger's silence beyond its `--vital` time is never shown as covered, and that time after a
+    whole line is never called `silent`.
 
 ## Other rules
 - The time around a fault and the length limit are settings of the bench, the same for every trigger.
@@ -56,12 +59,29 @@
   what's unsaved is shown as `dead`.
 - A logger that can't save its own pieces gives up on nobody, since the disk may be failing them all.
   The grace period begins again for it once it can.
+- No hole shows that one pass of the clock is missing where another was recorded, since that would put
+  samples inside a hole (rule 5) or drop saved ones (rule 3). Rules 9, 11 and 12 give way there.
 - Where several passes of the clock leave a hole, it has the earliest one's cause.
 - After a set-back, a running logger is waited for again, though it had answered in an earlier pass.
-- A saved piece is removed once no open incident wants it and a new fault wouldn't reach it. So a
-  trigger about the past may find that a dead logger's pieces are gone.
+- A saved piece is removed once no open incident wants it, and neither a new fault nor a vital logger's
+  death would reach it. So a trigger about the past may find that a dead logger's pieces are gone, even
+  a vital one's.
+- `not_started` is only for time before a logger's first run, and later time between its runs is `dead`.
+  If that first run can't be placed, as when an older version made it or the logger has since met a
+  set-back, a restart calls all the time before it `dead`.
 - An incident is named for its first fault's time, with `_2` and so on if that's taken. Nothing ever
   removes one. To do that by hand, make it writable first.
 - In the timeline, a backslash, a control character or a byte that isn't UTF-8 is written as `\xNN`.
   Ties in time go by logger and then by line number, which starts from 1 in each run.
+- `--vital` holds for one run, and is from 1 s to the bench's `--before`. A refused logger doesn't join.
+- A vital logger raises `NAME silent` once for each silence, and `NAME ended` if its input ends or fails.
+  Any logger or `seal` raises `NAME died` for it, before sealing anything.
+- A line that comes exactly at the `--vital` time is in time. Part of a line doesn't restart the count.
+- A stall or a set-back keeps its own cause. It restarts a count that hasn't run out, and a silence that
+  had begun goes on after it. Silence that has rolled out of the history unsaved is `expired`.
+- A signal raises nothing, even if it comes up to 50 ms after the end of the input, as when Ctrl-C
+  stops a whole pipeline.
+- A vital logger whose last hand-over fails has died, even if it has raised `NAME ended` too.
+- A logger doesn't start if it can't raise its own last run's death, or if it's vital and can't leave
+  the empty file that would report its next.
 - The exit code is 1 for a failure, and 2 for a wrong command line.
