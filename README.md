@@ -52,9 +52,9 @@ Every span includes its start and not its end.
 
 | Cause of a hole | The logger |
 |-|-|
-| `dead` | ended without handing this over. It saves four times a second while an incident is open |
+| `dead` | ended without handing this over, or was between two runs. It saves four times a second while an incident is open |
 | `late` | was running, but didn't hand this over within the grace period |
-| `not_started` | began later |
+| `not_started` | hadn't yet begun its first run on this bench |
 | `expired` | had already forgotten this |
 | `stalled` | didn't look at its input for over half a second |
 | `clock_changed` | dropped its history, because the clock was set back (see below) |

@@ -7,8 +7,8 @@ import server/scenarios {
   DiskFault, main_host, move_clock, power_loss, remove_file, run_command, set_disk_fault, wait,
 }
 import ./scenes {
-  Sealed, ms, names_in, rounded_ms, sealed, start_logger, trigger_at, trigger_for, type_at,
-  wait_until, with_bench,
+  Sealed, logger_files, ms, names_in, rounded_ms, sealed, start_logger, trigger_at, trigger_for,
+  type_at, wait_until, with_bench,
 }
 
 with scenarios
@@ -310,7 +310,7 @@ test "a running logger gets to save again what's tidied away during a sealing" {
     wait_until(7900)
     hold_up_sealing(500ms)
     volts.signal(:stop)
-    [first_piece, ..] = names_in("loggers/volts") else panic("it has answered")
+    [first_piece, ..] = logger_files("volts") else panic("it has answered")
 
     operation = each(1..=200)
     (outcome, removed) = sim.pause_at_file_operation(

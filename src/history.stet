@@ -11,7 +11,9 @@ pub type History {
   keep: Duration,
   pub readonly pass: Int,
   started: Moment,
-  cause_before_start: Cause = :not_started,
+  // When the logger first ran on this bench, if that's known, and why it lacks the time since.
+  first_run: Moment?,
+  cause_before_start: Cause = :dead,
   // The latest time seen. No later sample is stamped earlier, so all before this is final.
   now: Moment,
   line_count: Int = 0,
@@ -45,17 +47,22 @@ pub spec fn History.heard(self) -> [Sample] { @forgotten + @samples.items() }
 
 // Why the logger can't vouch for a moment that has passed, or none if it can.
 spec fn History.loss_at(self, t: Moment) -> Cause? {
-  if t < @started { return @cause_before_start }
+  if t < @started {
+    return if @first_run is some(first) and t < first { :not_started } else { @cause_before_start }
+  }
+
   if t < @now - @keep { return :expired }
   if is_in_any(t, @stalls.items()) { :stalled } else { none }
 }
 
-pub fn History.new(keep: Duration, now: Moment, pass: Int = 0) -> History {
+pub fn History.new(keep: Duration, now: Moment, first_run: Moment?, pass: Int = 0) -> History {
   claim result.keep == keep and result.pass == pass and result.started == now and result.now == now
   claim result.heard() == [] and result.line_count == 0
-  claim result.stalls.is_empty() and result.cause_before_start == :not_started
+  claim result.stalls.is_empty()
+    and result.first_run == first_run
+    and result.cause_before_start == :dead
 
-  History { keep, pass, started: now, now }
+  History { keep, pass, started: now, first_run, now }
 }
 
 // It has nothing of the earlier pass but the count of lines, and says why.
@@ -66,6 +73,7 @@ pub spec fn History.is_next_after(self, earlier: History, clock: Moment) -> Bool
     and @now == clock
     and @started == clock
     and @heard() == []
+    and @first_run is none
     and @cause_before_start == :clock_changed
     and @stalls.is_empty()
 }
@@ -73,7 +81,7 @@ pub spec fn History.is_next_after(self, earlier: History, clock: Moment) -> Bool
 // Returns the history that begins when the clock is found to be set back to this time.
 pub fn History.next_pass(self, clock: Moment) -> History {
   History {
-    ..History.new(@keep, clock, @pass + 1),
+    ..History.new(@keep, clock, none, @pass + 1),
     cause_before_start: :clock_changed,
     line_count: @line_count,
   }
@@ -86,6 +94,7 @@ pub fn History.advance(edit self, clock: Moment) {
   // Time doesn't run backward, and what was heard stays the same.
   claim @now == max(old @now, clock) and @heard() == (old self).heard()
   claim @started == old @started and @cause_before_start == old @cause_before_start
+  claim @first_run == old @first_run
 
   // A stall is exactly the time between two looks that are over half a second apart.
   claim every t: Moment {
@@ -248,8 +257,11 @@ fn History.gaps(self, span: Span) -> List<(Span, Cause)> {
   }
 
   kept = span.since(@oldest_kept())
+  unheard = span.before(@started)
+  joined = min(@first_run else span.from, @started)
   var gaps: List<(Span, Cause)> = [
-    (span.before(@started), @cause_before_start),
+    (unheard.before(joined), :not_started),
+    (unheard.since(joined), @cause_before_start),
     (span.within(Span { from: @started, to: @oldest_kept() }), :expired),
   ]
   for stall in @stalls { gaps.push((stall.within(kept), :stalled)) }

@@ -9,7 +9,7 @@ fn sample(second: Int, number: Int, text: Str) -> Sample {
 }
 
 test "time before the start, expired time and quiet time are told apart" {
-  var history = History.new(5s, at(10))
+  var history = History.new(5s, at(10), at(10))
   history.add("old")
   history.listen_until(17)
   history.add("kept")
@@ -24,8 +24,17 @@ test "time before the start, expired time and quiet time are told apart" {
   expect history.pieces(span(20, 30)) == []
 }
 
+test "only time before the first run is `not_started`, and only if that's known" {
+  expect History.new(5s, at(10), at(7)).pieces(span(5, 10)) == [
+    Piece { span: span(5, 7), content: :lost(:not_started) },
+    Piece { span: span(7, 10), content: :lost(:dead) },
+  ]
+  expect History.new(5s, at(10), none).pieces(span(5, 10))
+    == [Piece { span: span(5, 10), content: :lost(:dead) }]
+}
+
 test "a stall is missing, and the samples on either side of it are kept" {
-  var history = History.new(30s, at(10))
+  var history = History.new(30s, at(10), at(10))
   history.add("before")
   history.advance(at(13))
   history.add("after")
@@ -42,7 +51,7 @@ test "a stall is missing, and the samples on either side of it are kept" {
 }
 
 test "time that's requested twice, or is already saved, is handed over once" {
-  var history = History.new(30s, at(10))
+  var history = History.new(30s, at(10), at(10))
   history.listen_until(20)
   owed = history.owed([span(11, 15), span(13, 25)], [span(12, 13), span(16, 17)])
   expect owed.map(piece => piece.span) == [span(11, 12), span(13, 15), span(15, 16), span(17, 20)]
@@ -52,7 +61,7 @@ type Step = line | tick | long_tick | stall
 type Tenths = Int where -5 <= it <= 60
 
 test "matches a model that forgets nothing" (steps: List<Step>, from: Tenths, to: Tenths) {
-  var history = History.new(2s, at(0)), now = at(0)
+  var history = History.new(2s, at(0), at(0)), now = at(0)
   var lines = List<Sample>(), deaf = List<(Moment, Moment)>()
   for step in steps {
     if step is :line {

@@ -9,6 +9,7 @@ import system
 import tasks
 import ./alarms { Alarms }
 import ./bench { Bench }
+import ./history { History }
 import ./holes
 import ./incidents { Trigger }
 import ./passes { Passes, SetBack }
@@ -81,6 +82,7 @@ pub fn run(bench: Bench, name: roster.Name, options: Options) {
 }
 
 fn record(bench: Bench, name: roster.Name, options: Options) {
+  is_first_run = not roster.has_joined(bench, name)
   _enrolled = roster.enroll(bench, name)
   var logger = Logger {
     bench,
@@ -91,7 +93,12 @@ fn record(bench: Bench, name: roster.Name, options: Options) {
 
   keep = options.history else max(30s, bench.policy.before * 2)
   now = Clock.now()
-  with Recent = Passes.new(keep, roster.pass_at_start(bench, name, now), now),
+  if is_first_run { roster.mark_first_run(bench, name, now) }
+  pass = roster.pass_at_start(bench, name, now)
+
+  // After a set-back, an earlier time may have come after the first run.
+  first_run = if pass == 0 { roster.first_run(bench, name) } else { none }
+  with Recent = Passes.new(History.new(keep, now, first_run, pass)),
       Noticed = Alarms.new(options.trigger_on, bench.policy) {
     input_failure = tasks.cancel_when_with(edit logger, listen, (edit lent) => lent.serve())
     as_cleanup(() => logger.hand_over_last())

@@ -6,12 +6,14 @@ import server/scenarios {
   CommandResult, DiskFault, main_host, read_file_bytes, run_command, set_disk_fault, wait,
 }
 import ./pieces { Piece }
-import ./scenes { ms, names_in, sealed, start_logger, trigger_at, type_at, wait_until, with_bench }
+import ./scenes {
+  logger_files, ms, names_in, sealed, start_logger, trigger_at, type_at, wait_until, with_bench,
+}
 
 with scenarios
 
 fn saved_pieces(logger: Str) -> List<Piece> {
-  names_in("loggers/{logger}").map(name => {
+  logger_files("{logger}").map(name => {
     saved = read_file_bytes("b/loggers/{logger}/{name}") else panic("it was just listed")
     bytes.try_decode<Piece>(saved) else panic("{name} isn't a piece")
   })
@@ -177,7 +179,7 @@ test "while the disk fails, a logger keeps to its rounds, and afterward it leave
     expect busy_ticks <= 2 * 4 * 3
     set_disk_fault(:ok)
     wait(10s)
-    expect names_in("triggers") == [] and names_in("loggers/volts") == []
+    expect names_in("triggers") == [] and logger_files("volts") == []
     expect names_in("incidents").all(name => not name.starts_with("."))
   })
 }

@@ -15,9 +15,7 @@ pub type Passes {
 // The pass that a set-back ended, how far that had got, and the faults that came before it.
 pub data SetBack { pass: Int, end: Moment, faults: List<Moment> }
 
-pub fn Passes.new(keep: Duration, pass: Int, now: Moment) -> Passes {
-  Passes { current: History.new(keep, now, pass) }
-}
+pub fn Passes.new(take first: History) -> Passes { Passes { current: first } }
 
 // Notes that the logger is listening at this time.
 pub fn Passes.advance(edit self, clock: Moment) {

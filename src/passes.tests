@@ -2,7 +2,7 @@ import ./helpers { at, span }
 import ./pieces { Sample }
 
 test "a small step back holds time still, and a large one begins another pass" {
-  var passes = Passes.new(30s, 0, at(10))
+  var passes = Passes.new(History.new(30s, at(10), at(10)))
   passes.advance(at(10) - 100ms)
   expect passes.latest_time() == at(10) and passes.oldest_set_back() is none
   passes.add("on the old clock")
@@ -22,7 +22,7 @@ test "a small step back holds time still, and a large one begins another pass" {
 }
 
 test "each set-back has the waiting faults that came before it" {
-  var passes = Passes.new(30s, 3, at(20))
+  var passes = Passes.new(History.new(30s, at(20), none, pass: 3))
   passes.note_faults([at(4), at(5)], at(20))
   passes.advance(at(10))
   passes.note_faults([at(5), at(10), at(20)], at(10))  // The fault at 4 has been sealed.

@@ -22,6 +22,8 @@ pub fn names(bench: Bench) -> List<Text> {
     .map(entry => entry.name)
 }
 
+pub fn has_joined(bench: Bench, logger: Str) -> Bool { io.exists(bench.entry(:loggers, logger)) }
+
 // The logger counts as running until the result is dropped.
 pub fn enroll(bench: Bench, logger: Name) -> io.Lock {
   folder = bench.entry(:loggers, logger)
@@ -105,7 +107,26 @@ pub fn latest_pass(bench: Bench, logger: Str) -> (Int, List<Span>) {
 // Returns the pass for a run that starts now. That's a new one if the clock has been set back.
 pub fn pass_at_start(bench: Bench, logger: Str, now: Moment) -> Int {
   (pass, spans) = latest_pass(bench, logger)
-  if spans.any(span => span.to > now) { pass + 1 } else { pass }
+  is_before_first_run = pass == 0 and first_run(bench, logger) is some(at) and at > now
+  if is_before_first_run or spans.any(span => span.to > now) { pass + 1 } else { pass }
+}
+
+// An empty file names the time when the logger's first run began.
+const first_run_prefix = ".first_run_"
+
+// Listening doesn't wait for a sync, since losing the mark hides nothing.
+pub fn mark_first_run(bench: Bench, logger: Str, started: Moment) {
+  name = "{first_run_prefix}{started.micros()}"
+  _ = io.open_to_write("{bench.entry(:loggers, logger)}/{name}", durable: false)
+}
+
+// Returns none if that run left no mark, as an older version's didn't.
+pub fn first_run(bench: Bench, logger: Str) -> Moment? {
+  io.list_names(bench.entry(:loggers, logger))
+    .filter_map(name => {
+      Moment.checked_from_micros(try name.strip_prefix(first_run_prefix)?.to_int())
+    })
+    .min()
 }
 
 // Lists the logger's pieces, of every pass.

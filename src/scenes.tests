@@ -47,6 +47,11 @@ pub fn names_in(folder: Str) -> List<Text> {
   })
 }
 
+// Lists the logger's folder, but for the mark of its first run, which is always there.
+pub fn logger_files(logger: Str) -> List<Text> {
+  names_in("loggers/{logger}").filter(name => not name.starts_with(".first_run_"))
+}
+
 // A sealed incident as its files give it. Each hole is "logger cause", and its span is in
 // milliseconds. `missing` has the same holes by logger, without rounding.
 pub data Sealed {

@@ -1,12 +1,12 @@
 // Whole incidents, with several loggers at once. A fault at 5000 asks for 3000 to 6000, and its
 // incident closes at 8000.
 import bytes { Bytes }
-import server/scenarios { read_file_bytes, run_command, wait, write_file }
+import server/scenarios { read_file_bytes, remove_file, run_command, wait, write_file }
 import ./pieces { Content }
 import ./spans { Span }
 import ./scenes {
-  incident_file, ms, names_in, rounded_ms, sealed, start_logger, trigger_at, trigger_for, type_at,
-  wait_until, with_bench,
+  incident_file, logger_files, ms, names_in, rounded_ms, sealed, start_logger, trigger_at,
+  trigger_for, type_at, wait_until, with_bench,
 }
 
 with scenarios
@@ -58,7 +58,7 @@ test "a dead logger keeps what it had saved, and the rest is missing" {
     trigger_at(5000)
     wait_until(5100)
     heat.signal(:kill)
-    last_piece = names_in("loggers/heat").last() else panic("it saves at once")
+    last_piece = logger_files("heat").last() else panic("it saves at once")
     saved_until = Moment.epoch() + 1us * (last_piece.cut('_').1?.to_int() else panic("it's a span"))
     expect ms(5000) <= saved_until <= ms(5100)
     wait_until(8400)  // Nobody waits for the dead.
@@ -92,7 +92,35 @@ test "a restarted logger adds to its earlier run's pieces" {
     type_at(5700, start_logger("volts"), "second run")
     wait_until(8400)
     expect sealed()[0].samples == ["volts first run", "volts second run"]
-    expect sealed()[0].holes == [("volts not_started", 4500, 5500)]
+    expect sealed()[0].holes == [("volts dead", 4500, 5500)]
+  })
+}
+
+test "a restart hides no death, and time before the first run is still `not_started`" {
+  with_bench(() => {
+    for (start, end) in [(3500, 3800), (4000, 4200)] {
+      wait_until(start)
+      run = start_logger("volts")
+      wait_until(end)
+      run.signal(:kill)
+    }
+
+    // An older version left no mark of the first run.
+    is_marked = each(true, false)
+    if not is_marked {
+      remove_file("b/loggers/volts/{names_in("loggers/volts")[0]}")
+    }
+
+    wait_until(4500)
+    _ = start_logger("volts")
+    trigger_at(5000)
+    wait_until(8400)
+    expect sealed()[0].holes
+      == if is_marked {
+        [("volts not_started", 3000, 3500), ("volts dead", 3500, 4500)]
+      } else {
+        [("volts dead", 3000, 4500)]
+      }
   })
 }
 
@@ -131,7 +159,7 @@ test "a corrupt piece is a hole" {
     _ = start_logger("volts")
     trigger_at(5000)
     wait_until(5100)
-    write_file("b/loggers/volts/{names_in("loggers/volts")[0]}", "junk")
+    write_file("b/loggers/volts/{logger_files("volts")[0]}", "junk")
     wait_until(8400)
     expect sealed()[0].holes == [("volts damaged", 3000, 5000)]
   })
@@ -148,7 +176,7 @@ test "a piece with a sample outside its span is damaged, and puts no sample in a
     wait_until(4500)
     volts.signal(:term)
     wait_until(4600)
-    path = "b/loggers/volts/{names_in("loggers/volts")[0]}"
+    path = "b/loggers/volts/{logger_files("volts")[0]}"
     saved = read_file_bytes(path) else panic("it was just listed")
     var piece = bytes.try_decode<LoosePiece>(saved) else panic("it's a piece")
     is_forged = each(false, true)
@@ -204,7 +232,7 @@ test "pieces are removed once nothing can want them" {
     heat.signal(:kill)
     wait_until(11_000)
     expect sealed().size == 1
-    expect names_in("loggers/volts") == [] and names_in("loggers/heat") == []
+    expect logger_files("volts") == [] and logger_files("heat") == []
   })
 }
 

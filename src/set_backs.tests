@@ -3,8 +3,8 @@
 import file_details
 import server/scenarios { HostProcess, main_host, move_clock, set_disk_fault, start_command, wait }
 import ./scenes {
-  Sealed, ms, names_in, sealed, start_logger, trigger_at, trigger_for, type_at, wait_until,
-  with_bench, with_settings,
+  Sealed, logger_files, ms, names_in, sealed, start_logger, trigger_at, trigger_for, type_at,
+  wait_until, with_bench, with_settings,
 }
 
 with scenarios
@@ -73,6 +73,25 @@ test "a second pass fills a hole only if the logger heard nothing there" {
   })
 }
 
+test "a restart hides no death, though the clock has gone back to before the first run" {
+  with_bench(() => {
+    wait_until(20_000)
+    var volts = start_logger("volts")
+    wait_until(20_500)
+    is_down = each(false, true)
+    if is_down { volts.signal(:kill) }
+    move_clock(-17s)
+    if is_down { volts = start_logger("volts") }
+    wait_until(19_000)
+    volts.signal(:kill)
+    wait_until(20_500)
+    _ = start_logger("volts")
+    trigger_at(21_000)
+    wait_until(24_400)
+    expect sealed()[0].holes == [("volts dead", 19_000, 20_500)]
+  })
+}
+
 test "a second set-back drops no line from saved time, and puts none in time that's written off" {
   with_bench(() => {
     volts = start_logger("volts")
@@ -99,7 +118,7 @@ test "an unreadable piece of an earlier pass doesn't stop new time from being sa
     volts = start_logger("volts --history 2500ms")
     trigger_at(5000)
     wait_until(5100)
-    piece: Path = "b/loggers/volts/{names_in("loggers/volts")[0]}"
+    piece: Path = "b/loggers/volts/{logger_files("volts")[0]}"
     set_mode(piece, 0)
     move_clock(-1s)
     type_at(5500, volts, "3.7")
