@@ -21,9 +21,12 @@ pub fn Alarms.notice(edit self, at: Moment, line: [u8]) -> Bool {
   if not @patterns.any(pattern => line.contains(pattern)) { return false }
   if @latest is some(latest) and latest <= at < latest + @hold_off { return false }
   @latest = at
-  @unraised.push_back(Alarm { at, line })
+  @add(at, line)
   true
 }
+
+// Adds an alarm that's the logger's own, and so is never the same as another.
+pub fn Alarms.add(edit self, at: Moment, line: [u8]) { @unraised.push_back(Alarm { at, line }) }
 
 pub fn Alarms.times(self) -> List<Moment> { @unraised.map(alarm => alarm.at) }
 pub fn Alarms.oldest(self) -> Alarm? { @unraised.first() }

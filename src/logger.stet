@@ -2,6 +2,7 @@
 // disk doesn't make it miss anything.
 import cli
 import clock
+import error
 import file_watch
 import io
 import streams
@@ -21,13 +22,19 @@ import ./triggers
 
 pub data Options {
   history: HistoryLength?,  // how much to remember (by default 30s, or twice the bench's --before)
-  trigger_on: List<Text>,   // raise a trigger for a line that has this text
+  trigger_on: List<Text>,  // raise a trigger for a line that has this text
+  vital: VitalTime?,  // raise a trigger if no line comes for this long, or the input or logger ends
 }
 
-pub Options is cli.Cli
+pub Options is cli.Cli { vital as "--vital TIME" }
 
 // Any less would roll out between two rounds.
 type HistoryLength = Duration where it >= 1s, "must be at least 1s"
+
+type VitalTime = Duration where it >= 1s, "must be at least 1s"
+
+// A signal to a whole pipeline ends the input too, and a logger may see that first.
+const signal_lag = 50ms
 
 // How often a quiet logger notes that it's still listening. It's well under history.stall_limit.
 const heartbeat = 100ms
@@ -47,7 +54,7 @@ shared port Recent = Passes {
   drop_oldest_set_back,
 }
 
-shared port Noticed = Alarms { notice, times, oldest, drop_oldest }
+shared port Noticed = Alarms { notice, add, times, oldest, drop_oldest }
 
 // Starts a round at once, for an alarm or a set-back.
 const urgent = tasks.Notify.new()
@@ -75,6 +82,10 @@ type Logger {
 
 // Logs standard input until it ends or the task is canceled.
 pub fn run(bench: Bench, name: roster.Name, options: Options) {
+  if options.vital is some(time) and time > bench.policy.before {
+    fail error.other("--vital can't be more than the bench's --before of {bench.policy.before}")
+  }
+
   record(bench, name, options)
 
   // This may be the last logger, and then nobody else would seal what's open.
@@ -101,6 +112,10 @@ fn record(bench: Bench, name: roster.Name, options: Options) {
   with Recent = Passes.new(History.new(keep, now, first_run, pass)),
       Noticed = Alarms.new(options.trigger_on, bench.policy) {
     input_failure = tasks.cancel_when_with(edit logger, listen, (edit lent) => lent.serve())
+    if options.vital is not none and tasks.sleep(signal_lag) is not :canceled {
+      Noticed.add(Recent.latest_time(), "{name} ended")
+    }
+
     as_cleanup(() => logger.hand_over_last())
     if input_failure is some(reason) { fail io.Error { path: "standard input", reason } }
   }

@@ -75,6 +75,11 @@ pub fn sealed() -> List<Sealed> {
   })
 }
 
+// Returns the reason and the time of each sealed incident's triggers.
+pub fn sealed_faults() -> List<List<(Text, Int)>> {
+  sealed().map(one => one.summary.triggers.map(fault => (copy fault.reason, rounded_ms(fault.at))))
+}
+
 pub fn incident_file(incident: Str, file: Str) -> Text {
   read_file("b/incidents/{incident}/{file}") else panic("{incident} has no {file}")
 }
