@@ -1,5 +1,6 @@
-// A logger's rolling history: its recent samples, and the times when it wasn't listening. It covers
-// one pass of the clock.
+// A logger's rolling history: its recent samples, and the times when it wasn't listening or its
+// instrument was silent. It covers one pass of the clock.
+import ./holes { Hole, is_missing }
 import ./pieces { Cause, Piece, Sample }
 import ./spans { Span, is_in_any }
 
@@ -18,7 +19,12 @@ pub type History {
   now: Moment,
   line_count: Int = 0,
   samples: Deque<Sample> = Deque(),
-  stalls: Deque<Span> = Deque(),
+  // The stalls, and the silences that have ended.
+  lapses: Deque<Hole> = Deque(),
+  // How long the instrument may go without a line, and from when it's silent unless one comes.
+  vital: Duration,
+  silent_from: Moment,
+  is_silent: Bool = false,
   // The samples that have rolled away. Only proofs keep them.
   forgotten: ProofOnly<List<Sample>> = proof_only([]),
 }
@@ -26,9 +32,10 @@ pub type History {
   claim every sample in @forgotten { @started <= sample.at < @now - @keep }
   claim every sample in @samples { @started <= sample.at <= @now }
   claim are_in_order(@samples.items())
-  claim every stall in @stalls { stall.from < stall.to <= @now }
-  claim are_apart(@stalls.items())
-  claim every sample in @samples { not is_in_any(sample.at, @stalls.items()) }
+  claim every lapse in @lapses { lapse.span.from < lapse.span.to <= min(@now, @silent_from) }
+  claim every lapse in @lapses { lapse.cause is :stalled | :silent }
+  claim are_apart(@lapses.items())
+  claim every sample in @samples { not is_missing(@lapses.items(), sample.at) }
 
 spec fn are_in_order(samples: [Sample]) -> Bool {
   every i in 0..samples.size {
@@ -36,9 +43,9 @@ spec fn are_in_order(samples: [Sample]) -> Bool {
   }
 }
 
-spec fn are_apart(spans: [Span]) -> Bool {
-  every i in 0..spans.size {
-    every j in 0..i { spans[j].to <= spans[i].from }
+spec fn are_apart(lapses: [Hole]) -> Bool {
+  every i in 0..lapses.size {
+    every j in 0..i { lapses[j].span.to <= lapses[i].span.from }
   }
 }
 
@@ -52,17 +59,30 @@ spec fn History.loss_at(self, t: Moment) -> Cause? {
   }
 
   if t < @now - @keep { return :expired }
-  if is_in_any(t, @stalls.items()) { :stalled } else { none }
+  if @has_lapse(:stalled, t) { return :stalled }
+  if @has_lapse(:silent, t) or t >= @silent_from { :silent } else { none }
 }
 
-pub fn History.new(keep: Duration, now: Moment, first_run: Moment?, pass: Int = 0) -> History {
+spec fn History.has_lapse(self, cause: Cause, t: Moment) -> Bool {
+  any lapse in @lapses {
+    lapse.cause == cause and lapse.span.from <= t < lapse.span.to
+  }
+}
+
+pub fn History.new(
+  keep: Duration,
+  now: Moment,
+  first_run: Moment?,
+  pass: Int = 0,
+  vital: Duration = forever,
+) -> History {
   claim result.keep == keep and result.pass == pass and result.started == now and result.now == now
   claim result.heard() == [] and result.line_count == 0
-  claim result.stalls.is_empty()
+  claim result.lapses.is_empty()
     and result.first_run == first_run
     and result.cause_before_start == :dead
 
-  History { keep, pass, started: now, first_run, now }
+  History { keep, pass, started: now, first_run, now, vital, silent_from: now + vital }
 }
 
 // It has nothing of the earlier pass but the count of lines, and says why.
@@ -75,20 +95,28 @@ pub spec fn History.is_next_after(self, earlier: History, clock: Moment) -> Bool
     and @heard() == []
     and @first_run is none
     and @cause_before_start == :clock_changed
-    and @stalls.is_empty()
+    and @lapses.is_empty()
 }
 
 // Returns the history that begins when the clock is found to be set back to this time.
 pub fn History.next_pass(self, clock: Moment) -> History {
   History {
-    ..History.new(@keep, clock, none, @pass + 1),
+    ..History.new(@keep, clock, none, @pass + 1, @vital),
     cause_before_start: :clock_changed,
     line_count: @line_count,
+    silent_from: @silent_from_after_gap(clock),
+    is_silent: @is_silent,
   }
 }
 
-// Notes that the logger is listening at this time, and drops what's too old.
-pub fn History.advance(edit self, clock: Moment) {
+// A stall or a set-back isn't the instrument's doing, so a count that hasn't run out starts again.
+fn History.silent_from_after_gap(self, clock: Moment) -> Moment {
+  if @is_silent { clock } else { clock + @vital }
+}
+
+// Notes that the logger is listening at this time, and drops what's too old. If the instrument has
+// newly fallen silent, returns when.
+pub fn History.advance(edit self, clock: Moment) -> Moment? {
   claim @keep == old @keep and @pass == old @pass and @line_count == old @line_count
 
   // Time doesn't run backward, and what was heard stays the same.
@@ -99,8 +127,8 @@ pub fn History.advance(edit self, clock: Moment) {
   // A stall is exactly the time between two looks that are over half a second apart.
   claim every t: Moment {
     if @started <= t and @now - @keep <= t {
-      is_in_any(t, @stalls.items())
-        == (is_in_any(t, (old @stalls).items())
+      @has_lapse(:stalled, t)
+        == ((old self).has_lapse(:stalled, t)
           or (clock - old @now > 500ms and old @now < t < clock))
     }
   }
@@ -108,7 +136,16 @@ pub fn History.advance(edit self, clock: Moment) {
   // It keeps only a short history.
   claim every sample in @samples { sample.at >= @now - @keep }
 
-  if clock - @now > stall_limit { @stalls.push_back(Span { from: @now + 1us, to: clock }) }
+  if clock - @now > stall_limit {
+    stall = Span { from: @now + 1us, to: clock }
+    silent_from = @silent_from_after_gap(clock)
+    if @is_silent {
+      add_lapse(edit @lapses, Span { from: @silent_from, to: stall.from }, :silent)
+    }
+
+    add_lapse(edit @lapses, stall, :stalled)
+    @silent_from = silent_from
+  }
 
   // After a small step back, time stands still until the clock catches up.
   @now = max(@now, clock)
@@ -116,7 +153,15 @@ pub fn History.advance(edit self, clock: Moment) {
   spec earlier = @samples.items()
   drop_while(edit @samples, sample => sample.at < oldest)
   @forgotten = proof_only(@forgotten + earlier[..earlier.size - @samples.size])
-  drop_while(edit @stalls, stall => stall.to <= oldest)
+  drop_while(edit @lapses, lapse => lapse.span.to <= oldest)
+
+  if @is_silent or @now <= @silent_from { return none }
+  @is_silent = true
+  @silent_from
+}
+
+fn add_lapse(edit lapses: Deque<Hole>, span: Span, cause: Cause) {
+  if not span.is_empty() { lapses.push_back(Hole { span, cause }) }
 }
 
 fn drop_while<T>(edit queue: Deque<T>, is_old: pure fn(T) -> Bool) {
@@ -136,8 +181,17 @@ pub fn History.latest_time(self) -> Moment { @now }
 pub fn History.add(edit self, take text: List<u8>) {
   claim @heard() == (old self).heard() + [Sample { at: @now, number: @line_count, text: old text }]
   claim @line_count == old @line_count + 1
-  claim identical(self, History { ..old self, line_count: @line_count, samples: @samples })
+  claim @keep == old @keep and @pass == old @pass and @vital == old @vital and @now == old @now
 
+  // It ends a silence, and changes nothing of the time before it.
+  claim not @is_silent and @silent_from == @now + @vital
+  claim every t: Moment {
+    if t < @now { @loss_at(t) == (old self).loss_at(t) }
+  }
+
+  add_lapse(edit @lapses, Span { from: @silent_from, to: @now }, :silent)
+  @silent_from = @now + @vital
+  @is_silent = false
   @line_count += 1
   @samples.push_back(Sample { at: @now, number: @line_count, text })
 }
@@ -264,7 +318,8 @@ fn History.gaps(self, span: Span) -> List<(Span, Cause)> {
     (unheard.since(joined), @cause_before_start),
     (span.within(Span { from: @started, to: @oldest_kept() }), :expired),
   ]
-  for stall in @stalls { gaps.push((stall.within(kept), :stalled)) }
+  for lapse in @lapses { gaps.push((lapse.span.within(kept), lapse.cause)) }
+  gaps.push((kept.since(@silent_from), :silent))
   gaps
 }
 

@@ -1,7 +1,7 @@
 import ./helpers { at, span }
 
 fn History.listen_until(edit self, second: Int) {
-  while @now < at(second) { @advance(@now + 100ms) }
+  while @now < at(second) { _ = @advance(@now + 100ms) }
 }
 
 fn sample(second: Int, number: Int, text: Str) -> Sample {
@@ -36,7 +36,7 @@ test "only time before the first run is `not_started`, and only if that's known"
 test "a stall is missing, and the samples on either side of it are kept" {
   var history = History.new(30s, at(10), at(10))
   history.add("before")
-  history.advance(at(13))
+  _ = history.advance(at(13))
   history.add("after")
   history.finish()
   start = at(10) + 1us
@@ -77,7 +77,7 @@ test "matches a model that forgets nothing" (steps: List<Step>, from: Tenths, to
       else => 100ms
     }
 
-    history.advance(now)
+    _ = history.advance(now)
   }
 
   wanted = Span { from: at(0) + 100ms * from, to: at(0) + 100ms * to }
@@ -91,6 +91,57 @@ test "matches a model that forgets nothing" (steps: List<Step>, from: Tenths, to
     expect (holder.content is :recorded(_)) == was_heard
     if holder.content is :recorded(samples) {
       expect samples == lines.filter(line => holder.span.from <= line.at < holder.span.to)
+    }
+  }
+}
+
+test "a line that comes exactly at the vital time is in time, and one just after isn't" {
+  var history = History.new(30s, at(10), at(10), vital: 1s)
+  history.listen_until(11)
+  history.add("in time")
+  history.listen_until(12)
+  expect history.advance(at(12) + 1us) == at(12)
+  history.add("late")
+  history.listen_until(13)
+  expect history.pieces(span(10, 13)).filter(piece => piece.content is :lost(_))
+    == [Piece { span: Span { from: at(12), to: at(12) + 1us }, content: :lost(:silent) }]
+}
+
+type Wait = line | tick | long_tick | stall | set_back
+
+// The model counts the tenths of a second that it has listened for since the count began.
+test "silence matches a model that counts each tenth of a second" (steps: List<Wait>) {
+  var history = History.new(1h, at(100), at(100), vital: 1s), now = at(100)
+  var count = 0, causes = List<(Moment, Cause?)>()
+  for step in steps {
+    var fell_silent: Moment? = none
+    if step is :stall | :set_back and count <= 10 { count = 0 }
+    match step {
+      :line => {
+        history.add("x")
+        count = 0
+      }
+      :tick | :long_tick => for _ in 0..if step is :tick { 1 } else { 5 } {
+        if count == 10 { fell_silent = now }
+        causes.push((now + 50ms, if count >= 10 { some(Cause.silent) } else { none }))
+        count += 1
+        now += 100ms
+      }
+      :stall => {
+        causes.push((now + 300ms, Cause.stalled))
+        now += 600ms
+      }
+      :set_back => {
+        now -= 2s
+        history = history.next_pass(now)
+        causes = [(now - 1us, Cause.clock_changed)]
+      }
+    }
+
+    expect history.advance(now) == fell_silent
+    for (t, cause) in causes {
+      [piece] = history.pieces(Span { from: t, to: t + 1us }) else panic("that time has passed")
+      expect piece.content == if cause is some(why) { :lost(why) } else { :recorded([]) }
     }
   }
 }

@@ -109,9 +109,10 @@ fn record(bench: Bench, name: roster.Name, options: Options) {
 
   // After a set-back, an earlier time may have come after the first run.
   first_run = if pass == 0 { roster.first_run(bench, name) } else { none }
-  with Recent = Passes.new(History.new(keep, now, first_run, pass)),
+  with Recent = Passes.new(History.new(keep, now, first_run, pass, options.vital else forever)),
       Noticed = Alarms.new(options.trigger_on, bench.policy) {
-    input_failure = tasks.cancel_when_with(edit logger, listen, (edit lent) => lent.serve())
+    input_failure =
+      tasks.cancel_when_with(edit logger, () => listen(name), (edit lent) => lent.serve())
     if options.vital is not none and tasks.sleep(signal_lag) is not :canceled {
       Noticed.add(Recent.latest_time(), "{name} ended")
     }
@@ -121,12 +122,20 @@ fn record(bench: Bench, name: roster.Name, options: Options) {
   }
 }
 
+// Notes that the logger is listening now, and makes an alarm of a silence that has just begun.
+fn look_at_clock(name: Str) {
+  if Recent.advance(Clock.now()) is some(at) {
+    Noticed.add(at, "{name} silent")
+    urgent.wake_all()
+  }
+}
+
 // Adds each line to the history. Returns why the input ended, if that was a failure.
-fn listen() -> system.FsError? {
+fn listen(name: Str) -> system.FsError? {
   var lines = streams.LineReader.new(system.no_limit)
   loop {
     input = tasks.limit_waits(heartbeat, () => Stdin.read(65_536))
-    Recent.advance(Clock.now())
+    look_at_clock(name)
     if Recent.oldest_set_back() is not none { urgent.wake_all() }
     var chunk = List<u8>(), has_ended = tasks.is_canceled(), failure: system.FsError? = none
     match take input {
@@ -150,7 +159,7 @@ fn listen() -> system.FsError? {
 
 fn Logger.serve(edit self) {
   while not tasks.is_canceled() {
-    Recent.advance(Clock.now())
+    look_at_clock(@name)
     round = Round { pass: Recent.pass(), now: Recent.latest_time() }
     for job in Job.all { @attempt(job, round) }
     @wait_for_news(round.pass)

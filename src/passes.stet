@@ -17,8 +17,9 @@ pub data SetBack { pass: Int, end: Moment, faults: List<Moment> }
 
 pub fn Passes.new(take first: History) -> Passes { Passes { current: first } }
 
-// Notes that the logger is listening at this time.
-pub fn Passes.advance(edit self, clock: Moment) {
+// Notes that the logger is listening at this time. If its instrument has newly fallen silent,
+// returns when.
+pub fn Passes.advance(edit self, clock: Moment) -> Moment? {
   spec earlier = old @current
 
   // Unless the clock is set well back, time doesn't run backward and what was heard stays the same.
@@ -40,6 +41,7 @@ pub fn Passes.advance(edit self, clock: Moment) {
     next = @current.next_pass(clock)
     @current.finish()
     @ended.push_back(replace(edit @current, next))
+    none
   } else {
     @current.advance(clock)
   }

@@ -3,10 +3,10 @@ import ./pieces { Sample }
 
 test "a small step back holds time still, and a large one begins another pass" {
   var passes = Passes.new(History.new(30s, at(10), at(10)))
-  passes.advance(at(10) - 100ms)
+  _ = passes.advance(at(10) - 100ms)
   expect passes.latest_time() == at(10) and passes.oldest_set_back() is none
   passes.add("on the old clock")
-  for tenth in 0..=60 { passes.advance(at(5) + 100ms * tenth) }
+  for tenth in 0..=60 { _ = passes.advance(at(5) + 100ms * tenth) }
   expect passes.owed(1, [span(3, 11)], []) == [
     Piece { span: span(3, 5), content: :lost(:clock_changed) },
     Piece { span: span(5, 11), content: :recorded([]) },
@@ -24,9 +24,9 @@ test "a small step back holds time still, and a large one begins another pass" {
 test "each set-back has the waiting faults that came before it" {
   var passes = Passes.new(History.new(30s, at(20), none, pass: 3))
   passes.note_faults([at(4), at(5)], at(20))
-  passes.advance(at(10))
+  _ = passes.advance(at(10))
   passes.note_faults([at(5), at(10), at(20)], at(10))  // The fault at 4 has been sealed.
-  passes.advance(at(8))
+  _ = passes.advance(at(8))
   passes.note_faults([at(5), at(8), at(10), at(20)], at(8))
   expect passes.oldest_set_back()?.faults == [at(5), at(20)]
   passes.drop_oldest_set_back()

@@ -8,13 +8,14 @@ pub data Sample { at: Moment, number: Int, text: List<u8> }
 
 // Why some of a logger's history is missing.
 pub type Cause =
-  | not_started    // the logger began later
+  | not_started    // the logger's first run began later
   | expired        // it had already rolled out of the logger's history
   | stalled        // the logger wasn't reading its input
   | clock_changed  // the clock was set back, so the logger dropped its history
-  | dead           // the logger ended without handing it over
+  | dead           // the logger ended without handing it over, or was between two runs
   | late           // the logger was running, but didn't hand it over in time
   | damaged        // the file that it was handed over in is corrupt
+  | silent         // the logger is vital, and its instrument had given no line for too long
 
 // A logger's account of a span. A recorded span with no samples was quiet, and isn't a hole.
 pub data Piece { span: Span, content: Content }

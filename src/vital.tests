@@ -1,7 +1,8 @@
 // A vital logger raises a trigger when its instrument goes dark.
-import server/scenarios { CommandResult, run_command, wait }
+import server/scenarios { CommandResult, move_clock, run_command, wait }
 import ./scenes {
-  names_in, sealed, sealed_faults, start_logger, type_at, wait_until, with_bench, with_settings,
+  ms, names_in, sealed, sealed_faults, start_logger, trigger_at, type_at, wait_until, with_bench,
+  with_settings,
 }
 
 with scenarios
@@ -56,5 +57,87 @@ test "stopping a vital logger raises nothing, though its whole pipeline is stopp
     volts.signal(each(:int, :term, :hup))
     expect volts.wait_for_exit(1s) is not none and run_command("seal b") == CommandResult {}
     expect sealed() == [] and names_in("triggers") == []
+  })
+}
+
+test "silence is one trigger, and a hole in every incident until the next whole line" {
+  with_bench(() => {
+    wait_until(1000)
+    volts = start_logger("volts --vital 1500ms")
+    _ = start_logger("heat")
+    type_at(2030, volts, "3.7")
+    wait_until(3000)
+    volts.type_text("3.")
+    trigger_at(12_000)
+    type_at(12_500, volts, "6")
+    wait_until(18_000)
+    expect sealed_faults() == [[("volts silent", 3530)], [("", 12_000), ("volts silent", 14_000)]]
+    expect sealed().map(one => copy one.samples) == [["volts 3.7"], ["volts 3.6"]]
+    expect sealed().map(one => copy one.holes) == [
+      [("volts silent", 3530, 4530)],
+      [("volts silent", 10_000, 12_500), ("volts silent", 14_000, 15_000)],
+    ]
+  })
+}
+
+test "an instrument that never speaks is silent too, and its unfinished line is in no hole" {
+  with_bench(() => {
+    wait_until(4000)
+    volts = start_logger("volts --vital 1s")
+    volts.type_text("3.")
+    wait_until(5500)
+    volts.close_input()
+    expect volts.wait_for_exit(4s) == 0
+    expect sealed_faults() == [[("volts silent", 5000), ("volts ended", 5500)]]
+    expect sealed()[0].samples == ["volts 3. (cut short)"]
+    expect sealed()[0].holes == [
+      ("volts not_started", 3000, 4000),
+      ("volts silent", 5000, 5500),
+      ("volts dead", 5500, 6500),
+    ]
+  })
+}
+
+test "a stall keeps its cause, and restarts only a count that hasn't run out" {
+  with_bench(() => {
+    wait_until(1000)
+    volts = start_logger("volts --vital 1s")
+    for (from, to) in [(1500, 4000), (5200, 5900)] {
+      wait_until(from)
+      volts.type_text("3")  // This makes it look, and is no line.
+      wait(1ms)
+      volts.signal(:stop)
+      wait_until(to)
+      volts.signal(:cont)
+    }
+
+    wait_until(12_000)
+    expect sealed_faults() == [[("volts silent", 5000)]]
+    expect sealed()[0].holes == [
+      ("volts stalled", 3000, 4000),
+      ("volts silent", 5000, 5200),
+      ("volts stalled", 5200, 5900),
+      ("volts silent", 5900, 6000),
+    ]
+  })
+}
+
+test "a set-back keeps its cause, and restarts only a count that hasn't run out" {
+  with_bench(() => {
+    wait_until(20_000)
+    volts = start_logger("volts --vital 1s")
+    had_run_out = each(false, true)
+    wait_until(if had_run_out { 30_000 } else { 20_900 })
+    volts.signal(:stop)
+    move_clock(ms(4000) - Clock.now())
+    volts.type_text("3")
+    volts.signal(:cont)
+    trigger_at(5000)
+    wait_until(12_000)
+    silent_from = if had_run_out { 4000 } else { 5000 }
+    expect sealed()[0].holes
+      == [("volts clock_changed", 3000, 4000), ("volts silent", silent_from, 6000)]
+    expect sealed_faults().flat_map(faults => copy faults).sorted()
+      == [("", 5000), ("volts silent", if had_run_out { 21_000 } else { 5000 })]
   })
 }
