@@ -1,10 +1,11 @@
 // One logger. One task listens to its input, and another does the bench's file work, so that a slow
-// disk doesn't make it miss anything.
+// disk doesn't make it miss anything. A third does the work that can't wait for a long sealing.
 import cli
 import clock
 import error
 import file_watch
 import io
+import semaphore
 import streams
 import system
 import tasks
@@ -39,7 +40,8 @@ const signal_lag = 50ms
 // How often a quiet logger notes that it's still listening. It's well under history.stall_limit.
 const heartbeat = 100ms
 
-// How often pieces are saved while an incident is open, and so how much a kill can lose.
+// How often pieces are saved while an incident is open or the logger is vital, and so how much a
+// kill can lose.
 const round_interval = 250ms
 
 shared port Recent = Passes {
@@ -56,6 +58,9 @@ shared port Recent = Passes {
 
 shared port Noticed = Alarms { notice, add, times, oldest, drop_oldest }
 
+// One task at a time raises the logger's alarms or saves its pieces.
+shared port Writing = semaphore.Semaphore
+
 // Starts a round at once, for an alarm or a set-back.
 const urgent = tasks.Notify.new()
 
@@ -66,16 +71,21 @@ table Job    | action: LogLine {
   contribute | "save pieces"
   seal       | "seal an incident"
   tidy       | "remove old pieces"
+  keep       | "save its history"
 }
 
 // When a round began.
 data Round { pass: Int, now: Moment }
 
+fn Logger.begin_round(self) -> Round {
+  look_at_clock(@name)
+  Round { pass: Recent.pass(), now: Recent.latest_time() }
+}
+
 type Logger {
   bench: Bench,
   name: Text,
   source: triggers.Source,
-  watch: file_watch.TreeWatch,
   sealer: Sealer = Sealer(),
   failing: Set<Job> = Set(),
 }
@@ -95,13 +105,8 @@ pub fn run(bench: Bench, name: roster.Name, options: Options) {
 fn record(bench: Bench, name: roster.Name, options: Options) {
   is_first_run = not roster.has_joined(bench, name)
   _enrolled = roster.enroll(bench, name)
-  var logger = Logger {
-    bench,
-    name,
-    source: triggers.Source(name),
-    watch: file_watch.watch_tree(bench.folder(:triggers), []),
-  }
-
+  logger = Logger { bench, name, source: triggers.Source(name) }
+  var watch = file_watch.watch_tree(bench.folder(:triggers), [])
   keep = options.history else max(30s, bench.policy.before * 2)
   now = Clock.now()
   if is_first_run { roster.mark_first_run(bench, name, now) }
@@ -110,9 +115,19 @@ fn record(bench: Bench, name: roster.Name, options: Options) {
   // After a set-back, an earlier time may have come after the first run.
   first_run = if pass == 0 { roster.first_run(bench, name) } else { none }
   with Recent = Passes.new(History.new(keep, now, first_run, pass, options.vital else forever)),
-      Noticed = Alarms.new(options.trigger_on, bench.policy) {
-    input_failure =
-      tasks.cancel_when_with(edit logger, () => listen(name), (edit lent) => lent.serve())
+      Noticed = Alarms.new(options.trigger_on, bench.policy),
+      Writing = semaphore.Semaphore.new(1) {
+    input_failure = tasks.cancel_when_with(
+      edit watch,
+      () => listen(name),
+      (edit lent) => {
+        _ = tasks.all(
+          () => (copy logger).serve(edit lent),
+          () => (copy logger).keep_vigil(options.vital is not none),
+        )
+      },
+    )
+
     if options.vital is not none and tasks.sleep(signal_lag) is not :canceled {
       Noticed.add(Recent.latest_time(), "{name} ended")
     }
@@ -157,17 +172,23 @@ fn listen(name: Str) -> system.FsError? {
   }
 }
 
-fn Logger.serve(edit self) {
+fn Logger.serve(take self, edit watch: file_watch.TreeWatch) {
   while not tasks.is_canceled() {
-    look_at_clock(@name)
-    round = Round { pass: Recent.pass(), now: Recent.latest_time() }
-    for job in Job.all { @attempt(job, round) }
-    @wait_for_news(round.pass)
+    round = @begin_round()
+    for job in [Job.raise, :pick_up, :contribute, :seal, :tidy] { @attempt(job, round) }
+    @wait_for_news(edit watch, round.pass)
+  }
+}
+
+fn Logger.keep_vigil(take self, is_vital: Bool) {
+  while is_vital and not tasks.is_canceled() {
+    @attempt(:keep, @begin_round())
+    _ = tasks.sleep(round_interval)
   }
 }
 
 // Waits for a trigger file, an alarm, the end of this pass or the time for the next round.
-fn Logger.wait_for_news(edit self, pass: Int) {
+fn Logger.wait_for_news(self, edit watch: file_watch.TreeWatch, pass: Int) {
   // An alarm that can't be raised would end the wait at once, and so would its own hidden file.
   if @failing.has(:raise) {
     _ = tasks.sleep(round_interval)
@@ -177,7 +198,7 @@ fn Logger.wait_for_news(edit self, pass: Int) {
   tasks.cancel_when(
     // The watch only starts a round sooner, so the logger can do without it.
     () => {
-      _ = @watch.next() catch _ { _ = tasks.sleep(forever) }
+      _ = watch.next() catch _ { _ = tasks.sleep(forever) }
     },
     () => {
       _ = urgent.wait_until(
@@ -190,7 +211,13 @@ fn Logger.wait_for_news(edit self, pass: Int) {
 
 // Reports a failure only as it begins, and not in every round.
 fn Logger.attempt(edit self, job: Job, round: Round) {
-  @perform(job, round) catch e {
+  {
+    if job is :raise | :contribute | :keep {
+      semaphore.with_permit(Writing, f: () => @perform(job, round))
+    } else {
+      @perform(job, round)
+    }
+  } catch e {
     if not tasks.is_canceled() and @failing.add(job) {
       Log.line("{@name}: can't {job.action}: {e}")
     }
@@ -208,7 +235,7 @@ fn Logger.perform(edit self, job: Job, round: Round) {
       and every request in requests { request.to <= round.now }
   }
 
-  claim if succeeds and job == :contribute { Logger.hand_over returned _ }
+  claim if succeeds and job is :contribute | :keep { Logger.hand_over returned _ }
 
   match job {
     :raise => @raise_alarms()
@@ -227,6 +254,13 @@ fn Logger.perform(edit self, job: Job, round: Round) {
     }
     :seal => @sealer.seal_due(@bench)
     :tidy => sealer.tidy(@bench, @name)
+    :keep => {
+      // These pieces answer for the logger too, so its alarms go first. If that fails, :raise says
+      // so.
+      @raise_alarms() catch _ {}
+      @write_off_set_backs(triggers.pending(@bench))
+      @hand_over(round.pass, [@bench.policy.window_around(round.now).before(round.now)])
+    }
   }
 }
 

@@ -1,9 +1,10 @@
 // A vital logger raises a trigger when its instrument goes dark.
-import server/scenarios { CommandResult, move_clock, run_command, wait }
+import server/scenarios { CommandResult, move_clock, run_command, set_disk_fault, wait }
 import ./scenes {
-  ms, names_in, sealed, sealed_faults, start_logger, trigger_at, type_at, wait_until, with_bench,
-  with_settings,
+  logger_files, ms, names_in, saved_spans, sealed, sealed_faults, start_logger, trigger_at, type_at,
+  wait_until, with_bench, with_settings,
 }
+import ./spans { Span }
 
 with scenarios
 
@@ -139,5 +140,34 @@ test "a set-back keeps its cause, and restarts only a count that hasn't run out"
       == [("volts clock_changed", 3000, 4000), ("volts silent", silent_from, 6000)]
     expect sealed_faults().flat_map(faults => copy faults).sorted()
       == [("", 5000), ("volts silent", if had_run_out { 21_000 } else { 5000 })]
+  })
+}
+
+test "a vital logger saves as it goes, and keeps no more as its run goes on" {
+  with_bench(() => {
+    volts = start_logger("volts --vital 1s")
+    for time in 500..=30_000 by 500 {
+      type_at(time, volts, "3.7")
+      saved = saved_spans("volts")
+      expect Span { from: ms(max(time - 2000, 0)), to: ms(time - 300) }.is_covered_by(saved)
+      expect logger_files("volts").size <= 12
+    }
+
+    expect sealed() == []
+  })
+}
+
+test "on a full disk, a vital logger says so once, and saves again when there's room" {
+  with_bench(() => {
+    volts = start_logger("volts --vital 2s")
+    type_at(1000, volts, "3.7")
+    set_disk_fault(:full)
+    type_at(2500, volts, "3.6")
+    set_disk_fault(:ok)
+    wait_until(3000)
+    expect Span { from: ms(1000), to: ms(2700) }.is_covered_by(saved_spans("volts"))
+    expect volts.stderr().lines() is [failed, recovered]
+      and failed.contains("can't save its history")
+      and recovered.ends_with("can save its history again")
   })
 }
