@@ -1,5 +1,5 @@
 // One logger. One task listens to its input, and another does the bench's file work, so that a slow
-// disk doesn't make it miss anything. A third does the work that can't wait for a long sealing.
+// disk doesn't make it miss anything. Two more do the work that can't wait for a long sealing.
 import cli
 import clock
 import error
@@ -11,6 +11,7 @@ import system
 import tasks
 import ./alarms { Alarms }
 import ./bench { Bench }
+import ./deaths
 import ./history { History }
 import ./holes
 import ./incidents { Trigger }
@@ -36,6 +37,9 @@ type VitalTime = Duration where it >= 1s, "must be at least 1s"
 
 // A signal to a whole pipeline ends the input too, and a logger may see that first.
 const signal_lag = 50ms
+
+// Every round looks for deaths, but a sealing can make one longer than the 2 s that they may wait.
+const death_check_interval = 1s
 
 // How often a quiet logger notes that it's still listening. It's well under history.stall_limit.
 const heartbeat = 100ms
@@ -72,6 +76,7 @@ table Job    | action: LogLine {
   seal       | "seal an incident"
   tidy       | "remove old pieces"
   keep       | "save its history"
+  check      | "check on the vital loggers"
 }
 
 // When a round began.
@@ -86,6 +91,7 @@ type Logger {
   bench: Bench,
   name: Text,
   source: triggers.Source,
+  armed: triggers.Armed?,  // if it's vital
   sealer: Sealer = Sealer(),
   failing: Set<Job> = Set(),
 }
@@ -103,9 +109,12 @@ pub fn run(bench: Bench, name: roster.Name, options: Options) {
 }
 
 fn record(bench: Bench, name: roster.Name, options: Options) {
+  // Enrolling hides this name's death from the others, so that's raised first. A round reports any
+  // failure, and tries again.
+  deaths.raise(bench) catch _ {}
   is_first_run = not roster.has_joined(bench, name)
   _enrolled = roster.enroll(bench, name)
-  logger = Logger { bench, name, source: triggers.Source(name) }
+  deaths.raise_last_run(bench, name)
   var watch = file_watch.watch_tree(bench.folder(:triggers), [])
   keep = options.history else max(30s, bench.policy.before * 2)
   now = Clock.now()
@@ -114,6 +123,10 @@ fn record(bench: Bench, name: roster.Name, options: Options) {
 
   // After a set-back, an earlier time may have come after the first run.
   first_run = if pass == 0 { roster.first_run(bench, name) } else { none }
+
+  // A signal mustn't stop it between this and the hand-over, or that would count as its death.
+  armed = as_cleanup(() => options.vital.map(_ => triggers.arm(bench, name, pass, now)))
+  logger = Logger { bench, name, source: triggers.Source(name), armed }
   with Recent = Passes.new(History.new(keep, now, first_run, pass, options.vital else forever)),
       Noticed = Alarms.new(options.trigger_on, bench.policy),
       Writing = semaphore.Semaphore.new(1) {
@@ -123,7 +136,8 @@ fn record(bench: Bench, name: roster.Name, options: Options) {
       (edit lent) => {
         _ = tasks.all(
           () => (copy logger).serve(edit lent),
-          () => (copy logger).keep_vigil(options.vital is not none),
+          () => if logger.armed is not none { (copy logger).repeat(:keep, round_interval) },
+          () => (copy logger).repeat(:check, death_check_interval),
         )
       },
     )
@@ -180,10 +194,10 @@ fn Logger.serve(take self, edit watch: file_watch.TreeWatch) {
   }
 }
 
-fn Logger.keep_vigil(take self, is_vital: Bool) {
-  while is_vital and not tasks.is_canceled() {
-    @attempt(:keep, @begin_round())
-    _ = tasks.sleep(round_interval)
+fn Logger.repeat(take self, job: Job, interval: Duration) {
+  while not tasks.is_canceled() {
+    @attempt(job, @begin_round())
+    _ = tasks.sleep(interval)
   }
 }
 
@@ -261,6 +275,7 @@ fn Logger.perform(edit self, job: Job, round: Round) {
       @write_off_set_backs(triggers.pending(@bench))
       @hand_over(round.pass, [@bench.policy.window_around(round.now).before(round.now)])
     }
+    :check => deaths.raise(@bench)
   }
 }
 
@@ -395,6 +410,11 @@ fn Logger.hand_over_last(self) {
 fn Logger.run_last_round(self) {
   claim Logger.save_last called
 
+  // A vital logger's end goes unreported only if all of its last hand-over succeeds.
+  claim before triggers.disarm(_, _) {
+    Logger.raise_alarms returned _ and Logger.save_last returned _
+  }
+
   {
     @raise_alarms()
     triggers.pick_up(@bench)
@@ -404,6 +424,7 @@ fn Logger.run_last_round(self) {
   }
 
   @save_last()
+  if @armed is some(run) { triggers.disarm(@bench, run) }
 }
 
 // A logger may be ending because of a fault that nobody has reported yet. So it also leaves behind

@@ -4,6 +4,7 @@ import cores
 import tasks
 import ./archive { Turn }
 import ./bench { Bench }
+import ./deaths
 import ./incidents { Incident, Trigger }
 import ./pieces { Cause, Contribution }
 import ./policy { Policy }
@@ -98,6 +99,10 @@ fn Sealer.use_turn(edit self, take turn: Turn, bench: Bench, edit sealed: List<T
 }
 
 fn open_incidents(bench: Bench) -> List<Incident> {
+  // Deaths that are found together are all raised before any is sealed.
+  claim before triggers.pending(_) { deaths.raise returned _ }
+
+  deaths.raise(bench)
   triggers.pick_up(bench)
   incidents.group(triggers.pending(bench), bench.policy)
 }
@@ -208,12 +213,15 @@ fn announce(sealed: [Text]) {
   for name in sealed { Log.line("sealed {name}") }
 }
 
-// Removes the logger's pieces that neither an open incident nor a new trigger could want.
+// Removes the logger's pieces that no open incident, new trigger or vital logger's death could
+// want.
 pub fn tidy(bench: Bench, logger: Str) {
   claim before roster.discard(_, owner, piece) {
     owner == logger
       and (last triggers.pending returned waiting
         and spares_triggers(piece.span, waiting, bench.policy))
+      and (last deaths.possible returned possible
+        and spares_triggers(piece.span, possible, bench.policy))
       and any Clock.now returned now { spares_new_faults(piece.span, now, bench.policy) }
   }
 
@@ -222,12 +230,17 @@ pub fn tidy(bench: Bench, logger: Str) {
   claim before triggers.pick_up(_) { roster.list returned _ and Clock.now called }
   claim before roster.list(_, _) { not triggers.pick_up called }
 
+  // A death that's raised meanwhile is in one listing or the other.
+  claim before triggers.pending(_) { deaths.possible returned _ }
+
   saved = roster.list(bench, logger)
   if saved.is_empty() { return }
   now = Clock.now()
+  at_risk = deaths.possible(bench).map(death => bench.policy.window_around(death.at))
   triggers.pick_up(bench)
   spare = unwanted(saved.map(piece => piece.span), triggers.pending(bench), now, bench.policy)
   for piece in saved {
+    if at_risk.any(window => window.overlaps(piece.span)) { continue }
     if spare.has(piece.span) { roster.discard(bench, logger, piece) }
   }
 }

@@ -5,6 +5,9 @@
 // sealed. It stays in the same folder, because a power cut during a move could leave it in both.
 // That name has the time that it had then. If it's given an earlier one, that goes in the name of
 // an empty note beside it, since a sealer may be using the trigger's own name.
+//
+// The trigger for a vital logger's death is made beforehand, and waits under a hidden name too.
+// It's raised by one rename, which only one process can do.
 import codec
 import file_details
 import io
@@ -16,6 +19,10 @@ import ./incidents { Trigger }
 const taken_prefix = ".taken."
 const pending_prefix = ".pending."
 const note_prefix = ".earlier."
+const armed_prefix = ".armed."
+
+// Ends the stem of a death's id, where any other has its tag.
+const death_suffix = ".died"
 
 // Leaves room for a prefix, a tag and a time within the 255 bytes that Linux allows a name.
 const max_name_bytes = 200
@@ -59,6 +66,51 @@ pub fn Source.raise(self, bench: Bench, at: Moment, reason: [u8]) {
   io.rename(draft, bench.entry(:triggers, with_unique_tag(@name)), durable: false)
 }
 
+// The trigger for the death of one run of a vital logger.
+pub data Armed { logger: Text, pass: Int, started: Moment, stem: Text }
+
+fn Armed.name(self) -> Text { with_time("{armed_prefix}{@stem}.{@pass}", @started) }
+
+// The file is empty, so that a full disk doesn't stop this. It only holds the end of a logger's
+// name that's too long for its own.
+pub fn arm(bench: Bench, logger: Str, pass: Int, started: Moment) -> Armed {
+  run = Armed { logger, pass, started, stem: with_unique_tag(logger) }
+  path = bench.entry(:triggers, run.name())
+  if logger.size <= max_name_bytes {
+    _ = io.open_to_write(path)
+  } else {
+    io.save(path, logger.bytes[max_name_bytes..])
+  }
+
+  run
+}
+
+pub fn disarm(bench: Bench, run: Armed) { io.remove(bench.entry(:triggers, run.name())) }
+
+pub fn armed(bench: Bench) -> List<Armed> {
+  io.list_names(bench.folder(:triggers)).filter_map(name => {
+    (front, some(started)) = split_time(try name.strip_prefix(armed_prefix)) else return none
+    (stem, pass) = front.cut_last('.')
+    var logger = copy stem.cut('.').0
+    if logger.size == max_name_bytes {
+      logger += io.read_text(bench.entry(:triggers, name)) catch io.Error { reason: :missing, .. } {
+        return none  // It was fired or disarmed after the listing.
+      }
+    }
+
+    some(Armed { logger, pass: try pass?.to_int(), started, stem })
+  })
+}
+
+// Raises the trigger as one that's already picked up, unless it's no longer armed.
+pub fn fire(bench: Bench, run: Armed, at: Moment) {
+  id = with_time("{run.stem}{death_suffix}", at)
+  rename_if_there(bench, run.name(), "{pending_prefix}{id}")
+  sync(bench)
+}
+
+fn is_death(id: Str) -> Bool { split_time(id).0.ends_with(death_suffix) }
+
 // A hidden name is how a writer prepares a trigger before anyone may act on it.
 fn untaken(bench: Bench) -> List<Trigger> {
   io.list_names(bench.folder(:triggers))
@@ -97,7 +149,10 @@ fn list_pending(bench: Bench) -> List<Pending> {
     if file.kind is not :file { return none }
     (stem, at_pick_up) = split_time(id)
     fixed = notes.get(stem)?.min() else at_pick_up
-    some(Pending { trigger: Trigger { at: fault_time(fixed, file), id }, fixed })
+
+    // A death's file is as old as its run, which says nothing of the fault.
+    at = if is_death(id) { try fixed } else { fault_time(fixed, file) }
+    some(Pending { trigger: Trigger { at, id }, fixed })
   })
 }
 
@@ -148,11 +203,17 @@ pub fn note_earlier_times(bench: Bench) {
 
 pub fn sync(bench: Bench) { io.sync(bench.folder(:triggers)) }
 
-// A file that this user may not read is still a trigger.
 pub fn reason(bench: Bench, trigger: Trigger) -> Text {
   // However large the file is, its reason is small enough for every process to hold.
   claim if succeeds { result.size <= 200_000 }
 
+  text = read_start(bench, trigger)
+  if not is_death(trigger.id) { return text }
+  "{trigger.id.cut('.').0.first_bytes(max_name_bytes)}{text} died"
+}
+
+// A file that this user may not read is still a trigger.
+fn read_start(bench: Bench, trigger: Trigger) -> Text {
   file = io.open(pending_path(bench, trigger.id)) catch io.Error { reason: :denied, .. } {
     return "(the trigger file couldn't be read)"
   }

@@ -23,7 +23,7 @@ test "a refused logger doesn't join, and a vital one's end of input is an incide
     expect run_command("status b").stdout
       == "before 2s, after 1s, max length 60s, grace 5s\nlogger heat: not running\n"
 
-    wait_until(5000)
+    wait_until(4995)  // It takes 5 ms to start.
     vital = run_command("log b volts --vital 2s", input: "4.1 V\n")
     expect vital.exit_code == 0 and vital.stdout == "" and vital.stderr.contains("sealed")
     expect run_command("seal b") == CommandResult {}

@@ -1,0 +1,54 @@
+// A vital logger's death. Each of its runs leaves an armed trigger, which only a last hand-over
+// takes away. Whoever finds that trigger and no running logger fires it.
+import ./bench { Bench }
+import ./incidents { Trigger }
+import ./roster { Saved }
+import ./triggers { Armed }
+
+// Raises every death that nobody has yet.
+pub fn raise(bench: Bench) {
+  // A frozen logger isn't dead. One that has been retired has no folder left.
+  claim before triggers.fire(_, run, _) {
+    last roster.is_running(_, run.logger) returned false
+      or last roster.has_joined(_, run.logger) returned false
+  }
+
+  // A run is armed only while it has its lock, so the triggers are listed before the locks are
+  // tried.
+  for run in triggers.armed(bench) {
+    if roster.has_joined(bench, run.logger) and roster.is_running(bench, run.logger) { continue }
+    triggers.fire(bench, run, date(bench, run))
+  }
+}
+
+// A logger that has just enrolled hides its last run's death from the others. It calls this before
+// it saves anything, so that its own pieces don't count as that run's.
+pub fn raise_last_run(bench: Bench, logger: Str) {
+  for run in triggers.armed(bench) {
+    if run.logger == logger { triggers.fire(bench, run, date(bench, run)) }
+  }
+}
+
+// Returns the triggers that there would be if every vital logger were found dead now.
+pub fn possible(bench: Bench) -> List<Trigger> {
+  triggers.armed(bench).map(run => Trigger { at: date(bench, run), id: "" })
+}
+
+fn date(bench: Bench, run: Armed) -> Moment {
+  saved = if roster.has_joined(bench, run.logger) { roster.list(bench, run.logger) } else { [] }
+  end_of_saved(run.pass, run.started, saved)
+}
+
+// Returns the end of the time that a run had saved, or its start if there's none. Earlier runs'
+// pieces are in an earlier pass, or end by that start.
+fn end_of_saved(pass: Int, started: Moment, saved: [Saved]) -> Moment {
+  var latest_pass = pass, end = started
+  for piece in saved {
+    if piece.pass > latest_pass or (piece.pass == latest_pass and piece.span.to > end) {
+      latest_pass = piece.pass
+      end = piece.span.to
+    }
+  }
+
+  end
+}
