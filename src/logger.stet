@@ -62,8 +62,9 @@ shared port Recent = Passes {
 
 shared port Noticed = Alarms { notice, add, times, oldest, drop_oldest }
 
-// One task at a time raises the logger's alarms or saves its pieces.
-shared port Writing = semaphore.Semaphore
+// One task at a time raises the alarms or writes off the set-backs. Two may save the same time,
+// since a sample that's in two pieces is shown once.
+shared port Turns = semaphore.Semaphore
 
 // Starts a round at once, for an alarm or a set-back.
 const urgent = tasks.Notify.new()
@@ -129,7 +130,7 @@ fn record(bench: Bench, name: roster.Name, options: Options) {
   logger = Logger { bench, name, source: triggers.Source(name), armed }
   with Recent = Passes.new(History.new(keep, now, first_run, pass, options.vital else forever)),
       Noticed = Alarms.new(options.trigger_on, bench.policy),
-      Writing = semaphore.Semaphore.new(1) {
+      Turns = semaphore.Semaphore.new(1) {
     input_failure = tasks.cancel_when_with(
       edit watch,
       () => listen(name),
@@ -225,13 +226,7 @@ fn Logger.wait_for_news(self, edit watch: file_watch.TreeWatch, pass: Int) {
 
 // Reports a failure only as it begins, and not in every round.
 fn Logger.attempt(edit self, job: Job, round: Round) {
-  {
-    if job is :raise | :contribute | :keep {
-      semaphore.with_permit(Writing, f: () => @perform(job, round))
-    } else {
-      @perform(job, round)
-    }
-  } catch e {
+  @perform(job, round) catch e {
     if not tasks.is_canceled() and @failing.add(job) {
       Log.line("{@name}: can't {job.action}: {e}")
     }
@@ -269,8 +264,7 @@ fn Logger.perform(edit self, job: Job, round: Round) {
     :seal => @sealer.seal_due(@bench)
     :tidy => sealer.tidy(@bench, @name)
     :keep => {
-      // These pieces answer for the logger too, so its alarms go first. If that fails, :raise says
-      // so.
+      // These pieces answer for the logger too, so its alarms go first. :raise reports a failure.
       @raise_alarms() catch _ {}
       @write_off_set_backs(triggers.pending(@bench))
       @hand_over(round.pass, [@bench.policy.window_around(round.now).before(round.now)])
@@ -280,11 +274,13 @@ fn Logger.perform(edit self, job: Job, round: Round) {
 }
 
 fn Logger.raise_alarms(self) {
-  while Noticed.oldest() is some(alarm) {
-    @source.raise(@bench, alarm.at, alarm.line)
-    Noticed.drop_oldest()
-    triggers.sync(@bench)
-  }
+  semaphore.with_permit(Turns, f: () => {
+    while Noticed.oldest() is some(alarm) {
+      @source.raise(@bench, alarm.at, alarm.line)
+      Noticed.drop_oldest()
+      triggers.sync(@bench)
+    }
+  })
 }
 
 // Returns the spans that these triggers' incidents ask each logger for.
@@ -305,11 +301,13 @@ fn Logger.write_off_set_backs(self, waiting: [Trigger]) {
   // A fault counts from when it's first heard of, however long its trigger takes.
   times = (waiting + triggers.arrived(@bench)).map(trigger => trigger.at) + Noticed.times()
   Recent.note_faults(times, Clock.now())
-  roster.mark_pass(@bench, @name, Recent.pass())
-  while Recent.oldest_set_back() is some(set_back) {
-    @write_off(set_back)
-    Recent.drop_oldest_set_back()
-  }
+  semaphore.with_permit(Turns, f: () => {
+    roster.mark_pass(@bench, @name, Recent.pass())
+    while Recent.oldest_set_back() is some(set_back) {
+      @write_off(set_back)
+      Recent.drop_oldest_set_back()
+    }
+  })
 }
 
 fn Logger.write_off(self, set_back: SetBack) {
