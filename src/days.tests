@@ -1,7 +1,9 @@
 // A drawn day on the bench: faults come and go, while two loggers are killed, frozen and restarted
 // around one that's left alone. The checks come from the spec, and know nothing of pieces.
 import server/scenarios { HostProcess, run_command, wait }
-import ./scenes { Sealed, ms, names_in, sealed, start_logger, wait_until, with_settings }
+import ./scenes {
+  Sealed, ms, names_in, sealed, sealed_faults, start_logger, trigger_for, wait_until, with_settings,
+}
 
 with scenarios
 
@@ -93,6 +95,84 @@ test "on any day, each fault is in one incident, and each line near it is there 
       expect incident.summary.to - incident.summary.from <= 1500ms
       expect not incident.holes.any(hole => hole.0.starts_with("volts"))
       for logger in loggers { incident.expect_honest_about(logger) }
+    }
+  })
+}
+
+type VitalStep = line | quiet | long_quiet | fault | stall | kill | terminate | end_input
+type VitalSteps = List<VitalStep> where it.size <= 12
+
+test "on any day, a vital logger's silences, ends and deaths are triggers, and its holes are true" (
+  steps: VitalSteps,
+) {
+  set_time_limit(120s)
+  with_settings("--before 1s --after 500ms --max-length 3s --grace 1s", () => {
+    wait_until(2000)
+    var volts = Logger { name: "volts", process: start_logger("volts --vital 1s") }
+
+    // Each fault has the earliest and latest time that it may be dated. A count runs from `since`.
+    var faults = List<(Text, Int, Int)>(), silences = List<(Int, Int)>(), since = 2000, time = 2000
+    for step in steps + [:terminate] {
+      time += if step is :long_quiet { 1200 } else { 300 }
+      wait_until(time)
+      is_silent = time > since + 1000
+      if is_silent and not faults.has(("volts silent", since + 1000, since + 1010)) {
+        faults.push(("volts silent", since + 1000, since + 1010))
+      }
+
+      if is_silent { silences.push((since + 1000, time)) }
+      match step {
+        :line => {
+          volts.process.type_text("{time}\n")
+          volts.heard.push(time)
+          since = time
+        }
+        :quiet | :long_quiet => {}
+        :fault => {
+          trigger_for(time)
+          faults.push(("", time, time))
+        }
+        :stall => {
+          volts.suffer(:freeze)
+          time += 900
+          wait_until(time)
+          volts.suffer(:thaw)
+          if not is_silent { since = time }
+        }
+        :kill | :terminate | :end_input => {
+          volts.suffer(Mishap.from_name(step.name) else panic("it's a mishap too"))
+          if step is :kill { faults.push(("volts died", time - 500, time)) }
+          if step is :end_input { faults.push(("volts ended", time, time)) }
+          time += 300
+          wait_until(time)
+          volts.process = start_logger("volts --vital 1s")
+          since = time
+        }
+      }
+    }
+
+    wait(100ms)
+    volts.suffer(:terminate)
+    expect volts.process.wait_for_exit(1s) is not none
+    expect run_command("seal b").exit_code == 0 and names_in("triggers") == []
+    raised = sealed_faults().flat_map(all => copy all).sorted()
+    expect raised.size == faults.size
+    for i, (reason, earliest, latest) in faults.sorted() {
+      expect raised[i].0 == reason and earliest <= raised[i].1 <= latest
+    }
+
+    for incident in sealed() {
+      incident.expect_honest_about(volts)
+      for (label, from, to) in incident.holes {
+        if label == "volts silent" { expect silences.any(((a, b)) => a <= from and to <= b + 10) }
+      }
+
+      for (from, to) in silences {
+        for t in from + 20..to by 50 {
+          expect incident.is_missing("volts", ms(t))
+            or not incident.summary.from <= ms(t) < incident.summary.to
+        }
+      }
     }
   })
 }

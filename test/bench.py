@@ -19,9 +19,9 @@ def wait_for(condition):
         time.sleep(0.02)
 
 
-def start_logger(bench, name, lines_per_tick=1):
+def start_logger(bench, name, lines_per_tick=1, options=()):
     """Starts a logger whose input counts from 1, so each line's text is its own number."""
-    logger = subprocess.Popen([PROGRAM, "log", bench, name], stdin=subprocess.PIPE, bufsize=0)
+    logger = subprocess.Popen([PROGRAM, "log", bench, name, *options], stdin=subprocess.PIPE, bufsize=0)
     children.append(logger)
 
     def feed():
@@ -195,6 +195,55 @@ def a_huge_trigger_file():
     assert summary["triggers"][0]["reason"] == "\0" * 65536 + " (cut short)"
 
 
+def reasons(summary):
+    return sorted(trigger["reason"] for trigger in summary["triggers"])
+
+
+def vital_loggers_that_die_together_or_hang():
+    moment("init", "h", "--before", "2s", "--after", "1s")
+    names = ["v" * 255, "volts"]
+    loggers = [start_logger("h", name, lines_per_tick=100, options=["--vital", "2s"]) for name in names]
+    time.sleep(4)
+    for logger in loggers:
+        logger.send_signal(signal.SIGSTOP)
+    for logger in loggers:
+        logger.kill()
+        logger.wait()
+    ends = [max(int(piece.name.split("_")[1]) for piece in Path("h/loggers", name).glob("[!.]*")) for name in names]
+    time.sleep(3)  # By now, a new fault wouldn't reach their lines.
+
+    # This instrument keeps its pipe open and says nothing.
+    hung = subprocess.Popen([PROGRAM, "log", "h", "volts", "--vital", "1s"], stdin=subprocess.PIPE)
+    children.append(hung)
+    wait_for(lambda: any("volts silent" in reasons(check(incident)[0]) for incident in sealed("h")))
+    hung.terminate()
+    assert hung.wait() == -signal.SIGTERM and os.listdir("h/triggers") == []
+
+    found = [check(incident) for incident in sealed("h")]
+    assert [reasons(summary) for summary, _ in found] == [sorted(f"{name} died" for name in names), ["volts silent"]]
+    (summary, holes), (silence, later_holes) = found
+    assert sorted(round(seconds(one["at"]) * 1e6) for one in summary["triggers"]) == sorted(ends)
+    assert all(logger["samples"] > 0 for logger in summary["loggers"])
+    assert {name: (round(seconds(start) * 1e6), cause) for name, start, _, _, cause in holes} == {
+        name: (end, "dead") for name, end in zip(names, ends)
+    } and len(holes) == 2, holes
+    own = [(seconds(start), cause) for name, start, _, _, cause in later_holes if name == "volts"]
+    assert own[:2] == [(seconds(silence["from"]), "dead"), (seconds(silence["triggers"][0]["at"]), "silent")], own
+
+
+def stopping_a_whole_vital_pipeline():
+    moment("init", "i")
+    for _ in range(10):
+        source = subprocess.Popen(["sleep", "60"], stdout=subprocess.PIPE, preexec_fn=os.setpgrp)
+        logger = subprocess.Popen([PROGRAM, "log", "i", "volts", "--vital", "5s"], stdin=source.stdout,
+                                  preexec_fn=lambda: os.setpgid(0, source.pid))
+        children.extend([source, logger])
+        wait_for(lambda: "logger volts: running" in moment("status", "i"))
+        os.killpg(source.pid, signal.SIGTERM)
+        assert logger.wait() == -signal.SIGTERM
+    assert os.listdir("i/triggers") == [] and sealed("i") == []
+
+
 try:
     dead_and_frozen_loggers()
     a_stuck_sealer_costs_no_history()
@@ -203,6 +252,8 @@ try:
     odd_names_and_bytes()
     triggers_that_change_after_they_are_picked_up()
     a_huge_trigger_file()
+    vital_loggers_that_die_together_or_hang()
+    stopping_a_whole_vital_pipeline()
 finally:
     for child in children:
         child.kill()
