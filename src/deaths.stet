@@ -10,7 +10,7 @@ pub fn raise(bench: Bench) {
   // A frozen logger isn't dead. One that has been retired has no folder left.
   claim before triggers.fire(_, run, _) {
     last roster.is_running(_, run.logger) returned false
-      or last roster.has_joined(_, run.logger) returned false
+      or roster.has_joined(_, run.logger) returned false
   }
 
   // A run is armed only while it has its lock, so the triggers are listed before the locks are
@@ -42,8 +42,30 @@ fn date(bench: Bench, run: Armed) -> Moment {
 // Returns the end of the time that a run had saved, or its start if there's none. Earlier runs'
 // pieces are in an earlier pass, or end by that start.
 fn end_of_saved(pass: Int, started: Moment, saved: [Saved]) -> Moment {
+  // Only the run's last pass counts, and nothing that it saved there ends later.
+  claim if every piece in saved { piece.pass <= pass } {
+    result >= started
+      and (every piece in saved { piece.pass < pass or piece.span.to <= result })
+      and (result == started
+        or any piece in saved { piece.pass == pass and piece.span.to == result })
+  } else {
+    any last in saved {
+      last.span.to == result and every piece in saved {
+        piece.pass < last.pass or (piece.pass == last.pass and piece.span.to <= result)
+      }
+    }
+  }
+
   var latest_pass = pass, end = started
-  for piece in saved {
+  for done, piece in saved {
+    invariant latest_pass >= pass and (latest_pass > pass or end >= started)
+    invariant every one in saved[..done] {
+      one.pass < latest_pass or (one.pass == latest_pass and one.span.to <= end)
+    }
+
+    invariant (latest_pass == pass and end == started)
+      or any one in saved[..done] { one.pass == latest_pass and one.span.to == end }
+
     if piece.pass > latest_pass or (piece.pass == latest_pass and piece.span.to > end) {
       latest_pass = piece.pass
       end = piece.span.to

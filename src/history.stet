@@ -8,6 +8,9 @@ import ./spans { Span, is_in_any }
 // in the pipe meanwhile, and it can't tell when they were written.
 pub const stall_limit = 500ms
 
+// How long an instrument may go without a line. It's forever unless its logger is vital.
+pub type VitalTime = Duration where it >= 1s, "must be at least 1s"
+
 pub type History {
   keep: Duration,
   pub readonly pass: Int,
@@ -21,21 +24,30 @@ pub type History {
   samples: Deque<Sample> = Deque(),
   // The stalls, and the silences that have ended.
   lapses: Deque<Hole> = Deque(),
-  // How long the instrument may go without a line, and from when it's silent unless one comes.
-  vital: Duration,
+  vital: VitalTime,
+  // The instrument is silent from this time on, unless a line comes.
   silent_from: Moment,
   is_silent: Bool = false,
   // The samples that have rolled away. Only proofs keep them.
   forgotten: ProofOnly<List<Sample>> = proof_only([]),
 }
-  claim @started <= @now
-  claim every sample in @forgotten { @started <= sample.at < @now - @keep }
+  claim @started <= @now and @cause_before_start is :dead | :clock_changed
+  claim every sample in @forgotten { @started <= sample.at < @now - @keep and sample.at <= @now }
   claim every sample in @samples { @started <= sample.at <= @now }
   claim are_in_order(@samples.items())
   claim every lapse in @lapses { lapse.span.from < lapse.span.to <= min(@now, @silent_from) }
   claim every lapse in @lapses { lapse.cause is :stalled | :silent }
   claim are_apart(@lapses.items())
   claim every sample in @samples { not is_missing(@lapses.items(), sample.at) }
+  claim @started <= @silent_from and (not @is_silent or @silent_from <= @now)
+  claim every sample in @heard() { sample.at + @vital <= @silent_from }
+  claim every sample in @heard() {
+    every lapse in @lapses {
+      if lapse.cause is :silent {
+        lapse.span.to <= sample.at or sample.at + @vital <= lapse.span.from
+      }
+    }
+  }
 
 spec fn are_in_order(samples: [Sample]) -> Bool {
   every i in 0..samples.size {
@@ -74,13 +86,14 @@ pub fn History.new(
   now: Moment,
   first_run: Moment?,
   pass: Int = 0,
-  vital: Duration = forever,
+  vital: VitalTime = forever,
 ) -> History {
   claim result.keep == keep and result.pass == pass and result.started == now and result.now == now
   claim result.heard() == [] and result.line_count == 0
   claim result.lapses.is_empty()
     and result.first_run == first_run
     and result.cause_before_start == :dead
+  claim result.vital == vital and result.silent_from == now + vital and not result.is_silent
 
   History { keep, pass, started: now, first_run, now, vital, silent_from: now + vital }
 }
@@ -96,6 +109,9 @@ pub spec fn History.is_next_after(self, earlier: History, clock: Moment) -> Bool
     and @first_run is none
     and @cause_before_start == :clock_changed
     and @lapses.is_empty()
+    and @vital == earlier.vital
+    and @is_silent == earlier.is_silent
+    and @silent_from == if earlier.is_silent { clock } else { clock + @vital }
 }
 
 // Returns the history that begins when the clock is found to be set back to this time.
@@ -122,7 +138,7 @@ pub fn History.advance(edit self, clock: Moment) -> Moment? {
   // Time doesn't run backward, and what was heard stays the same.
   claim @now == max(old @now, clock) and @heard() == (old self).heard()
   claim @started == old @started and @cause_before_start == old @cause_before_start
-  claim @first_run == old @first_run
+  claim @first_run == old @first_run and @vital == old @vital
 
   // A stall is exactly the time between two looks that are over half a second apart.
   claim every t: Moment {
@@ -130,6 +146,23 @@ pub fn History.advance(edit self, clock: Moment) -> Moment? {
       @has_lapse(:stalled, t)
         == ((old self).has_lapse(:stalled, t)
           or (clock - old @now > 500ms and old @now < t < clock))
+    }
+  }
+
+  // Only a stall restarts the count, and only if that hasn't run out. A silence is reported once.
+  spec has_stalled = clock - old @now > 500ms
+  claim if not has_stalled { @silent_from == old @silent_from }
+  claim if has_stalled {
+    @silent_from == if old @is_silent { clock } else { clock + @vital }
+  }
+
+  claim @is_silent == (old @is_silent or @now > @silent_from)
+  claim result == if @is_silent and not old @is_silent { some(@silent_from) } else { none }
+
+  // Time that has passed keeps its cause until it expires. Only `finish` can leave a count overrun.
+  claim if old @is_silent or old @now <= old @silent_from {
+    every t: Moment {
+      if @now - @keep <= t < old @now { @loss_at(t) == (old self).loss_at(t) }
     }
   }
 
@@ -239,6 +272,17 @@ pub fn History.owed(self, requests: [Span], saved: [Span]) -> List<Piece> {
   }
 
   claim every piece in result { @vouches_for(piece) and piece.is_sound() }
+
+  // The vital time after a line is never called silent.
+  claim every piece in result {
+    every sample in @heard() {
+      if piece.content is :lost(:silent) {
+        every t: Moment {
+          if piece.span.from <= t < piece.span.to { not sample.at <= t < sample.at + @vital }
+        }
+      }
+    }
+  }
 
   // A line that's recent enough to be kept is never written off as lost.
   claim every sample in @heard() {

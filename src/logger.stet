@@ -12,7 +12,7 @@ import tasks
 import ./alarms { Alarms }
 import ./bench { Bench }
 import ./deaths
-import ./history { History }
+import ./history { History, VitalTime }
 import ./holes
 import ./incidents { Trigger }
 import ./passes { Passes, SetBack }
@@ -32,8 +32,6 @@ pub Options is cli.Cli { vital as "--vital TIME" }
 
 // Any less would roll out between two rounds.
 type HistoryLength = Duration where it >= 1s, "must be at least 1s"
-
-type VitalTime = Duration where it >= 1s, "must be at least 1s"
 
 // A signal to a whole pipeline ends the input too, and a logger may see that first.
 const signal_lag = 50ms

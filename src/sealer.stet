@@ -99,10 +99,6 @@ fn Sealer.use_turn(edit self, take turn: Turn, bench: Bench, edit sealed: List<T
 }
 
 fn open_incidents(bench: Bench) -> List<Incident> {
-  // Deaths that are found together are all raised before any is sealed.
-  claim before triggers.pending(_) { deaths.raise returned _ }
-
-  deaths.raise(bench)
   triggers.pick_up(bench)
   incidents.group(triggers.pending(bench), bench.policy)
 }
@@ -124,8 +120,16 @@ fn Sealer.find_due(edit self, bench: Bench) -> List<Due> {
       and every due in result { open.has(due.incident) }
   }
 
+  // Nor is a death left out, since they're all raised between those looks and that listing.
+  claim if succeeds {
+    deaths.raise returned _
+      and (after roster.latest_pass(_, _) returned _ { deaths.raise returned _ })
+      and after deaths.raise(_) returned _ { open_incidents returned _ }
+  }
+
   // The time comes first, so that every trigger raised before it is counted.
   now = Clock.now()
+  deaths.raise(bench)
   if not open_incidents(bench).any(incident => incident.closes_at(bench.policy) <= now) {
     @waiting_since.clear()
     return []
@@ -135,6 +139,7 @@ fn Sealer.find_due(edit self, bench: Bench) -> List<Due> {
   // Only its latest pass answers for it, since it may be hearing saved time again.
   loggers = roster.names(bench)
     .map(name => (copy name, roster.is_running(bench, name), roster.latest_pass(bench, name).1))
+  deaths.raise(bench)
   closed = open_incidents(bench).filter(incident => incident.closes_at(bench.policy) <= now)
   requests = Set.of(closed.map(request_of))
   @waiting_since.retain((request, _) => requests.has(request))
