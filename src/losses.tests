@@ -141,9 +141,14 @@ test "errors while saving cost no history, unless a logger's own input fails" {
   expect_errors_cost_nothing(fault_time, 3400)
 }
 
+test "errors as the incident closes cost no history, unless a logger's own input fails" {
+  set_time_limit(120s)
+  expect_errors_cost_nothing(3200, 3500)
+}
+
 test "errors up to the sealing cost no history, unless a logger's own input fails" {
   set_time_limit(120s)
-  expect_errors_cost_nothing(3200, 3600)
+  expect_errors_cost_nothing(3400, 3600)
 }
 
 test "a kill or a power cut costs the dead their last round, and the living nothing" {
