@@ -166,6 +166,13 @@ pub fn History.advance(edit self, clock: Moment) -> Moment? {
     }
   }
 
+  // However a silence goes on, none of it is vouched for.
+  claim if old @is_silent {
+    every t: Moment {
+      if t >= old @silent_from { @loss_at(t) is not none }
+    }
+  }
+
   // It keeps only a short history.
   claim every sample in @samples { sample.at >= @now - @keep }
 
@@ -214,10 +221,16 @@ pub fn History.latest_time(self) -> Moment { @now }
 pub fn History.add(edit self, take text: List<u8>) {
   claim @heard() == (old self).heard() + [Sample { at: @now, number: @line_count, text: old text }]
   claim @line_count == old @line_count + 1
-  claim @keep == old @keep and @pass == old @pass and @vital == old @vital and @now == old @now
+  claim identical(self, History {
+    ..old self,
+    line_count: @line_count,
+    samples: @samples,
+    lapses: @lapses,
+    silent_from: @now + @vital,
+    is_silent: false,
+  })
 
   // It ends a silence, and changes nothing of the time before it.
-  claim not @is_silent and @silent_from == @now + @vital
   claim every t: Moment {
     if t < @now { @loss_at(t) == (old self).loss_at(t) }
   }

@@ -15,6 +15,7 @@ import ./triggers
 // Pieces and triggers are removed only by the functions whose claims say when they may be.
 claim never uses roster.discard except [sealer.tidy]
 claim never uses triggers.remove except [archive.Turn.publish]
+claim never uses triggers.disarm except [logger.Logger.run_last_round]
 claim never uses io.remove except [roster.discard, triggers.remove, triggers.disarm]
 claim never uses io.remove_tree except [archive.Turn.seal]
 
