@@ -79,6 +79,7 @@ None.
 - A line that comes exactly at the `--vital` time is in time. Part of a line doesn't restart the count.
 - A stall or a set-back keeps its own cause. It restarts a count that hasn't run out, and a silence that
   had begun goes on after it. Silence that has rolled out of the history unsaved is `expired`.
+- A set-back drops a vital logger's history like any other's, and its death is dated in its last pass.
 - A signal raises nothing, even if it comes up to 50 ms after the end of the input, as when Ctrl-C
   stops a whole pipeline.
 - A vital logger whose last hand-over fails has died, even if it has raised `NAME ended` too.

@@ -22,7 +22,7 @@ middle of it, and prints the incident. By hand, the steps are:
 | Command | What it does |
 |-|-|
 | `init BENCH` | Makes the shared folder. Its settings are `--before` (5s) and `--after` (2s) a fault, an incident's `--max-length` (60s), and the `--grace` (5s) that a late logger gets |
-| `log BENCH NAME` | Keeps each line of standard input for `--history`, and contributes to incidents. With `--trigger-on TEXT`, a line that has the text is a fault |
+| `log BENCH NAME` | Keeps each line of standard input for `--history`, and contributes to incidents. With `--trigger-on TEXT`, a line that has the text is a fault. With `--vital TIME`, so is going dark (see below) |
 | `trigger BENCH` | Reports a fault, with a `--reason`, now or `--at` a time in the years 1970 to 2399 (UTC) |
 | `seal BENCH` | Waits for the incidents that have begun and seals them, for when no logger is left |
 | `status BENCH` | Lists the loggers and the incidents |
@@ -52,16 +52,47 @@ Every span includes its start and not its end.
 
 | Cause of a hole | The logger |
 |-|-|
-| `dead` | ended without handing this over, or was between two runs. It saves four times a second while an incident is open |
+| `dead` | ended without handing this over, or was between two runs. It saves four times a second while an incident is open, or always if it's vital |
 | `late` | was running, but didn't hand this over within the grace period |
 | `not_started` | hadn't yet begun its first run on this bench |
 | `expired` | had already forgotten this |
 | `stalled` | didn't look at its input for over half a second |
 | `clock_changed` | dropped its history, because the clock was set back (see below) |
+| `silent` | is vital, and had had no whole line for longer than its `--vital` time |
 | `damaged` | left a file that can't be decoded, or that has a sample outside its own span |
 
 Sealing is done in memory. A full minute of three loggers at 10,000 lines a second each took about
 400 MB, and had no holes.
+
+## Vital loggers
+
+For an instrument that should give a line at least every so often, say how often:
+
+    tmp/main simulate voltage --duration 8s | tmp/main log tmp/bench volts --vital 1s
+
+The time is from 1s to the bench's `--before`, and holds for that run. The logger then saves four times
+a second even with no incident open, and keeps about `--before` of that on disk. Going dark is a fault:
+
+| The trigger's reason | When | It's dated |
+|-|-|-|
+| `volts silent` | The time has passed since its last whole line, or its start. It's a `silent` hole from then until the next sample | at that moment |
+| `volts ended` | Its input ends, or a read fails | then |
+| `volts died` | It's killed, crashes or loses power | at the end of what that run had saved, or else at its start |
+
+Any running logger raises a death within 2 s. If there's none, the next `log` or `seal` does, and the
+lines are kept until then. SIGINT, SIGTERM and SIGHUP raise nothing if the last hand-over succeeds, and
+a frozen logger isn't dead. A stall or a set-back keeps its own cause, and restarts a count that hasn't
+run out.
+
+**On a full disk,** a vital logger says that it can't save, goes on listening, and catches up once
+there's room. Until then its lines are only in memory, and `silent` waits to be raised. If it's killed
+meanwhile, it loses all that came since its last save, and its death is dated back there. If it's
+stopped or its input ends, and the last hand-over never succeeds, that's a death too. Raising a death
+writes no bytes, but sealing its incident needs room. A vital logger won't start if it can't make even
+an empty file.
+
+Upgrade all of a bench's loggers before you make one vital. An older version would tidy its history
+away, and take `silent` for `damaged`.
 
 ## When the clock is set back
 
@@ -77,7 +108,8 @@ of a logger, the line numbers give the order in which the lines were heard.
 **A hole can't show that one pass is missing where another was recorded,** since no sample may lie in
 a hole. So if a logger was dead, late or stalled for one pass, or that pass's lines expired or were
 damaged, the time looks whole as long as another pass has it. That also goes for lines from before a
-set-back that no open incident wanted, which are dropped.
+set-back that no open incident wanted, which are dropped, even a vital logger's. Nor can a hole show
+that an instrument was silent for one pass, where another was recorded.
 
 A trigger counts as from before the set-back if the logger had already seen it, or if it's dated in the
 future when the logger first sees it, just after. Any other is new, and loses only the time before the
@@ -104,8 +136,12 @@ These hold for every input to the functions named. Each says where its proof sto
   saving succeeds, every one of them was written and synced. Under which name is only tested.
 - A recorded piece has exactly the lines that were added to the history in its span, in order, and a
   line that's recent enough to be kept is never written off as lost.
-- A piece is lost only for time before the history began, time that has rolled away, or a gap of
-  over half a second between two looks at the clock, and it gives that cause.
+- A piece is lost only for time before the history began, time that has rolled away, a gap of over
+  half a second between two looks at the clock, or silence, and it gives that cause. It says
+  `not_started` only before the first run that the history was told of. Finding that is only tested.
+- The vital time after a line is never handed over as `silent`. A count starts again only at a line, or
+  at a stall or set-back before it has run out. Once it has, no time is handed over as recorded until
+  the next line, and the history reports that moment once. Making a trigger of it is only tested.
 - A piece comes back from its file's bytes unchanged, and one that has a sample outside its span is
   read as `damaged`.
 - These are about one pass. Another begins exactly when the clock is set back by over half a second,
@@ -132,6 +168,9 @@ These hold for every input to the functions named. Each says where its proof sto
   may go ahead exactly if no running logger has yet to answer, or the grace period is over.
 - The triggers of a due incident come from a listing made after every look at the loggers. That a
   logger raises its alarms before it answers, and answers again after a set-back, is only tested.
+- Deaths are looked for between those looks and that listing. That look raises one only for a logger
+  that it found not running, or retired. Given the pieces that are listed, a death is dated at the end
+  of the last pass's, or at its run's start if they end before that.
 - An incident is built with its own window and triggers, and no reason is over 200 kB. Every logger
   that was found is in it, as `late` if it was found running and otherwise as `dead`.
 - Unless the grace period was found to be over, an incident is built only from pieces that leave out
@@ -141,25 +180,32 @@ These hold for every input to the functions named. Each says where its proof sto
   it's published. This is the order of the calls, and not which paths they get or what a crash leaves.
 - Only tidying calls the function that removes a piece, though that no other code writes to a piece's
   path is only tested. It never removes one with a moment that a waiting trigger asked for, nor one
-  that a fault from now on would ask for, unless the piece is dated in the future. That's about the
-  triggers that it has just listed, so one about the past can still come too late. A logger that's
-  running then saves those pieces again, which is only tested.
+  that a fault from now on would ask for, unless the piece is dated in the future, nor one that a vital
+  logger's death would ask for. That's about the triggers and possible deaths that it has just listed,
+  so a trigger about the past can still come too late. A logger that's running then saves those pieces
+  again, which is only tested.
 
 ## What's only tested
 
 Everything else, which includes telling who is running, timing the grace period, raising alarms, and
 what the work on disk leaves behind. So it's only tested that a sealed incident never changes, that
 no trigger is lost or sealed twice in a crash, and that a dead or late logger costs the others nothing.
+It's also only tested that a vital logger's death gives exactly one trigger, and costs at most half a
+second.
 
 - src/losses.tests takes two loggers through an incident with every single disk error, kill and power
   cut that the simulator offers, and with either one frozen at each step. A logger that's unharmed
   must have every line and no hole, and the other's holes must be just what it didn't save. It also
-  tries a third of those faults around a set-back of the clock.
+  tries a quarter of those faults around a set-back of the clock.
 - src/faults.tests tries sealing under the same faults and under races, and the loggers under pauses
   and changes of the clock, and under a sample of every kind of fault together.
 - src/logging.tests raises an alarm and ends a logger under disk errors and signals.
 - src/days.tests draws runs of faults, kills, freezes and restarts. Each fault must be in one
-  incident, and each line near it must be there or in a hole.
+  incident, and each line near it must be there or in a hole. It also draws a vital logger's
+  silences, stalls, ends and deaths.
+- src/vital.tests tries silence and the end of the input, with stalls, set-backs and a full disk.
+- src/deaths.tests kills a vital logger at each write, and raises deaths under every single fault,
+  under races, with one process frozen at each step, and during a long sealing.
 - src/set_backs.tests draws set-backs of the clock, with restarts and a full disk.
 - src/drifts.tests draws what can happen to a trigger's file after it's picked up.
 - test/bench.py runs real processes, signals and locks.
