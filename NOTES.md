@@ -23,6 +23,9 @@ None.
     the disk kept up.
 12. A vital logger's silence beyond its `--vital` time is never shown as covered, and that time after a
     whole line is never called `silent`.
+13. A running logger is never retired, even if it starts at the same moment.
+14. A `retire` that fails or is killed leaves the logger either retired or as it was.
+15. Retiring one logger changes nothing for the others.
 
 ## Other rules
 - The time around a fault and the length limit are settings of the bench, the same for every trigger.
@@ -50,8 +53,18 @@ None.
 - A bench's settings can't be changed. Running `init` again with the same ones does no harm.
 - A logger's history is 30 s by default, or twice `--before` if that's more, and at least 1 s.
 - A logger's name has only letters, digits, `-` and `_`, and one process has it at a time.
-- Every logger that has ever run is expected in every incident. To retire one, stop it and remove
-  its folder in loggers/. An incident on a bench that has had no loggers lists none, and no holes.
+- A logger that has run is expected in every incident, until `retire`. An incident that expects no
+  logger lists none, and no holes.
+- `retire` refuses a logger that's running or frozen, already retired, or not on the bench.
+- A retired logger isn't in `status`, or in an incident whose window begins after its retirement. Any
+  other incident has its lines and its holes as usual, to the window's end, however late it's sealed.
+- A vital logger's death is still raised after it's retired (rule 10), by the next logger or `seal`.
+- A retirement is dated by the clock. So if that's then set back, incidents list the logger until it has
+  caught up. If it was set back before, an incident that's dated after the retirement still lists the
+  logger if it had handed over any of that window (rule 3), and otherwise can't be told from a new one.
+- `log` brings a retired logger back, for every incident that isn't sealed yet. The time that it was
+  away is `dead`, like any other between two runs.
+- `retire` waits for a frozen `retire`, which holds up nothing else but the start of the logger it names.
 - A logger whose input ends, or that gets SIGINT, SIGTERM or SIGHUP, first hands over what the open
   incidents want and its last `--before` of history. If its input ended, it then acts as `seal` does.
 - A logger that can't write says so once, goes on listening, and tries again. It tries its last
