@@ -12,17 +12,27 @@ import ./simulator
 import ./status
 import ./triggers
 
-// Pieces and triggers are removed only by the functions whose claims say when they may be.
+// Pieces, triggers and retirements are removed only by the functions whose claims say when they may
+// be.
 claim never uses roster.discard except [sealer.tidy]
 claim never uses triggers.remove except [archive.Turn.publish]
 claim never uses triggers.disarm except [logger.Logger.run_last_round]
-claim never uses io.remove except [roster.discard, triggers.remove, triggers.disarm]
+claim never uses roster.bring_back except [roster.enroll]
+
+claim never uses io.remove except [
+  roster.discard,
+  roster.bring_back,
+  triggers.remove,
+  triggers.disarm,
+]
+
 claim never uses io.remove_tree except [archive.Turn.seal]
 
 // Saves every logger's recent history when any of them sees a fault.
 type Command =
   | init(bench: cli.File, Policy)  // make the folder that the loggers share
   | log(bench: cli.File, name: roster.Name, logger.Options)  // log the lines of standard input
+  | retire(bench: cli.File, name: roster.Name)  // stop expecting a logger that has left the bench
   | trigger(bench: cli.File, Raise)  // ask every logger to save the time around a fault
   | seal(bench: cli.File)  // finish the open incidents, if no logger is left to do it
   | status(bench: cli.File)  // list the loggers and the incidents
@@ -46,6 +56,7 @@ fn run(command: Command) {
   match command {
     :init(top, policy) => bench.create(top.path(), policy)
     :log(top, name, options) => logger.run(bench.open(top.path()), name, options)
+    :retire(top, name) => roster.retire(bench.open(top.path()), name)
     :trigger(top, options) => {
       at = options.at else Clock.now()
       opened = bench.open(top.path())

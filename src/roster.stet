@@ -15,7 +15,7 @@ fn is_name(text: Str) -> Bool {
   not text.is_empty() and text.bytes.all(c => c.is_letter() or c.is_digit() or c is '-' | '_')
 }
 
-// Returns every logger that has ever run here. Each is expected in every incident.
+// Returns every logger that has ever run here, even one that's retired.
 pub fn names(bench: Bench) -> List<Text> {
   io.list(bench.folder(:loggers))
     .filter(entry => entry.stat.kind is :folder and is_name(entry.name))
@@ -24,30 +24,72 @@ pub fn names(bench: Bench) -> List<Text> {
 
 pub fn has_joined(bench: Bench, logger: Str) -> Bool { io.exists(bench.entry(:loggers, logger)) }
 
-// The logger counts as running until the result is dropped.
+// The logger counts as running until the result is dropped. If it was retired, it no longer is.
 pub fn enroll(bench: Bench, logger: Name) -> io.Lock {
   folder = bench.entry(:loggers, logger)
   io.make_folders(folder)
 
-  // It has to wait a little, because `is_running` holds the lock for an instant.
+  // It has to wait a little, because `keep_stopped` holds the lock for an instant.
   lock = io.lock("{folder}/", 2s) catch io.Error { reason: :busy, .. } {
     fail error.other("a logger named {logger} is already running")
   }
 
   _ = file_changes.remove_temps(folder)
+  bring_back(bench, logger)
   lock
 }
 
-pub fn is_running(bench: Bench, logger: Str) -> Bool {
-  _lock = io.lock(
-    "{bench.entry(:loggers, logger)}/",
-    0s,
-    shared: true,
-  ) catch io.Error { reason: :busy, .. } {
-    return true
+// Keeps the logger from starting until the result is dropped, or returns none if it's running. The
+// lock is shared, so that nobody takes it for the logger's own.
+fn keep_stopped(bench: Bench, logger: Str) -> io.Lock? {
+  folder = bench.entry(:loggers, logger)
+  lock = io.lock("{folder}/", 0s, shared: true) catch io.Error { reason: :busy, .. } { return none }
+  lock
+}
+
+pub fn is_running(bench: Bench, logger: Str) -> Bool { keep_stopped(bench, logger) is none }
+
+// An empty file names the time when the logger was retired. Its pieces stay, since an incident from
+// before then may want them.
+const retired_prefix = ".retired_"
+
+pub fn retire(bench: Bench, logger: Name) {
+  if not names(bench).has(logger) { fail error.other("this bench has no logger named {logger}") }
+  is_newly_retired = mark_retired(bench, logger)
+
+  // A logger that's starting doesn't wait for this. An earlier try may have been killed before it.
+  io.sync(bench.entry(:loggers, logger))
+  if not is_newly_retired { fail error.other("the logger {logger} is already retired") }
+}
+
+// Returns false if it was marked already.
+fn mark_retired(bench: Bench, logger: Str) -> Bool {
+  _turn = io.lock("{bench.folder(:loggers)}/")  // So that just one of two at once succeeds.
+  _stopped = keep_stopped(bench, logger)
+    else fail error.other("the logger {logger} is running, so it can't be retired")
+  if retired_at(bench, logger) is not none { return false }
+  _ = io.open_to_write(time_mark_path(bench, logger, retired_prefix, Clock.now()), durable: false)
+  true
+}
+
+// Returns none unless the logger is retired.
+pub fn retired_at(bench: Bench, logger: Str) -> Moment? {
+  marked_time(bench, logger, retired_prefix)
+}
+
+// The mark is renamed before it's removed, so that if this run ends before the sync, the next knows
+// to make it. No other start has to wait for one.
+fn bring_back(bench: Bench, logger: Str) {
+  folder = bench.entry(:loggers, logger)
+  returning: Path = "{folder}/.returning"
+  if retired_at(bench, logger) is some(at) {
+    io.rename(time_mark_path(bench, logger, retired_prefix, at), returning, durable: false)
   }
 
-  false
+  if io.exists(returning) {
+    io.sync(folder)
+    io.remove(returning, durable: false)
+  }
 }
 
 // Which of a logger's pieces a file holds. Passes are numbered upward from 0, across all its runs.
@@ -116,16 +158,22 @@ const first_run_prefix = ".first_run_"
 
 // Listening doesn't wait for a sync, since losing the mark hides nothing.
 pub fn mark_first_run(bench: Bench, logger: Str, started: Moment) {
-  name = "{first_run_prefix}{started.micros()}"
-  _ = io.open_to_write("{bench.entry(:loggers, logger)}/{name}", durable: false)
+  _ = io.open_to_write(time_mark_path(bench, logger, first_run_prefix, started), durable: false)
 }
 
 // Returns none if that run left no mark, as an older version's didn't.
 pub fn first_run(bench: Bench, logger: Str) -> Moment? {
+  marked_time(bench, logger, first_run_prefix)
+}
+
+fn time_mark_path(bench: Bench, logger: Str, prefix: Str, at: Moment) -> Path {
+  name = "{prefix}{at.micros()}"
+  "{bench.entry(:loggers, logger)}/{name}"
+}
+
+fn marked_time(bench: Bench, logger: Str, prefix: Str) -> Moment? {
   io.list_names(bench.entry(:loggers, logger))
-    .filter_map(name => {
-      Moment.checked_from_micros(try name.strip_prefix(first_run_prefix)?.to_int())
-    })
+    .filter_map(name => Moment.checked_from_micros(try name.strip_prefix(prefix)?.to_int()))
     .min()
 }
 

@@ -10,8 +10,11 @@ pub fn describe(bench: Bench) -> Text {
   Policy { before, after, max_length, grace } = bench.policy
   var text = "before {before}, after {after}, max length {max_length}, grace {grace}\n"
   for logger in roster.names(bench) {
-    state = if roster.is_running(bench, logger) { "running" } else { "not running" }
-    text.add("logger {logger}: {state}\n")
+    if roster.is_running(bench, logger) {
+      text.add("logger {logger}: running\n")
+    } else if roster.retired_at(bench, logger) is none {
+      text.add("logger {logger}: not running\n")
+    }
   }
 
   for name in archive.names(bench) {
