@@ -7,7 +7,7 @@ import ./triggers { Armed }
 
 // Raises every death that nobody has yet.
 pub fn raise(bench: Bench) {
-  // A frozen logger isn't dead. One that has been retired has no folder left.
+  // A frozen logger isn't dead. One whose folder was removed by hand has no lock to try.
   claim before triggers.fire(_, run, _) {
     last roster.is_running(_, run.logger) returned false
       or roster.has_joined(_, run.logger) returned false

@@ -143,16 +143,16 @@ test "a death after a set-back is dated by the new clock" {
   })
 }
 
-test "a death is raised under the longest name, and though its logger has been retired" {
+test "a death is raised under the longest name, and though its logger's folder is gone" {
   with_bench(() => {
     name = "v".repeat(each(199, 200, 201, 255))
     wait_until(1000)
     volts = start_logger("{name} --vital 1s")
     wait_until(1100)
     volts.signal(:kill)
-    is_retired = each(false, true)
-    end = if is_retired { 1000 } else { rounded_ms(saved_until(name)) }
-    if is_retired {
+    is_removed = each(false, true)
+    end = if is_removed { 1000 } else { rounded_ms(saved_until(name)) }
+    if is_removed {
       main_host().run_function(() => io.remove_tree("b/loggers/{name}") catch e { panic("{e}") })
     }
 

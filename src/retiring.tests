@@ -1,6 +1,9 @@
 // A logger is retired, and perhaps brought back.
-import server/scenarios { CommandResult, power_loss, run_command, set_disk_fault, wait }
-import ./scenes { names_in, start_logger, with_bench }
+import server/scenarios { CommandResult, move_clock, power_loss, run_command, set_disk_fault, wait }
+import ./scenes {
+  logger_files, names_in, rounded_ms, saved_spans, sealed, sealed_faults, start_logger, trigger_at,
+  trigger_for, type_at, wait_until, with_bench, with_settings,
+}
 
 with scenarios
 
@@ -82,5 +85,123 @@ test "a retired logger comes back by running, and can be retired again" {
       power_loss()
       expect listed() == ["volts: not running"]
     }
+  })
+}
+
+// Seals what's open, and returns the loggers that each incident lists.
+fn seal_and_list() -> List<List<Text>> {
+  expect run_command("seal b").exit_code == 0
+  sealed().map(incident => incident.summary.loggers.map(logger => copy logger.name))
+}
+
+test "a mistyped name is retired, and the next incident has no hole for it" {
+  with_settings("--before 0s --after 200ms", () => {
+    run_briefly("vlots")
+    run_briefly("volts")
+    retire("vlots")
+    expect run_command("status b") == CommandResult {
+      stdout: "before 0s, after 200ms, max length 60s, grace 5s\nlogger volts: not running\n",
+    }
+
+    expect run_command("retire b vlots") == refusal("the logger vlots is already retired")
+    outcome = run_command("log b volts --trigger-on FAULT", input: "2.0 V FAULT\n")
+    expect outcome.exit_code == 0 and outcome.stdout == "" and outcome.stderr.contains("sealed")
+    expect seal_and_list() == [["volts"]]
+    expect sealed()[0].samples == ["volts 2.0 V FAULT"]
+    expect sealed()[0].holes.map(hole => copy hole.0) == ["volts dead"]
+  })
+}
+
+test "an incident's window decides whether it lists a retired logger, and not when it's raised" {
+  with_bench(() => {
+    run_briefly("volts")
+    fault = each(-5000, 3000, 5000, 6990, 7010, 9000)
+    is_raised_first = each(true, false)
+    if is_raised_first { trigger_for(fault) }
+    wait_until(5000)
+    retire("volts")
+    wait_until(20_000)
+    if not is_raised_first { trigger_for(fault) }
+    expect seal_and_list() == if fault < 7000 { [["volts"]] } else { [[]] }
+    expect sealed()[0].holes
+      == if fault < 7000 { [("volts dead", fault - 2000, fault + 1000)] } else { [] }
+  })
+}
+
+test "a retired logger's lines are in an incident from before, and are then tidied away" {
+  with_bench(() => {
+    heat = start_logger("heat")
+    volts = start_logger("volts")
+    type_at(4000, volts, "3.7")
+    is_open = each(true, false)
+    if is_open { trigger_at(4500) }
+    wait_until(4800)
+    volts.signal(:term)
+    wait_until(4900)
+    retire("volts")
+    fault = if is_open { 4500 } else { 5000 }
+    if not is_open { trigger_at(fault) }
+    type_at(5200, heat, "25.0")
+    trigger_at(20_000)
+    expect seal_and_list() == [["heat", "volts"], ["heat"]]
+    expect sealed()[0].samples == ["volts 3.7", "heat 25.0"]
+    expect sealed().map(incident => copy incident.holes)
+      == [[("volts dead", 4800, fault + 1000)], []]
+    expect logger_files("volts") is [mark] and mark.starts_with(".retired_")
+  })
+}
+
+test "a vital logger that's retired before anyone notices its death still gives one trigger" {
+  with_bench(() => {
+    volts = start_logger("volts --vital 1s")
+    for time in 500..=4500 by 500 { type_at(time, volts, "{time}") }
+    wait_until(5000)
+    volts.signal(:kill)
+    end = rounded_ms(saved_spans("volts").map(span => span.to).max() else panic("it has saved"))
+    wait_until(60_000)
+    retire("volts")
+    trigger_at(65_000)
+    expect seal_and_list() == [["volts"], []] and names_in("triggers") == []
+    expect sealed_faults() == [[("volts died", end)], [("", 65_000)]]
+    expect sealed()[0].samples == ["volts 3000", "volts 3500", "volts 4000", "volts 4500"]
+    expect sealed()[0].holes == [("volts dead", end, end + 1000)]
+  })
+}
+
+test "a set-back before a retirement drops no line, and adds no hole to a new incident" {
+  with_bench(() => {
+    volts = start_logger("volts")
+    type_at(19_000, volts, "3.7")
+    trigger_at(20_000)
+    wait_until(20_500)
+    volts.signal(:term)
+    wait_until(21_000)
+    move_clock(-16s)
+    retire("volts")
+    trigger_at(10_000)
+    wait_until(25_000)
+    expect seal_and_list() == [[], ["volts"]]
+    expect sealed()[1].samples == ["volts 3.7"]
+    expect sealed()[1].holes == [("volts dead", 20_500, 21_000)]
+  })
+}
+
+test "a logger that has come back is expected again, until it's retired again" {
+  with_bench(() => {
+    run_briefly("volts")
+    retire("volts")
+    wait_until(4000)
+    volts = start_logger("volts")
+    type_at(4500, volts, "3.7")
+    trigger_at(5000)
+    wait_until(9000)
+    volts.signal(:kill)
+    trigger_at(15_000)
+    retire("volts")
+    trigger_at(25_000)
+    expect seal_and_list() == [["volts"], ["volts"], []]
+    expect sealed()[0].samples == ["volts 3.7"]
+    expect sealed().map(incident => copy incident.holes)
+      == [[("volts dead", 3000, 4000)], [("volts dead", 13_000, 16_000)], []]
   })
 }

@@ -77,6 +77,14 @@ pub fn retired_at(bench: Bench, logger: Str) -> Moment? {
   marked_time(bench, logger, retired_prefix)
 }
 
+// `handed_over` has the spans of the pieces that the logger left, of every pass.
+pub data Retirement { at: Moment, handed_over: List<Span> }
+
+pub fn retirement(bench: Bench, logger: Str) -> Retirement? {
+  at = try retired_at(bench, logger)
+  Retirement { at, handed_over: list(bench, logger).map(one => one.span) }
+}
+
 // The mark is renamed before it's removed, so that if this run ends before the sync, the next knows
 // to make it. No other start has to wait for one.
 fn bring_back(bench: Bench, logger: Str) {

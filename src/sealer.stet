@@ -9,7 +9,7 @@ import ./incidents { Incident, Trigger }
 import ./pieces { Cause, Contribution }
 import ./policy { Policy }
 import ./report
-import ./roster
+import ./roster { Retirement }
 import ./spans { Span, is_in_any, share_a_moment }
 import ./triggers
 
@@ -34,6 +34,18 @@ pub fn Sealer.new() -> Sealer { Sealer {} }
 // Call this after a time in which a logger may have been unable to contribute.
 pub fn Sealer.restart_grace(edit self) { @waiting_since.clear() }
 
+// What a look at one logger found. `saved` has the spans of its latest pass.
+data Look { logger: Text, is_running: Bool, saved: List<Span>, retirement: Retirement? }
+
+// Retiring a logger doesn't take it out of the past. Its pieces are dated after its retirement only
+// if the clock was set back in between.
+fn Look.is_expected(self, window: Span) -> Bool {
+  retirement = @retirement else return true
+  @is_running
+    or window.from <= retirement.at
+    or retirement.handed_over.any(span => span.overlaps(window))
+}
+
 data Attendance { logger: Text, is_running: Bool, has_answered: Bool }
 data Due { incident: Incident, attendance: List<Attendance>, is_overdue: Bool }
 
@@ -52,6 +64,12 @@ fn attend(
   }
 
   Attendance { logger, is_running, has_answered: incident.wanted(policy).is_covered_by(saved) }
+}
+
+fn call_roll(looks: [Look], incident: Incident, policy: Policy) -> List<Attendance> {
+  looks
+    .filter(look => look.is_expected(incident.window))
+    .map(look => attend(look.logger, look.is_running, look.saved, incident, policy))
 }
 
 fn may_seal(attendance: [Attendance], is_overdue: Bool) -> Bool {
@@ -137,17 +155,19 @@ fn Sealer.find_due(edit self, bench: Bench) -> List<Due> {
 
   // A logger saves before it exits, so ask whether it's running before looking at what it saved.
   // Only its latest pass answers for it, since it may be hearing saved time again.
-  loggers = roster.names(bench)
-    .map(name => (copy name, roster.is_running(bench, name), roster.latest_pass(bench, name).1))
+  looks = roster.names(bench).map(name => Look {
+    logger: name,
+    is_running: roster.is_running(bench, name),
+    saved: roster.latest_pass(bench, name).1,
+    retirement: roster.retirement(bench, name),
+  })
+
   deaths.raise(bench)
   closed = open_incidents(bench).filter(incident => incident.closes_at(bench.policy) <= now)
   requests = Set.of(closed.map(request_of))
   @waiting_since.retain((request, _) => requests.has(request))
   closed.filter_map(incident => {
-    attendance = loggers.map(((logger, is_running, saved)) => {
-      attend(logger, is_running, saved, incident, bench.policy)
-    })
-
+    attendance = call_roll(looks, incident, bench.policy)
     waited = clock.since(@waiting_since.get_or_insert(request_of(incident), Clock.monotonic()))
     is_overdue = waited >= bench.policy.grace
     if may_seal(attendance, is_overdue) { Due { incident, attendance, is_overdue } } else { none }
@@ -175,7 +195,7 @@ fn seal(turn: Turn, bench: Bench, due: Due) -> Text? {
     due.is_overdue or every one in given { one.absence != :late or accounts_for(sealed, one) }
   }
 
-  // It's built with the incident's own window and triggers, and leaves out no logger.
+  // It's built with the incident's own window and triggers, and leaves out no logger it expects.
   claim before report.build(sealed, listed, given) {
     sealed == due.incident.window
       and listed.size == due.incident.triggers.size

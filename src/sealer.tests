@@ -18,3 +18,10 @@ test "a piece stays if an open incident has it, or could still widen to it" {
 test "a piece from before the clock was set back goes, unless a trigger asks for it" {
   expect unwanted_at(10, [span(20, 21), span(30, 31)], [30]) == [span(20, 21)]
 }
+
+test "a retired logger is left out only of a window that begins after its retirement" {
+  retirement = Retirement { at: at(10), handed_over: [span(5, 10)] }
+  look = Look { logger: "volts", is_running: false, saved: [], retirement }
+  expect look.is_expected(span(10, 14))
+  expect not look.is_expected(Span { from: at(10) + 1us, to: at(14) })
+}
