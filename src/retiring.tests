@@ -1,5 +1,9 @@
 // A logger is retired, and perhaps brought back.
-import server/scenarios { CommandResult, move_clock, power_loss, run_command, set_disk_fault, wait }
+import sim
+import server/scenarios {
+  CommandResult, HostProcess, check_all_or_nothing, check_concurrent, move_clock, power_loss,
+  run_command, set_disk_fault, start_command, wait,
+}
 import ./scenes {
   logger_files, names_in, rounded_ms, saved_spans, sealed, sealed_faults, start_logger, trigger_at,
   trigger_for, type_at, wait_until, with_bench, with_settings,
@@ -203,5 +207,96 @@ test "a logger that has come back is expected again, until it's retired again" {
     expect sealed()[0].samples == ["volts 3.7"]
     expect sealed().map(incident => copy incident.holes)
       == [[("volts dead", 3000, 4000)], [("volts dead", 13_000, 16_000)], []]
+  })
+}
+
+test "whatever fails, a logger is either retired or as it was" {
+  with_bench(() => {
+    for logger in ["heat", "volts"] { run_briefly(logger) }
+    check_all_or_nothing("retire b volts", reads: ["status b"])
+  })
+}
+
+test "of two retirements at once, both succeed only if their loggers differ" {
+  with_bench(() => {
+    for logger in ["heat", "volts"] { run_briefly(logger) }
+    check_concurrent("retire b volts", "retire b {each("heat", "volts")}", reads: ["status b"])
+  })
+}
+
+// Freezes a command just before one of its first `count` file operations, which is tried for each.
+// `is_past` checks at the last of them that no step of interest was left out.
+fn freeze_at_each(command: Str, count: Int, is_past: concurrent fn() -> Bool) -> HostProcess {
+  process = start_command(command)
+  operation = each(1..=count)
+  _ = sim.pause_at_file_operation(operation, 1m, () => wait(50ms), _ => process.signal(:stop))
+  if operation == count { expect is_past() }
+  process
+}
+
+fn freeze_retiring() -> HostProcess {
+  freeze_at_each("retire b volts", 40, () => not listed().has("volts: not running"))
+}
+
+fn freeze_starting() -> HostProcess {
+  freeze_at_each("log b volts", 60, () => listed() == ["volts: running"] and not has_marks())
+}
+
+fn has_marks() -> Bool { logger_files("volts").any(name => name.starts_with(".")) }
+
+test "wherever a retirement and a start meet, the logger runs and isn't retired" {
+  set_time_limit(120s)
+  with_bench(() => {
+    run_briefly("volts")
+    (retiring, volts) = if each(true, false) {
+      (freeze_retiring(), start_logger("volts"))
+    } else {
+      if each(true, false) { retire("volts") }
+      (starting, other) = (freeze_starting(), start_command("retire b volts"))
+      (other, starting)
+    }
+
+    wait(500ms)
+    for process in [retiring, volts] { process.signal(:cont) }
+    wait(500ms)
+    expect retiring.exit_code() == 0
+      or (retiring.exit_code() == 1
+        and ["running", "already retired"].any(word => retiring.stderr().contains(word)))
+    expect volts.exit_code() is none and listed() == ["volts: running"]
+    power_loss()
+    expect listed() == ["volts: not running"]
+  })
+}
+
+test "wherever a logger's return is cut short, its next run isn't retired by a power cut" {
+  set_time_limit(120s)
+  with_bench(() => {
+    run_briefly("volts")
+    retire("volts")
+    freeze_starting().signal(:kill)
+    _ = start_logger("volts")
+    wait(100ms)
+    expect not has_marks()
+    power_loss()
+    expect listed() == ["volts: not running"]
+  })
+}
+
+test "wherever a retirement freezes, the others' incident is sealed on time and as it would be" {
+  set_time_limit(120s)
+  with_bench(() => {
+    volts = start_logger("volts --vital 2s")
+    type_at(1900, volts, "3.7")
+    wait_until(3000)
+    volts.signal(:kill)
+    end = rounded_ms(saved_spans("volts").map(span => span.to).max() else panic("it has saved"))
+    _ = freeze_retiring()
+    wait_until(3200)
+    type_at(3500, start_logger("heat"), "25.0")  // It raises the death before it listens.
+    wait_until(end + 3500)
+    expect sealed_faults() == [[("volts died", end)]]
+    expect sealed()[0].samples == ["volts 3.7", "heat 25.0"]
+    expect sealed()[0].holes
+      == [("heat not_started", end - 2000, 3210), ("volts dead", end, end + 1000)]
   })
 }

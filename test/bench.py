@@ -244,6 +244,47 @@ def stopping_a_whole_vital_pipeline():
     assert os.listdir("i/triggers") == [] and sealed("i") == []
 
 
+def retire(bench, name):
+    return subprocess.run([PROGRAM, "retire", bench, name], capture_output=True, text=True)
+
+
+def retiring_a_frozen_and_then_dead_logger():
+    moment("init", "j", "--before", "2s", "--after", "100ms", "--max-length", "2100ms")
+    name = "v" * 255
+    logger = start_logger("j", name, options=["--vital", "2s"])
+    time.sleep(1)
+    logger.send_signal(signal.SIGSTOP)
+    refused = retire("j", name)
+    assert refused.returncode == 1 and "running" in refused.stderr, refused
+    logger.kill()
+    logger.wait()
+    assert moment("retire", "j", name) == "" and name not in moment("status", "j")
+    for gone in [name, name + "v"]:
+        refused = retire("j", gone)
+        assert refused.returncode == 1 and gone in refused.stderr, refused
+
+    time.sleep(2.5)
+    moment("trigger", "j")
+    moment("seal", "j")
+    (death, _), (later, holes) = (check(incident) for incident in sealed("j"))
+    assert reasons(death) == [f"{name} died"] and death["loggers"][0]["samples"] > 0
+    assert later["loggers"] == [] and holes == []
+
+
+def retiring_a_logger_as_it_starts():
+    moment("init", "k")
+    subprocess.run([PROGRAM, "log", "k", "volts"], input=b"", check=True)
+    for _ in range(30):
+        commands = [["retire", "k", "volts"] for _ in range(4)]
+        commands.insert(2, ["log", "k", "volts"])
+        racers = [subprocess.Popen([PROGRAM, *one], stdin=subprocess.PIPE, stderr=subprocess.DEVNULL) for one in commands]
+        children.extend(racers)
+        logger = racers.pop(2)
+        assert sorted(racer.wait() for racer in racers) in ([0, 1, 1, 1], [1, 1, 1, 1])
+        logger.communicate()
+        assert logger.returncode == 0 and "logger volts: not running" in moment("status", "k")
+
+
 try:
     dead_and_frozen_loggers()
     a_stuck_sealer_costs_no_history()
@@ -254,6 +295,8 @@ try:
     a_huge_trigger_file()
     vital_loggers_that_die_together_or_hang()
     stopping_a_whole_vital_pipeline()
+    retiring_a_frozen_and_then_dead_logger()
+    retiring_a_logger_as_it_starts()
 finally:
     for child in children:
         child.kill()
