@@ -26,6 +26,10 @@ pub fn has_joined(bench: Bench, logger: Str) -> Bool { io.exists(bench.entry(:lo
 
 // The logger counts as running until the result is dropped. If it was retired, it no longer is.
 pub fn enroll(bench: Bench, logger: Name) -> io.Lock {
+  // A retirement is undone only once no other can be made.
+  claim before bring_back(_, _) { io.lock(shared: false) returned _ }
+  claim if succeeds { bring_back(_, logger) returned _ }
+
   folder = bench.entry(:loggers, logger)
   io.make_folders(folder)
 
@@ -54,6 +58,9 @@ pub fn is_running(bench: Bench, logger: Str) -> Bool { keep_stopped(bench, logge
 const retired_prefix = ".retired_"
 
 pub fn retire(bench: Bench, logger: Name) {
+  // It removes, renames and writes over nothing, so it costs no logger its lines or its death.
+  claim never uses files except [files.read, io.lock, io.open_to_write, io.sync]
+
   if not names(bench).has(logger) { fail error.other("this bench has no logger named {logger}") }
   is_newly_retired = mark_retired(bench, logger)
 
@@ -64,6 +71,11 @@ pub fn retire(bench: Bench, logger: Name) {
 
 // Returns false if it was marked already.
 fn mark_retired(bench: Bench, logger: Str) -> Bool {
+  // The mark is made only once the logger has been found not running, and not retired.
+  claim before io.open_to_write(_, _, _) {
+    keep_stopped(_, logger) returned some(_) and last retired_at(_, logger) returned none
+  }
+
   _turn = io.lock("{bench.folder(:loggers)}/")  // So that just one of two at once succeeds.
   _stopped = keep_stopped(bench, logger)
     else fail error.other("the logger {logger} is running, so it can't be retired")

@@ -66,7 +66,41 @@ fn attend(
   Attendance { logger, is_running, has_answered: incident.wanted(policy).is_covered_by(saved) }
 }
 
+spec fn is_among(attendance: [Attendance], look: Look) -> Bool {
+  any one in attendance {
+    one.logger == look.logger and one.is_running == look.is_running
+  }
+}
+
 fn call_roll(looks: [Look], incident: Incident, policy: Policy) -> List<Attendance> {
+  // Only a logger that's retired and not running is left out, and only if the window begins later.
+  claim every look in looks {
+    is_among(result, look)
+      or (not look.is_running
+        and look.retirement is some(retirement)
+        and retirement.at < incident.window.from)
+  }
+
+  // Even then, nothing that it handed over is lost.
+  claim every look in looks {
+    if look.retirement is some(retirement) {
+      every span in retirement.handed_over {
+        if share_a_moment(span, incident.window) { is_among(result, look) }
+      }
+    }
+  }
+
+  // Any other retired logger is left out.
+  claim every one in result {
+    any look in looks {
+      look.logger == one.logger
+        and if not look.is_running and look.retirement is some(retirement) {
+          incident.window.from <= retirement.at
+            or any span in retirement.handed_over { share_a_moment(span, incident.window) }
+        }
+    }
+  }
+
   looks
     .filter(look => look.is_expected(incident.window))
     .map(look => attend(look.logger, look.is_running, look.saved, incident, policy))
