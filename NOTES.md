@@ -59,9 +59,9 @@ None.
 - A retired logger isn't in `status`, or in an incident whose window begins after its retirement. Any
   other incident has its lines and its holes as usual, to the window's end, however late it's sealed.
 - A vital logger's death is still raised after it's retired (rule 10), by the next logger or `seal`.
-- A retirement is dated by the clock. So if that's then set back, incidents list the logger until it has
-  caught up. If it was set back before, an incident that's dated after the retirement still lists the
-  logger if it had handed over any of that window (rule 3), and otherwise can't be told from a new one.
+- A retirement is dated by the clock. If that was set back before it, an older incident can seem to
+  begin later. It lists the logger if that had handed over any of its window (rule 3). Otherwise it's
+  taken for a new one and has no hole for the logger, so rules 5 and 9 give way there.
 - `log` brings a retired logger back, for every incident that isn't sealed yet. The time that it was
   away is `dead`, like any other between two runs.
 - `retire` waits for a frozen `retire`, which holds up nothing else but the start of the logger it names.

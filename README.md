@@ -23,6 +23,7 @@ middle of it, and prints the incident. By hand, the steps are:
 |-|-|
 | `init BENCH` | Makes the shared folder. Its settings are `--before` (5s) and `--after` (2s) a fault, an incident's `--max-length` (60s), and the `--grace` (5s) that a late logger gets |
 | `log BENCH NAME` | Keeps each line of standard input for `--history`, and contributes to incidents. With `--trigger-on TEXT`, a line that has the text is a fault. With `--vital TIME`, so is going dark (see below) |
+| `retire BENCH NAME` | Stops expecting a logger that has left the bench (see below) |
 | `trigger BENCH` | Reports a fault, with a `--reason`, now or `--at` a time in the years 1970 to 2399 (UTC) |
 | `seal BENCH` | Waits for the incidents that have begun and seals them, for when no logger is left |
 | `status BENCH` | Lists the loggers and the incidents |
@@ -93,6 +94,25 @@ an empty file.
 
 Upgrade all of a bench's loggers before you make one vital. An older version would tidy its history
 away, and take `silent` for `damaged`.
+
+## Retiring a logger
+
+A logger that has run is expected in every incident, so a mistyped name or an instrument that's gone
+leaves a `dead` hole in each. Stop the logger, and retire it:
+
+    tmp/main retire tmp/bench vlots
+
+`status` then leaves it out, and so does every incident whose window begins after that. An incident
+that reaches back further, as one does for a fault within `--before`, still has its lines and its holes.
+If it was vital and died, that's still raised. So leave its folder in `loggers/` where it is.
+
+A running logger is refused, even a frozen one. Running `log` with the name brings it back, and the
+time that it was away is `dead`. An older version knows nothing of retirement, and lists the logger in
+the incidents that it seals, so upgrade the others first.
+
+A retirement is dated by the clock. If that's then set back, incidents list the logger until it has caught
+up. If it was set back just before, an older incident can seem to begin after the retirement. It still
+lists a logger that had handed over any of its window, but has no hole for one that hadn't.
 
 ## When the clock is set back
 
@@ -169,10 +189,13 @@ These hold for every input to the functions named. Each says where its proof sto
 - The triggers of a due incident come from a listing made after every look at the loggers. That a
   logger raises its alarms before it answers, and answers again after a set-back, is only tested.
 - Deaths are looked for between those looks and that listing. That look raises one only for a logger
-  that it found not running, or retired. Given the pieces that are listed, a death is dated at the end
-  of the last pass's, or at its run's start if they end before that.
+  that it found not running, or without a folder. Given the pieces that are listed, a death is dated at
+  the end of the last pass's, or at its run's start if they end before that.
+- Given who is running, who was retired when, and what they had handed over, a logger is left out of
+  an incident's roll exactly if it's not running, was retired before the window begins, and handed over
+  none of it. Finding those facts, and using that roll, are only tested.
 - An incident is built with its own window and triggers, and no reason is over 200 kB. Every logger
-  that was found is in it, as `late` if it was found running and otherwise as `dead`.
+  on its roll is in it, as `late` if it was found running and otherwise as `dead`.
 - Unless the grace period was found to be over, an incident is built only from pieces that leave out
   none of its window for a logger that was found running.
 - Every file's contents are written, and then a sync of the folder succeeds, before the rename that
@@ -184,6 +207,11 @@ These hold for every input to the functions named. Each says where its proof sto
   logger's death would ask for. That's about the triggers and possible deaths that it has just listed,
   so a trigger about the past can still come too late. A logger that's running then saves those pieces
   again, which is only tested.
+
+**Retiring** (`roster.retire`)
+- It removes and renames nothing, and marks a logger only after finding it not running and not retired.
+  Only a logger's start undoes that, once it has taken its lock. That the locks keep the two apart is
+  only tested.
 
 ## What's only tested
 
@@ -206,6 +234,8 @@ second.
 - src/vital.tests tries silence and the end of the input, with stalls, set-backs and a full disk.
 - src/deaths.tests kills a vital logger at each write, and raises deaths under every single fault,
   under races, with one process frozen at each step, and during a long sealing.
+- src/retiring.tests retires a logger under every single fault, and with `retire` or `log` frozen at
+  each step while the other runs.
 - src/set_backs.tests draws set-backs of the clock, with restarts and a full disk.
 - src/drifts.tests draws what can happen to a trigger's file after it's picked up.
 - test/bench.py runs real processes, signals and locks.

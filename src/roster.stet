@@ -58,7 +58,7 @@ pub fn is_running(bench: Bench, logger: Str) -> Bool { keep_stopped(bench, logge
 const retired_prefix = ".retired_"
 
 pub fn retire(bench: Bench, logger: Name) {
-  // It removes, renames and writes over nothing, so it costs no logger its lines or its death.
+  // It removes and renames nothing, so it costs no logger its lines or its death.
   claim never uses files except [files.read, io.lock, io.open_to_write, io.sync]
 
   if not names(bench).has(logger) { fail error.other("this bench has no logger named {logger}") }
