@@ -224,47 +224,79 @@ test "of two retirements at once, both succeed only if their loggers differ" {
   })
 }
 
-// Freezes a command just before one of its first `count` file operations, which is tried for each.
-// `is_past` checks at the last of them that no step of interest was left out.
-fn freeze_at_each(command: Str, count: Int, is_past: concurrent fn() -> Bool) -> HostProcess {
-  process = start_command(command)
+// Starts a command, and runs `meanwhile` with it paused before each of its first `count` file
+// operations in turn. That gets the caller, as `sim.kill` takes it.
+fn pause_each_step<T>(
+  command: Str,
+  count: Int,
+  meanwhile: concurrent fn(Int) -> T,
+) -> (HostProcess, T?) {
   operation = each(1..=count)
-  _ = sim.pause_at_file_operation(operation, 1m, () => wait(50ms), _ => process.signal(:stop))
-  if operation == count { expect is_past() }
-  process
-}
-
-fn freeze_retiring() -> HostProcess {
-  freeze_at_each("retire b volts", 40, () => not listed().has("volts: not running"))
-}
-
-fn freeze_starting() -> HostProcess {
-  freeze_at_each("log b volts", 60, () => listed() == ["volts: running"] and not has_marks())
+  sim.pause_at_file_operation(
+    operation,
+    1m,
+    () => {
+      // A command runs as far as its first wait at once, so the pause has to be set before this.
+      process = start_command(command)
+      _ = process.wait_for_exit(5s)  // The pause ends when this closure does.
+      process
+    },
+    caller => {
+      // So no step was left out: `retire` has ended by then, and a logger has done with its mark.
+      if operation == count { expect command.starts_with("log") and not has_marks() }
+      meanwhile(caller)
+    },
+  )
 }
 
 fn has_marks() -> Bool { logger_files("volts").any(name => name.starts_with(".")) }
 
-test "wherever a retirement and a start meet, the logger runs and isn't retired" {
+fn start_and_wait(command: Str) -> HostProcess {
+  process = start_command(command)
+  wait(500ms)
+  process
+}
+
+fn expect_running_and_not_retired(volts: HostProcess) {
+  wait(500ms)
+  expect volts.exit_code() is none and listed() == ["volts: running"]
+  power_loss()
+  expect listed() == ["volts: not running"]
+}
+
+test "wherever a retirement is when its logger starts, that runs and isn't retired" {
   set_time_limit(120s)
   with_bench(() => {
     run_briefly("volts")
-    (retiring, volts) = if each(true, false) {
-      (freeze_retiring(), start_logger("volts"))
-    } else {
-      if each(true, false) { retire("volts") }
-      (starting, other) = (freeze_starting(), start_command("retire b volts"))
-      (other, starting)
-    }
-
-    wait(500ms)
-    for process in [retiring, volts] { process.signal(:cont) }
-    wait(500ms)
+    (retiring, some(volts)) =
+      pause_each_step("retire b volts", 40, _ => start_and_wait("log b volts")) else return
+    expect_running_and_not_retired(volts)
     expect retiring.exit_code() == 0
-      or (retiring.exit_code() == 1
-        and ["running", "already retired"].any(word => retiring.stderr().contains(word)))
-    expect volts.exit_code() is none and listed() == ["volts: running"]
-    power_loss()
-    expect listed() == ["volts: not running"]
+      or (retiring.exit_code() == 1 and retiring.stderr().contains("running"))
+  })
+}
+
+test "wherever a logger's start is when it's to be retired, it runs and isn't retired" {
+  set_time_limit(120s)
+  with_bench(() => {
+    run_briefly("volts")
+    was_retired = each(true, false)
+    if was_retired { retire("volts") }
+    (volts, some((was_running, outcome))) = pause_each_step(
+      "log b volts",
+      60,
+      _ => (listed() == ["volts: running"], run_command("retire b volts")),
+    ) else return
+    expect outcome
+      == if was_running {
+        refusal("the logger volts is running, so it can't be retired")
+      } else if was_retired {
+        refusal("the logger volts is already retired")
+      } else {
+        CommandResult {}
+      }
+
+    expect_running_and_not_retired(volts)
   })
 }
 
@@ -273,12 +305,9 @@ test "wherever a logger's return is cut short, its next run isn't retired by a p
   with_bench(() => {
     run_briefly("volts")
     retire("volts")
-    freeze_starting().signal(:kill)
-    _ = start_logger("volts")
-    wait(100ms)
-    expect not has_marks()
-    power_loss()
-    expect listed() == ["volts: not running"]
+    (first, some(_)) = pause_each_step("log b volts", 60, caller => sim.kill(caller)) else return
+    expect first.exit_code() == 137
+    expect_running_and_not_retired(start_logger("volts"))
   })
 }
 
@@ -290,13 +319,14 @@ test "wherever a retirement freezes, the others' incident is sealed on time and 
     wait_until(3000)
     volts.signal(:kill)
     end = rounded_ms(saved_spans("volts").map(span => span.to).max() else panic("it has saved"))
-    _ = freeze_retiring()
-    wait_until(3200)
-    type_at(3500, start_logger("heat"), "25.0")  // It raises the death before it listens.
-    wait_until(end + 3500)
-    expect sealed_faults() == [[("volts died", end)]]
-    expect sealed()[0].samples == ["volts 3.7", "heat 25.0"]
-    expect sealed()[0].holes
-      == [("heat not_started", end - 2000, 3210), ("volts dead", end, end + 1000)]
+    _ = pause_each_step("retire b volts", 40, _ => {
+      wait_until(3200)
+      type_at(3500, start_logger("heat"), "25.0")  // It raises the death before it listens.
+      wait_until(end + 3500)
+      expect sealed_faults() == [[("volts died", end)]]
+      expect sealed()[0].samples == ["volts 3.7", "heat 25.0"]
+      expect sealed()[0].holes
+        == [("heat not_started", end - 2000, 3210), ("volts dead", end, end + 1000)]
+    })
   })
 }
