@@ -110,9 +110,10 @@ A running logger is refused, even a frozen one. Running `log` with the name brin
 time that it was away is `dead`. An older version knows nothing of retirement, and lists the logger in
 the incidents that it seals, so upgrade the others first.
 
-A retirement is dated by the clock. If that's then set back, incidents list the logger until it has caught
-up. If it was set back just before, an older incident can seem to begin after the retirement. It still
-lists a logger that had handed over any of its window, but has no hole for one that hadn't.
+A retirement is dated by the clock. If the clock is then set back, incidents list the logger until that
+time comes round again. If it was set back just before, an older incident can seem to begin after the
+retirement. That still lists a logger that had handed over any of its window, but has no hole for one
+that hadn't.
 
 ## When the clock is set back
 
@@ -210,8 +211,8 @@ These hold for every input to the functions named. Each says where its proof sto
 
 **Retiring** (`roster.retire`)
 - It removes and renames nothing, and marks a logger only after finding it not running and not retired.
-  Only a logger's start undoes that, once it has taken its lock. That the locks keep the two apart is
-  only tested.
+  Only a logger's start calls the function that undoes that, once it has taken its lock. That the locks
+  keep the two apart is only tested.
 
 ## What's only tested
 

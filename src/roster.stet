@@ -61,6 +61,11 @@ pub fn retire(bench: Bench, logger: Name) {
   // It removes and renames nothing, so it costs no logger its lines or its death.
   claim never uses files except [files.read, io.lock, io.open_to_write, io.sync]
 
+  // The mark is made only once the logger has been found not running, and not retired.
+  claim before io.open_to_write(_, _, _) {
+    keep_stopped(_, logger) returned some(_) and last retired_at(_, logger) returned none
+  }
+
   if not names(bench).has(logger) { fail error.other("this bench has no logger named {logger}") }
   is_newly_retired = mark_retired(bench, logger)
 
@@ -71,11 +76,6 @@ pub fn retire(bench: Bench, logger: Name) {
 
 // Returns false if it was marked already.
 fn mark_retired(bench: Bench, logger: Str) -> Bool {
-  // The mark is made only once the logger has been found not running, and not retired.
-  claim before io.open_to_write(_, _, _) {
-    keep_stopped(_, logger) returned some(_) and last retired_at(_, logger) returned none
-  }
-
   _turn = io.lock("{bench.folder(:loggers)}/")  // So that just one of two at once succeeds.
   _stopped = keep_stopped(bench, logger)
     else fail error.other("the logger {logger} is running, so it can't be retired")
