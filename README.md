@@ -140,78 +140,85 @@ pass's lines are left out, with no hole where the new pass has the time.
 
 ## What's proved
 
-These hold for every input to the functions named. Each says where its proof stops.
+A logger hands over its lines as *pieces*: files that each hold the lines of one span of time, or say
+why that span was lost. The *sealer* is whichever process turns them into an incident.
 
-**Triggers** (`incidents.group`)
-- Each trigger is in exactly one incident, which spans all the time that it asked for, runs from
-  before its first fault to after its last, and is never longer than the limit.
+These rules hold for every input to the functions named. Two gaps apply to them all:
+- **Nothing is proved about how soon work is done,** or that it's done at all. So it isn't proved that a
+  logger raises its alarms and saves its lines before it forgets them, or that an incident gets sealed.
+- **What's found on disk is taken as given.** Finding the triggers, the pieces, and who is running or
+  retired is only tested. So is which file each call reads or writes, and what a crash leaves behind.
+
+**Triggers** (`incidents.group`, `triggers.fault_time`)
+- Each waiting trigger is in exactly one incident. That runs from `--before` its first fault to
+  `--after` its last, so it spans all that each trigger asked for. It's never longer than the limit.
 - Within an incident, each trigger overlaps the one before. A new incident begins only if its first
   trigger doesn't overlap the last incident, or would make that too long.
 - An incident closes at most `--before` after its end. A fault that happens after that couldn't have
   widened it, short of the clock's very end in 18,000 years.
-- The time that's worked out for a trigger's file is never later than the one fixed for it
-  (`triggers.fault_time`). Finding the files, and fixing their times, are only tested.
+- Once a trigger's time is fixed, nothing done to its file makes it later. Fixing it is only tested.
 
 **What a logger hands over** (`History`, `Passes`, `Logger.contribute`)
-- Its pieces cover exactly the requested time that has passed and isn't saved yet. If a round's
-  saving succeeds, every one of them was written and synced. Under which name is only tested.
-- A recorded piece has exactly the lines that were added to the history in its span, in order, and a
-  line that's recent enough to be kept is never written off as lost.
-- A piece is lost only for time before the history began, time that has rolled away, a gap of over
-  half a second between two looks at the clock, or silence, and it gives that cause. It says
-  `not_started` only before the first run that the history was told of. Finding that is only tested.
-- The vital time after a line is never handed over as `silent`. A count starts again only at a line, or
-  at a stall or set-back before it has run out. Once it has, no time is handed over as recorded until
-  the next line, and the history reports that moment once. Making a trigger of it is only tested.
-- A piece comes back from its file's bytes unchanged, and one that has a sample outside its span is
-  read as `damaged`.
-- These are about one pass. Another begins exactly when the clock is set back by over half a second,
-  and the last is kept with its lines until writing it off has succeeded. Telling old triggers from
-  new, which time is written off, and keeping that a hole, are only tested, and the claims above
-  leave that time out. Reading the input into the history and asking it for the right spans are only
-  tested too.
+
+These are about one pass of the clock, and leave out time that a set-back has written off. Reading the
+input into the history, and asking for the right spans, are only tested.
+- A logger's new pieces cover exactly the requested time that has passed and isn't saved yet. If saving
+  succeeds, every one of them was written and synced.
+- A recorded piece has exactly the lines that were added to the history in its span, in order. A line
+  that's still in the history is never handed over as lost.
+- Time is handed over as lost only if it came before the history began, has been forgotten, lies in a
+  stall of over half a second, or was silent, and the piece gives that cause. It says `not_started` only
+  for time before the first run, given when that was.
+- The `--vital` time after a line is never called `silent`. That count restarts only at a line, or at a
+  stall or set-back that comes before it has run out. Once it has run out, no time is shown as covered
+  until the next line. The history reports the silence once, and making a trigger of it is only tested.
+- An intact file gives its piece back unchanged. One that can't be decoded, or has a sample outside its
+  span, is read as `damaged`. There's no checksum, so other damage can pass for a reading.
+- A running logger begins a new pass exactly when it finds the clock over half a second behind the
+  latest time that it has seen. It keeps the old pass's lines until writing them off has succeeded.
+  Which time is written off, and that it stays a hole, are only tested.
 
 **A sealed incident's contents** (`report.build`)
 - The timeline is in order of time, has no sample twice, and has exactly the samples in the window
   that the loggers' pieces hold.
 - A moment of the window is among a logger's holes exactly if none of its pieces recorded it. The
   holes are in order, none is empty or overlaps another, and two touch only if their causes differ.
-- A hole's cause is the one given by the last piece that calls that time lost. If none does, it's
-  the cause that the sealer passed in.
+- A hole has the cause given by the last piece that calls that time lost. If none does, it's `late` for
+  a logger that the sealer found running, and otherwise `dead`.
 - No sample lies in a hole of its own logger. That needs the loggers' names to differ, which is
   checked at run time for each incident.
 - The three files are written from that timeline and those holes, and the summary counts them
-  correctly. Turning them into text is only tested, and so is loading the right pieces.
+  correctly. Turning them into text is only tested.
 
-**Sealing and tidying** (`sealer`, `archive`)
-- An incident is due only once it has closed. A logger counts as having answered exactly if the spans
-  listed for it leave out no moment until then. Given who is running and who has answered, sealing
-  may go ahead exactly if no running logger has yet to answer, or the grace period is over.
-- The triggers of a due incident come from a listing made after every look at the loggers. That a
-  logger raises its alarms before it answers, and answers again after a set-back, is only tested.
-- Deaths are looked for between those looks and that listing. That look raises one only for a logger
-  that it found not running, or without a folder. Given the pieces that are listed, a death is dated at
-  the end of the last pass's, or at its run's start if they end before that.
-- Given who is running, who was retired when, and what they had handed over, a logger is left out of
-  an incident's roll exactly if it's not running, was retired before the window begins, and handed over
-  none of it. Finding those facts, and using that roll, are only tested.
-- An incident is built with its own window and triggers, and no reason is over 200 kB. Every logger
-  on its roll is in it, as `late` if it was found running and otherwise as `dead`.
-- Unless the grace period was found to be over, an incident is built only from pieces that leave out
-  none of its window for a logger that was found running.
-- Every file's contents are written, and then a sync of the folder succeeds, before the rename that
-  commits an incident. Only the triggers that its summary lists are removed, and that comes before
-  it's published. This is the order of the calls, and not which paths they get or what a crash leaves.
-- Only tidying calls the function that removes a piece, though that no other code writes to a piece's
-  path is only tested. It never removes one with a moment that a waiting trigger asked for, nor one
-  that a fault from now on would ask for, unless the piece is dated in the future, nor one that a vital
-  logger's death would ask for. That's about the triggers and possible deaths that it has just listed,
-  so a trigger about the past can still come too late. A logger that's running then saves those pieces
-  again, which is only tested.
+**Sealing** (`sealer`, `deaths`, `archive`)
+- The sealer takes up an incident only once it has closed. Unless it finds the grace period over, it
+  builds the incident only if each running logger's pieces account for the whole window.
+- The rule for waiting is that every running logger has accounted for all the time until the incident
+  closes, or the grace period is over. The functions that decide this are proved, but that the sealer
+  follows them is only tested.
+- The sealer looks at the loggers, then for deaths, and only then lists the triggers that it will seal.
+  That each logger has raised its alarms by then is only tested.
+- That search raises a death only for a logger that it found not running, or without a folder. The time
+  worked out for a death is the end of what that run saved in its last pass, or else the run's start.
+  That its trigger gets this time is only tested.
+- The list of an incident's loggers leaves one out exactly if it's not running, was retired before the
+  window begins, and handed over none of that window. That the sealer uses this list is only tested.
+- An incident is built with its own window and triggers, and every logger on its list. No reason is
+  over 200 kB.
+- An incident's files are all written, and then synced, before the rename that commits it. Only the
+  triggers that it lists are removed, and that comes before it appears under its own name.
+
+**Removing old pieces** (`sealer.tidy`)
+- Only tidying calls the function that removes a piece. It never removes one that a waiting trigger
+  asks for, or that a vital logger's death would. Nor does it remove one that a fault from now on would
+  ask for, unless the piece is dated in the future.
+- That's about the triggers that it has just listed, so a trigger about the past can still come too
+  late. A running logger then saves again what it still remembers, which is only tested.
 
 **Retiring** (`roster.retire`)
-- It removes and renames nothing, and marks a logger only after finding it not running and not retired.
-  Only a logger's start calls the function that undoes that, once it has taken its lock. That the locks
+- `retire` removes and renames nothing. It marks a logger as retired only after finding it not running,
+  and not already retired.
+- Only a logger's start calls the function that undoes that, once it has taken its lock. That the locks
   keep the two apart is only tested.
 
 ## What's only tested
