@@ -26,6 +26,7 @@ None.
 13. A running logger is never retired, even if it starts at the same moment.
 14. A `retire` that fails or is killed leaves the logger either retired or as it was.
 15. Retiring one logger changes nothing for the others.
+16. The program never changes files that were there before its bench.
 
 ## Other rules
 - The time around a fault and the length limit are settings of the bench, the same for every trigger.

@@ -29,6 +29,9 @@ middle of it, and prints the incident. By hand, the steps are:
 | `status BENCH` | Lists the loggers and the incidents |
 | `simulate INSTRUMENT` | Prints a made-up `voltage`, `temperature` or `commands` |
 
+`init` won't make a bench in a folder whose `triggers`, `loggers` or `incidents` already holds anything,
+even something hidden. It names that folder, and changes nothing. Other files can stay beside a bench.
+
 Any program can raise a trigger by creating a file in `BENCH/triggers/`. A running logger picks it up
 at once and renames it, and its modification time then is the time of the fault. Nothing moves that
 later, so `diagnose > triggers/x` may go on writing. The reason is the first 64 KiB that the file holds
@@ -246,4 +249,5 @@ second.
   each step while the other runs.
 - src/set_backs.tests draws set-backs of the clock, with restarts and a full disk.
 - src/drifts.tests draws what can happen to a trigger's file after it's picked up.
+- src/benches.tests draws the files that a folder holds before `init`.
 - test/bench.py runs real processes, signals and locks.
