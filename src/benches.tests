@@ -1,7 +1,12 @@
-// A bench is made in a folder that may hold the user's own files.
+// A bench is made in a folder that may hold the user's own files, or in the place of another bench.
 import io
-import server/scenarios { CommandResult, main_host, read_file, run_command, write_file }
+import server/scenarios {
+  CommandResult, HostProcess, main_host, read_file, run_command, start_command, wait, write_file,
+}
 import ./main
+import ./scenes {
+  ms, sealed, start_logger, trigger_at, type_at, wait_until, with_bench, with_settings,
+}
 
 with scenarios
 
@@ -98,5 +103,56 @@ test "whatever a folder held, making a bench there and using it changes none of 
       expect outcome.exit_code == 1 and after == before
       expect occupied.is_empty() or occupied.any(place => outcome.stderr.contains(place.name))
     }
+  })
+}
+
+fn move(from: Path, to: Path) {
+  main_host().run_function(() => io.rename(from, to, durable: false) catch e { panic("{e}") })
+}
+
+fn remove(path: Path) {
+  main_host().run_function(() => io.remove_tree(path, durable: false) catch e { panic("{e}") })
+}
+
+fn expect_to_leave(process: HostProcess) {
+  expect process.wait_for_exit(2s) == 1 and process.stderr().contains("replaced")
+}
+
+test "a logger from a replaced bench leaves, and the new one's incident is its own" {
+  with_settings("--before 1s --after 1s", () => {
+    earlier = start_logger("volts")
+    wait_until(1000)
+    if each(true, false) { remove("b") } else { move("b", "away") }
+    wait(each(0s, 3s))
+    expect run_command("init b --before 10s --after 5s") == CommandResult {}
+    name = each("heat", "volts")
+    later = start_logger(name)
+    expect_to_leave(earlier)
+    type_at(7000, later, "first")
+    trigger_at(16_000)
+    type_at(20_000, later, "last")
+    wait_until(32_000)
+    [incident] = sealed() else panic("there should be one incident")
+    expect (incident.summary.from, incident.summary.to) == (ms(6000), ms(21_000))
+    expect incident.samples == ["{name} first", "{name} last"] and incident.holes == []
+  })
+}
+
+test "while its bench is only missing, a logger goes on listening, and `seal` fails" {
+  with_bench(() => {
+    volts = start_logger("volts")
+    trigger_at(5000)
+    sealer = start_command("seal b")
+    wait_until(5100)
+    move("b", "away")
+    away = tree("away")
+    type_at(5500, volts, "3.7")
+    wait_until(12_000)
+    expect sealer.exit_code() == 1 and sealer.stderr().contains("no such file")
+    expect volts.stderr().contains("can't save pieces") and tree("away") == away
+    move("away", "b")
+    wait(1s)
+    expect sealed()[0].samples == ["volts 3.7"] and sealed()[0].holes == []
+    expect volts.exit_code() is none
   })
 }
