@@ -1,11 +1,12 @@
 // A bench is made in a folder that may hold the user's own files, or in the place of another bench.
 import io
+import sim
 import server/scenarios {
   CommandResult, HostProcess, main_host, read_file, run_command, start_command, wait, write_file,
 }
 import ./main
 import ./scenes {
-  ms, sealed, start_logger, trigger_at, type_at, wait_until, with_bench, with_settings,
+  ms, sealed, start_logger, trigger_at, trigger_for, type_at, wait_until, with_bench, with_settings,
 }
 
 with scenarios
@@ -154,5 +155,91 @@ test "while its bench is only missing, a logger goes on listening, and `seal` fa
     wait(1s)
     expect sealed()[0].samples == ["volts 3.7"] and sealed()[0].holes == []
     expect volts.exit_code() is none
+  })
+}
+
+const brief = "--before 0s --after 100ms"
+
+// Makes the bench c, with the same settings as b and something for each kind of work to find.
+fn make_successor() {
+  expect run_command("init c {brief}") == CommandResult {}
+  for path in ["triggers/x", "triggers/.pending.x.0@0", "loggers/volts/0_1", "incidents/.draft/x"] {
+    write_file("c/{path}", "")
+  }
+}
+
+// Puts c in b's place, and returns what it then holds.
+fn replace_bench(keeps_folder: Bool) -> List<(Text, io.Stat)> {
+  if keeps_folder {
+    for name in ["incidents", "loggers", "triggers", "settings"] {
+      remove("b/{name}")
+      move("c/{name}", "b/{name}")
+    }
+  } else {
+    move("b", "away")
+    move("c", "b")
+  }
+
+  tree("b")
+}
+
+// Replaces the bench at each of the process's next steps, up to the end of an incident.
+fn replace_at_each_step(process: HostProcess, count: Int) {
+  operation = each(1..=count)
+  (_, some(before)) = sim.pause_at_file_operation(
+    operation,
+    1m,
+    () => {
+      process.signal(:cont)
+      _ = process.wait_for_exit(5s)
+    },
+    _ => {
+      if operation == count { expect sealed().size == 1 }  // So no step was left out.
+      replace_bench(each(false, true))
+    },
+  ) else panic("it has more steps than that")
+  expect_to_leave(process)
+  expect tree("b") == before
+}
+
+test "wherever a logger is when its bench is replaced, it changes nothing in the new one" {
+  set_time_limit(120s)
+  with_settings(brief, () => {
+    make_successor()
+    volts = start_logger("volts --trigger-on FAULT")
+    wait_until(1000)
+    volts.signal(:stop)
+    volts.type_text("FAULT\n")
+    replace_at_each_step(volts, 400)
+  })
+}
+
+test "wherever `seal` is when its bench is replaced, it changes nothing in the new one" {
+  set_time_limit(120s)
+  with_settings(brief, () => {
+    make_successor()
+    expect run_command("log b volts", input: "3.7\n") == CommandResult {}
+    trigger_at(1000)
+    sealer = start_command("seal b")
+    wait(50ms)
+    sealer.signal(:stop)
+    trigger_for(900)
+    replace_at_each_step(sealer, 300)
+  })
+}
+
+test "a logger leaves a replaced bench though it's trying its last hand-over, or waits to seal" {
+  with_settings("--before 1s --after 20s --grace 1m", () => {
+    volts = start_logger(each("volts", "volts --vital 1s"))
+    trigger_at(500)
+    is_missing = each(true, false)
+    if is_missing { move("b", "away") }
+    volts.close_input()
+    wait(3s)
+    if not is_missing { move("b", "away") }
+    expect run_command("init b") == CommandResult {}
+    before = tree("b")
+    expect_to_leave(volts)
+    expect tree("b") == before
   })
 }
