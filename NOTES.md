@@ -26,7 +26,7 @@ None.
 13. A running logger is never retired, even if it starts at the same moment.
 14. A `retire` that fails or is killed leaves the logger either retired or as it was.
 15. Retiring one logger changes nothing for the others.
-16. The program never changes files that were there before its bench.
+16. The program never changes files that were there before its bench, or a bench that replaced its own.
 
 ## Other rules
 - The time around a fault and the length limit are settings of the bench, the same for every trigger.
@@ -52,6 +52,12 @@ None.
 - An alarm's reason is the text that came. Only the timeline marks that line as cut short.
 - An alarm that can't be raised until its incident is sealed starts a new one.
 - A bench's settings can't be changed. Running `init` again with the same ones does no harm.
+- A bench is known by its `settings` file. Another file there, even a copy, means that it was replaced,
+  and with none it's missing. It's looked for by the path that was given, so a bench that was named `.`
+  and removed stays missing.
+- A logger that leaves a replaced bench hands over nothing, even if the old one was only moved. So a
+  vital one has died there.
+- `status` doesn't list a link in incidents/.
 - A logger's history is 30 s by default, or twice `--before` if that's more, and at least 1 s.
 - A logger's name has only letters, digits, `-` and `_`, and one process has it at a time.
 - A logger that has run is expected in every incident, until `retire`. An incident that expects no

@@ -32,6 +32,11 @@ middle of it, and prints the incident. By hand, the steps are:
 `init` won't make a bench in a folder whose `triggers`, `loggers` or `incidents` already holds anything,
 even something hidden. It names that folder, and changes nothing. Other files can stay beside a bench.
 
+To change a bench's settings, remove or move it, and make it again. A logger or a waiting `seal` from
+the old bench leaves the new one alone. It exits within 2 s, with code 1, and says that its bench was
+`replaced`. While the folder is only missing, a logger goes on listening and trying to save, and `seal`
+fails.
+
 Any program can raise a trigger by creating a file in `BENCH/triggers/`. A running logger picks it up
 at once and renames it, and its modification time then is the time of the fault. Nothing moves that
 later, so `diagnose > triggers/x` may go on writing. The reason is the first 64 KiB that the file holds
@@ -249,5 +254,6 @@ second.
   each step while the other runs.
 - src/set_backs.tests draws set-backs of the clock, with restarts and a full disk.
 - src/drifts.tests draws what can happen to a trigger's file after it's picked up.
-- src/benches.tests draws the files that a folder holds before `init`.
+- src/benches.tests draws the files that a folder holds before `init`. It also replaces a bench at each
+  step of a logger and of `seal`, and nothing in the new one may change.
 - test/bench.py runs real processes, signals and locks.

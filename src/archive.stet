@@ -20,40 +20,42 @@ pub type Turn { _lock: io.Lock }
 
 // Returns none if another process is sealing.
 pub fn take_turn(bench: Bench) -> Turn? {
-  lock = io.lock("{bench.folder(:incidents)}/", 0s) catch io.Error { reason: :busy, .. } {
-    return none
-  }
+  lock = bench.folder(:incidents).lock(0s) catch io.Error { reason: :busy, .. } { return none }
 
   Turn { _lock: lock }
 }
 
-pub fn has_unpublished(bench: Bench) -> Bool { io.exists(bench.entry(:incidents, committed)) }
+pub fn has_unpublished(bench: Bench) -> Bool { bench.folder(:incidents).exists(committed) }
 
-pub fn sync(bench: Bench) { io.sync(bench.folder(:incidents)) }
+pub fn sync(bench: Bench) { bench.folder(:incidents).sync() }
 
 // Seals an incident with these files, and returns its name.
 pub fn Turn.seal(self, bench: Bench, files: [File]) -> Text {
   // Nobody sees half of one: every file is written, and then synced, before the folder is renamed.
-  claim before io.rename_new(_, _, _) {
-    io.sync_tree returned _ and every file in files { io.save(_, file.contents, _) returned _ }
+  claim before io.Folder.rename_new(_, _, _, _, _) {
+    io.Folder.sync_tree returned _
+      and every file in files { io.Folder.save(_, _, file.contents, _, _) returned _ }
   }
 
-  claim before io.save(_, _, _) { not io.sync_tree called and not io.rename_new called }
-  claim before io.rename_new(_, _, _) { triggers.sync returned _ }
+  claim before io.Folder.save(_, _, _, _, _) {
+    not io.Folder.sync_tree called and not io.Folder.rename_new called
+  }
 
-  folder = bench.entry(:incidents, draft)
-  io.remove_tree(folder, durable: false)
-  io.make_folders(folder, durable: false)
+  claim before io.Folder.rename_new(_, _, _, _, _) { triggers.sync returned _ }
+
+  folder = bench.folder(:incidents)
+  folder.remove_tree(draft, durable: false)
+  folder.make_folders(draft, durable: false)
   for file in files {
-    io.save("{folder}/{file.name}", file.contents, durable: false)
-    make_read_only("{folder}/{file.name}")
+    folder.save("{draft}/{file.name}", file.contents, durable: false)
+    make_read_only(folder, "{draft}/{file.name}")
   }
 
-  io.sync_tree(folder)
+  folder.sync_tree(draft)
 
   // Whoever picked up its triggers may not have synced yet, and they mustn't come back as new.
   triggers.sync(bench)
-  io.rename_new(folder, bench.entry(:incidents, committed))
+  folder.rename_new(draft, committed)
   @publish(bench)
 }
 
@@ -61,31 +63,31 @@ pub fn Turn.seal(self, bench: Bench, files: [File]) -> Text {
 pub fn Turn.publish(self, bench: Bench) -> Text {
   // A trigger is removed only if the durable incident lists it, and before that is published.
   claim before triggers.remove(_, ids) {
-    io.sync returned _
+    io.Folder.sync returned _
       and last read_summary(_, name) returned summary
       and name == committed
       and ids == summary.triggers.map(fault => copy fault.id)
   }
 
-  claim before io.rename_new(_, _, _) { triggers.remove returned _ }
+  claim before io.Folder.rename_new(_, _, _, _, _) { triggers.remove returned _ }
 
-  folder = bench.entry(:incidents, committed)
+  folder = bench.folder(:incidents)
   sync(bench)  // The last sealer may have died before its rename was durable.
   summary = read_summary(bench, committed)
   triggers.remove(bench, summary.triggers.map(fault => copy fault.id))
-  make_read_only(folder)
+  make_read_only(folder, committed)
 
-  name = unused_name(bench, summary)
-  io.rename_new(folder, bench.entry(:incidents, name))
+  name = unused_name(folder, summary)
+  folder.rename_new(committed, name)
   name
 }
 
 // An incident is named for its first fault. A trigger that comes late can report the same time.
-fn unused_name(bench: Bench, summary: Summary) -> Text {
+fn unused_name(folder: io.Folder, summary: Summary) -> Text {
   first = summary.triggers.first() else fail error.other("the committed incident has no trigger")
   stem = time.format_ms(first.at).replace(":", "-")
   var name = copy stem, count = 1
-  while io.exists(bench.entry(:incidents, name)) {
+  while folder.exists(name) {
     count += 1
     name = "{stem}_{count}"
   }
@@ -93,19 +95,21 @@ fn unused_name(bench: Bench, summary: Summary) -> Text {
   name
 }
 
-fn make_read_only(path: Path) {
-  details = file_details.metadata(path, follow: false) else fail io.error(path, :missing)
-  file_details.chmod(path, details.mode & 0o555)
+fn make_read_only(folder: io.Folder, path: Str) {
+  details = file_details.metadata_in(folder, path) else fail folder.error(path, :missing)
+  file_details.set_metadata(folder, path, mode: details.mode & 0o555)
 }
 
 pub fn read_summary(bench: Bench, name: Str) -> Summary {
-  saved = io.read("{bench.entry(:incidents, name)}/{report.summary_file}")
+  saved = bench.folder(:incidents).read("{name}/{report.summary_file}")
   json.decode_saved<Summary>(saved) catch e { fail error.other("incident {name} is damaged: {e}") }
 }
 
 // Returns the sealed incidents' names, earliest first.
 pub fn names(bench: Bench) -> List<Text> {
-  io.list_names(bench.folder(:incidents)).filter(name => {
-    not name.starts_with(".") and io.exists("{bench.entry(:incidents, name)}/{report.summary_file}")
-  })
+  folder = bench.folder(:incidents)
+  folder.list()
+    .filter(entry => entry.stat.kind is :folder and not entry.name.starts_with("."))
+    .map(entry => entry.name)
+    .filter(name => folder.exists("{name}/{report.summary_file}"))
 }

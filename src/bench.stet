@@ -1,23 +1,67 @@
 // The folder that a bench's processes share. It's their only way to reach each other.
+//
+// Another bench can take its place at any moment. So no other module gets a path into it, only a
+// folder that was opened while this bench was there.
 import bytes
 import error
+import file_watch
 import io
+import tasks
 import ./policy { Policy }
 
-pub type Area = triggers | loggers | incidents
-pub type Bench { top: Path, pub readonly policy: Policy }
+// A process has 2 s to leave a bench that has replaced its own.
+const replacement_check_interval = 1s
 
-pub fn Bench.folder(self, area: Area) -> Path { "{@top}/{area.name}" }
-pub fn Bench.entry(self, area: Area, name: Str) -> Path { "{@folder(area)}/{name}" }
+pub type Area = triggers | loggers | incidents
+
+// A bench is known by its settings file, which `init` makes once and nothing changes.
+pub type Bench { top: Path, settings: io.Stat, pub readonly policy: Policy }
+
+pub data Replaced {}
+
+pub Replaced is Shown {
+  fn text(self) -> LogLine { "the bench was replaced by another" }
+}
+
+fn area_path(top: Path, area: Area) -> Path { "{top}/{area.name}" }
+fn settings_path(top: Path) -> Path { "{top}/settings" }
+
+// Fails unless this bench is in its place. What's done through the result can't reach a later one.
+pub fn Bench.folder(self, area: Area) -> io.Folder {
+  // The check comes second, so that it vouches for the folder that was opened.
+  folder = io.Folder.open_to_edit(area_path(@top, area))
+  @check_in_place()
+  folder
+}
+
+// Makes the area again, if it was removed by hand.
+pub fn Bench.restore(self, area: Area) {
+  top = io.Folder.open_to_edit(@top)
+  @check_in_place()
+  if not top.exists(area.name) { top.make_folders(area.name) }
+}
+
+fn Bench.check_in_place(self) {
+  found = io.stat(settings_path(@top)) else fail io.error(settings_path(@top), :missing)
+  if not found.is_same_file(@settings) { fail Replaced {} }
+}
+
+fn Bench.is_replaced(self) -> Bool {
+  @check_in_place() catch e { return e is Replaced(_) }
+  false
+}
+
+pub fn Bench.watch(self, area: Area) -> file_watch.TreeWatch {
+  file_watch.watch_tree(area_path(@top, area), [])
+}
 
 // Makes a bench, or accepts one that already has this policy. The policy can't be replaced, since
 // running loggers would go on using the old one.
 pub fn create(top: Path, policy: Policy) {
   check_place(top)
-  bench = Bench { top, policy }
-  for area in Area.all { io.make_folders(bench.folder(area)) }
-  io.save_new("{top}/settings", bytes.encode(policy)) catch io.Error { reason: :exists, .. } {
-    if open(top).policy != policy { fail error.other("that bench already has other settings") }
+  for area in Area.all { io.make_folders(area_path(top, area)) }
+  io.save_new(settings_path(top), bytes.encode(policy)) catch io.Error { reason: :exists, .. } {
+    if open_settings(top).1 != policy { fail error.other("that bench already has other settings") }
     io.sync(top)
   }
 }
@@ -26,15 +70,14 @@ pub fn create(top: Path, policy: Policy) {
 fn check_place(top: Path) {
   // The areas come first, since another `init` may make the bench meanwhile, and a logger fill
   // them.
-  occupied = Area.all.filter(area => holds_anything("{top}/{area.name}"))
-  has_settings = io.exists("{top}/settings")
-  if occupied.first() is some(area) {
-    folder: Path = "{top}/{area.name}"
+  occupied = Area.all.map(area => area_path(top, area)).filter(path => holds_anything(path))
+  has_settings = io.exists(settings_path(top))
+  if occupied.first() is some(folder) {
     refusal: LogLine = "can't make a bench, since {folder.display()} isn't empty"
     if not has_settings { fail error.other(refusal) }
-    _ = open(top) catch e { fail error.other("{refusal}, and {e}") }
+    _ = open_settings(top) catch e { fail error.other("{refusal}, and {e}") }
   } else if has_settings {
-    _ = open(top)
+    _ = open_settings(top)
   }
 }
 
@@ -43,11 +86,36 @@ fn holds_anything(folder: Path) -> Bool {
   not names.is_empty()
 }
 
-pub fn open(top: Path) -> Bench {
-  saved = io.read("{top}/settings") catch io.Error { reason: :missing, .. } {
+fn open_settings(top: Path) -> (io.File, Policy) {
+  file = io.open(settings_path(top)) catch io.Error { reason: :missing, .. } {
     fail error.other("{top.display()} isn't a bench: make one with `moment init`")
   }
 
-  policy = bytes.try_decode<Policy>(saved) else fail error.other("the bench's settings are damaged")
-  Bench { top, policy }
+  policy = bytes.try_decode<Policy>(file.read_all())
+    else fail error.other("the bench's settings are damaged")
+  (file, policy)
+}
+
+// Does the work on the bench that's here now. If another takes its place, this cancels the work and
+// fails.
+pub fn with_open<E>(top: Path, work: fn(Bench) fails E) {
+  // The file stays open throughout, or a later bench's could be given the same inode.
+  (file, policy) = open_settings(top)
+  bench = Bench { top, settings: file.stat(), policy }
+  var was_replaced = false
+  tasks.cancel_when_with(
+    edit was_replaced,
+    () => work(bench),
+    (edit found) => {
+      while not found and tasks.sleep(replacement_check_interval) is :woke {
+        found = bench.is_replaced()
+      }
+    },
+  ) catch e {
+    if not was_replaced and not bench.is_replaced() { fail e }
+    was_replaced = true
+  }
+
+  _ = take file
+  if was_replaced { fail Replaced {} }
 }

@@ -158,6 +158,19 @@ test "while its bench is only missing, a logger goes on listening, and `seal` fa
   })
 }
 
+test "a bench isn't taken for replaced because its folders were made again" {
+  with_bench(() => {
+    remove("b/loggers")
+    volts = start_logger("volts")
+    type_at(4000, volts, "3.7")
+    remove("b/incidents")
+    expect run_command("init b --before 2s --after 1s --max-length 6s --grace 2s").exit_code == 0
+    trigger_at(5000)
+    wait_until(8400)
+    expect sealed()[0].samples == ["volts 3.7"] and volts.exit_code() is none
+  })
+}
+
 const brief = "--before 0s --after 100ms"
 
 // Makes the bench c, with the same settings as b and something for each kind of work to find.
@@ -172,7 +185,7 @@ fn make_successor() {
 fn replace_bench(keeps_folder: Bool) -> List<(Text, io.Stat)> {
   if keeps_folder {
     for name in ["incidents", "loggers", "triggers", "settings"] {
-      remove("b/{name}")
+      move("b/{name}", "away_{name}")
       move("c/{name}", "b/{name}")
     }
   } else {
@@ -210,7 +223,7 @@ test "wherever a logger is when its bench is replaced, it changes nothing in the
     wait_until(1000)
     volts.signal(:stop)
     volts.type_text("FAULT\n")
-    replace_at_each_step(volts, 400)
+    replace_at_each_step(volts, 500)
   })
 }
 

@@ -212,13 +212,13 @@ test "wherever one process freezes on noticing deaths, another raises them, and 
   with_bench(() => {
     deaths = leave_two_dead()
     first = start_command(each("seal b", "log b volts"))
-    operation = each(1..=60)
+    operation = each(1..=100)
     _ = sim.pause_at_file_operation(
       operation,
       1m,
       () => wait(50ms),
       _ => {
-        if operation == 60 { expect not is_any_armed() }  // So no step of raising was left out.
+        if operation == 100 { expect not is_any_armed() }  // So no step of raising was left out.
         first.signal(:stop)
       },
     )

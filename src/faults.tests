@@ -68,16 +68,17 @@ test "three sealers at once seal each incident once" {
 }
 
 test "a trigger that comes at any point of a sealing belongs to exactly one incident" {
+  set_time_limit(120s)
   with_bench(() => {
     leave_unsealed()
-    operation = each(1..=300)
+    operation = each(1..=450)
     (outcome, raised) = sim.pause_at_file_operation(
       operation,
       1m,
       () => run_command("seal b"),
       _ => trigger_for(1200),
     )
-    if operation == 300 { expect raised is none }  // So no operation was left out.
+    if operation == 450 { expect raised is none }  // So no operation was left out.
     if raised is none { return }
     expect outcome.exit_code == 0 and run_command("seal b").exit_code == 0
     expect fault_times(sealed()).flat_map(times => copy times).sorted()
@@ -312,7 +313,7 @@ test "a running logger gets to save again what's tidied away during a sealing" {
     volts.signal(:stop)
     [first_piece, ..] = logger_files("volts") else panic("it has answered")
 
-    operation = each(1..=200)
+    operation = each(1..=350)
     (outcome, removed) = sim.pause_at_file_operation(
       operation,
       1m,
@@ -322,7 +323,7 @@ test "a running logger gets to save again what's tidied away during a sealing" {
         volts.signal(:cont)
       },
     )
-    if operation == 200 { expect removed is none }  // So no operation was left out.
+    if operation == 350 { expect removed is none }  // So no operation was left out.
     expect outcome.exit_code == 0
     expect sealed().map(one => (copy one.samples, copy one.holes)) == [(["volts 3.7"], [])]
   })

@@ -10,7 +10,7 @@ import streams
 import system
 import tasks
 import ./alarms { Alarms }
-import ./bench { Bench }
+import ./bench { Bench, Replaced }
 import ./deaths
 import ./history { History, VitalTime }
 import ./holes
@@ -108,13 +108,15 @@ pub fn run(bench: Bench, name: roster.Name, options: Options) {
 }
 
 fn record(bench: Bench, name: roster.Name, options: Options) {
+  bench.restore(:loggers)
+
   // Enrolling hides this name's death from the others, so that's raised first. A round reports any
   // failure, and tries again.
   deaths.raise(bench) catch _ {}
   is_first_run = not roster.has_joined(bench, name)
   _enrolled = roster.enroll(bench, name)
   deaths.raise_last_run(bench, name)
-  var watch = file_watch.watch_tree(bench.folder(:triggers), [])
+  var watch = bench.watch(:triggers)
   keep = options.history else max(30s, bench.policy.before * 2)
   now = Clock.now()
   if is_first_run { roster.mark_first_run(bench, name, now) }
@@ -225,7 +227,7 @@ fn Logger.wait_for_news(self, edit watch: file_watch.TreeWatch, pass: Int) {
 // Reports a failure only as it begins, and not in every round.
 fn Logger.attempt(edit self, job: Job, round: Round) {
   @perform(job, round) catch e {
-    if not tasks.is_canceled() and @failing.add(job) {
+    if not tasks.is_canceled() and e is not Replaced(_) and @failing.add(job) {
       Log.line("{@name}: can't {job.action}: {e}")
     }
 
@@ -393,7 +395,7 @@ fn Logger.hand_over_last(self) {
   started = Clock.monotonic()
   loop {
     @run_last_round() catch e {
-      if clock.since(started) >= @bench.policy.grace { fail e }
+      if e is Replaced(_) or clock.since(started) >= @bench.policy.grace { fail e }
       if tasks.sleep(round_interval) is not :woke { fail e }
       continue
     }

@@ -18,15 +18,19 @@ claim never uses roster.discard except [sealer.tidy]
 claim never uses triggers.remove except [archive.Turn.publish]
 claim never uses triggers.disarm except [logger.Logger.run_last_round]
 claim never uses roster.bring_back except [roster.enroll]
+claim never uses roster.remove_unfinished except [roster.enroll]
 
-claim never uses io.remove except [
+claim never uses io.Folder.remove except [
   roster.discard,
+  roster.remove_unfinished,
   roster.bring_back,
   triggers.remove,
   triggers.disarm,
 ]
 
-claim never uses io.remove_tree except [archive.Turn.seal]
+claim never uses io.Folder.remove_tree except [archive.Turn.seal]
+claim never uses io.remove
+claim never uses io.remove_tree
 
 // Saves every logger's recent history when any of them sees a fault.
 type Command =
@@ -55,16 +59,18 @@ Raise is cli.Cli
 fn run(command: Command) {
   match command {
     :init(top, policy) => bench.create(top.path(), policy)
-    :log(top, name, options) => logger.run(bench.open(top.path()), name, options)
-    :retire(top, name) => roster.retire(bench.open(top.path()), name)
+    :log(top, name, options) =>
+      bench.with_open(top.path(), opened => logger.run(opened, name, options))
+    :retire(top, name) => bench.with_open(top.path(), opened => roster.retire(opened, name))
     :trigger(top, options) => {
       at = options.at else Clock.now()
-      opened = bench.open(top.path())
-      triggers.Source("manual").raise(opened, at, options.reason)
-      triggers.sync(opened)
+      bench.with_open(top.path(), opened => {
+        triggers.Source("manual").raise(opened, at, options.reason)
+        triggers.sync(opened)
+      })
     }
-    :seal(top) => sealer.seal_begun(bench.open(top.path()))
-    :status(top) => io.write_stdout(status.describe(bench.open(top.path())))
+    :seal(top) => bench.with_open(top.path(), opened => sealer.seal_begun(opened))
+    :status(top) => bench.with_open(top.path(), opened => io.write_stdout(status.describe(opened)))
     :simulate(instrument, options) => simulator.run(instrument, options)
   }
 }

@@ -326,7 +326,7 @@ test "wherever a retirement freezes, the others' incident is sealed on time and 
       expect sealed_faults() == [[("volts died", end)]]
       expect sealed()[0].samples == ["volts 3.7", "heat 25.0"]
       expect sealed()[0].holes
-        == [("heat not_started", end - 2000, 3210), ("volts dead", end, end + 1000)]
+        == [("heat not_started", end - 2000, 3200), ("volts dead", end, end + 1000)]
     })
   })
 }

@@ -2,7 +2,7 @@
 // runs, and the kernel lets go however it ends, so the lock tells a dead logger from a late one.
 import bytes
 import error
-import file_changes
+import file_trees
 import io
 import tasks
 import ./bench { Bench }
@@ -17,37 +17,47 @@ fn is_name(text: Str) -> Bool {
 
 // Returns every logger that has ever run here, even one that's retired.
 pub fn names(bench: Bench) -> List<Text> {
-  io.list(bench.folder(:loggers))
+  bench.folder(:loggers)
+    .list()
     .filter(entry => entry.stat.kind is :folder and is_name(entry.name))
     .map(entry => entry.name)
 }
 
-pub fn has_joined(bench: Bench, logger: Str) -> Bool { io.exists(bench.entry(:loggers, logger)) }
+pub fn has_joined(bench: Bench, logger: Str) -> Bool { bench.folder(:loggers).exists(logger) }
+
+fn folder_of(bench: Bench, logger: Str) -> io.Folder { bench.folder(:loggers).subfolder(logger) }
 
 // The logger counts as running until the result is dropped. If it was retired, it no longer is.
 pub fn enroll(bench: Bench, logger: Name) -> io.Lock {
   // A retirement is undone only once no other can be made.
-  claim before bring_back(_, _) { io.lock(shared: false) returned _ }
+  claim before bring_back(_, _) { io.Folder.lock(shared: false) returned _ }
   claim if succeeds { bring_back(_, logger) returned _ }
 
-  folder = bench.entry(:loggers, logger)
-  io.make_folders(folder)
+  bench.folder(:loggers).make_folders(logger)
+  folder = folder_of(bench, logger)
 
   // It has to wait a little, because `keep_stopped` holds the lock for an instant.
-  lock = io.lock("{folder}/", 2s) catch io.Error { reason: :busy, .. } {
+  lock = folder.lock(2s) catch io.Error { reason: :busy, .. } {
     fail error.other("a logger named {logger} is already running")
   }
 
-  _ = file_changes.remove_temps(folder)
+  remove_unfinished(folder)
   bring_back(bench, logger)
   lock
+}
+
+// Removes what a killed run left of the piece that it was saving.
+fn remove_unfinished(folder: io.Folder) {
+  for name in folder.list_names() {
+    if file_trees.is_unfinished(name) { folder.remove(name, durable: false) }
+  }
 }
 
 // Keeps the logger from starting until the result is dropped, or returns none if it's running. The
 // lock is shared, so that nobody takes it for the logger's own.
 fn keep_stopped(bench: Bench, logger: Str) -> io.Lock? {
-  folder = bench.entry(:loggers, logger)
-  lock = io.lock("{folder}/", 0s, shared: true) catch io.Error { reason: :busy, .. } { return none }
+  folder = folder_of(bench, logger)
+  lock = folder.lock(0s, shared: true) catch io.Error { reason: :busy, .. } { return none }
   lock
 }
 
@@ -59,10 +69,16 @@ const retired_prefix = ".retired_"
 
 pub fn retire(bench: Bench, logger: Name) {
   // It removes and renames nothing, so it costs no logger its lines or its death.
-  claim never uses files except [files.read, io.lock, io.open_to_write, io.sync]
+  claim never uses files except [
+    files.read,
+    io.Folder.open_to_edit,
+    io.Folder.lock,
+    io.Folder.open_to_write,
+    io.Folder.sync,
+  ]
 
   // The mark is made only once the logger has been found not running, and not retired.
-  claim before io.open_to_write(_, _, _) {
+  claim before io.Folder.open_to_write(_, _, _, _, _) {
     keep_stopped(_, logger) returned some(_) and last retired_at(_, logger) returned none
   }
 
@@ -70,17 +86,17 @@ pub fn retire(bench: Bench, logger: Name) {
   is_newly_retired = mark_retired(bench, logger)
 
   // A logger that's starting doesn't wait for this. An earlier try may have been killed before it.
-  io.sync(bench.entry(:loggers, logger))
+  folder_of(bench, logger).sync()
   if not is_newly_retired { fail error.other("the logger {logger} is already retired") }
 }
 
 // Returns false if it was marked already.
 fn mark_retired(bench: Bench, logger: Str) -> Bool {
-  _turn = io.lock("{bench.folder(:loggers)}/")  // So that just one of two at once succeeds.
+  _turn = bench.folder(:loggers).lock()  // So that just one of two at once succeeds.
   _stopped = keep_stopped(bench, logger)
     else fail error.other("the logger {logger} is running, so it can't be retired")
   if retired_at(bench, logger) is not none { return false }
-  _ = io.open_to_write(time_mark_path(bench, logger, retired_prefix, Clock.now()), durable: false)
+  leave_mark(folder_of(bench, logger), time_mark(retired_prefix, Clock.now()))
   true
 }
 
@@ -100,15 +116,15 @@ pub fn retirement(bench: Bench, logger: Str) -> Retirement? {
 // The mark is renamed before it's removed, so that if this run ends before the sync, the next knows
 // to make it. No other start has to wait for one.
 fn bring_back(bench: Bench, logger: Str) {
-  folder = bench.entry(:loggers, logger)
-  returning: Path = "{folder}/.returning"
+  folder = folder_of(bench, logger)
+  returning = ".returning"
   if retired_at(bench, logger) is some(at) {
-    io.rename(time_mark_path(bench, logger, retired_prefix, at), returning, durable: false)
+    folder.rename(time_mark(retired_prefix, at), returning, durable: false)
   }
 
-  if io.exists(returning) {
-    io.sync(folder)
-    io.remove(returning, durable: false)
+  if folder.exists(returning) {
+    folder.sync()
+    folder.remove(returning, durable: false)
   }
 }
 
@@ -116,10 +132,9 @@ fn bring_back(bench: Bench, logger: Str) {
 pub data Saved { pass: Int, span: Span }
 
 // A piece is named for its span, so a listing shows how much a logger has accounted for.
-fn piece_path(bench: Bench, logger: Str, saved: Saved) -> Path {
+fn piece_name(saved: Saved) -> Text {
   suffix: Text = if saved.pass == 0 { "" } else { "_{saved.pass}" }
-  name = "{saved.span.from.micros()}_{saved.span.to.micros()}{suffix}"
-  "{bench.entry(:loggers, logger)}/{name}"
+  "{saved.span.from.micros()}_{saved.span.to.micros()}{suffix}"
 }
 
 fn parse_piece_name(name: Str) -> Saved? {
@@ -137,10 +152,7 @@ fn parse_piece_name(name: Str) -> Saved? {
 // An empty file names the pass that the logger is in, unless that's 0.
 const mark_prefix = "pass_"
 
-fn mark_path(bench: Bench, logger: Str, pass: Int) -> Path {
-  name = "{mark_prefix}{pass}"
-  "{bench.entry(:loggers, logger)}/{name}"
-}
+fn pass_mark(pass: Int) -> Text { "{mark_prefix}{pass}" }
 
 fn marked_pass(names: [Text]) -> Int? {
   names.filter_map(name => name.strip_prefix(mark_prefix)?.to_int()).max()
@@ -149,18 +161,20 @@ fn marked_pass(names: [Text]) -> Int? {
 // Tells the sealers that the logger's earlier passes no longer answer for it. This writes no bytes,
 // so that a full disk doesn't stop it.
 pub fn mark_pass(bench: Bench, logger: Str, pass: Int) {
-  mark = mark_path(bench, logger, pass)
-  if pass == 0 or io.exists(mark) { return }
-  if marked_pass(io.list_names(bench.entry(:loggers, logger))) is some(earlier) {
-    io.rename(mark_path(bench, logger, earlier), mark, durable: false)
+  if pass == 0 { return }
+  folder = folder_of(bench, logger)
+  mark = pass_mark(pass)
+  if folder.exists(mark) { return }
+  if marked_pass(folder.list_names()) is some(earlier) {
+    folder.rename(pass_mark(earlier), mark, durable: false)
   } else {
-    _ = io.open_to_write(mark, durable: false)
+    leave_mark(folder, mark)
   }
 }
 
 // Returns the number of the logger's latest pass, and the spans that it has saved in that.
 pub fn latest_pass(bench: Bench, logger: Str) -> (Int, List<Span>) {
-  names = io.list_names(bench.entry(:loggers, logger))
+  names = folder_of(bench, logger).list_names()
   all = names.filter_map(name => parse_piece_name(name))
   pass = max(marked_pass(names) else 0, all.map(one => one.pass).max() else 0)
   (pass, spans_in(pass, all))
@@ -178,7 +192,7 @@ const first_run_prefix = ".first_run_"
 
 // Listening doesn't wait for a sync, since losing the mark hides nothing.
 pub fn mark_first_run(bench: Bench, logger: Str, started: Moment) {
-  _ = io.open_to_write(time_mark_path(bench, logger, first_run_prefix, started), durable: false)
+  leave_mark(folder_of(bench, logger), time_mark(first_run_prefix, started))
 }
 
 // Returns none if that run left no mark, as an older version's didn't.
@@ -186,20 +200,19 @@ pub fn first_run(bench: Bench, logger: Str) -> Moment? {
   marked_time(bench, logger, first_run_prefix)
 }
 
-fn time_mark_path(bench: Bench, logger: Str, prefix: Str, at: Moment) -> Path {
-  name = "{prefix}{at.micros()}"
-  "{bench.entry(:loggers, logger)}/{name}"
-}
+fn leave_mark(folder: io.Folder, name: Str) { _ = folder.open_to_write(name, durable: false) }
+fn time_mark(prefix: Str, at: Moment) -> Text { "{prefix}{at.micros()}" }
 
 fn marked_time(bench: Bench, logger: Str, prefix: Str) -> Moment? {
-  io.list_names(bench.entry(:loggers, logger))
+  folder_of(bench, logger)
+    .list_names()
     .filter_map(name => Moment.checked_from_micros(try name.strip_prefix(prefix)?.to_int()))
     .min()
 }
 
 // Lists the logger's pieces, of every pass.
 pub fn list(bench: Bench, logger: Str) -> List<Saved> {
-  io.list_names(bench.entry(:loggers, logger)).filter_map(name => parse_piece_name(name))
+  folder_of(bench, logger).list_names().filter_map(name => parse_piece_name(name))
 }
 
 pub fn saved_spans(bench: Bench, logger: Str, pass: Int) -> List<Span> {
@@ -212,12 +225,12 @@ fn spans_in(pass: Int, all: [Saved]) -> List<Span> {
 
 pub fn save(bench: Bench, logger: Str, pass: Int, piece: Piece) {
   claim if succeeds {
-    last io.save(_, contents, is_durable) returned _
+    last io.Folder.save(_, _, contents, _, is_durable) returned _
       and contents == bytes.encode(piece)
       and is_durable
   }
 
-  io.save(piece_path(bench, logger, Saved { pass, span: piece.span }), bytes.encode(piece))
+  folder_of(bench, logger).save(piece_name(Saved { pass, span: piece.span }), bytes.encode(piece))
 }
 
 // Returns the logger's pieces that overlap the window. The earliest pass comes last, so that its
@@ -227,12 +240,13 @@ pub fn load(bench: Bench, logger: Str, window: Span) -> List<Piece> {
     every piece in result { piece.is_sound() }
   }
 
+  folder = folder_of(bench, logger)
   list(bench, logger)
     .filter(one => one.span.overlaps(window))
     .sorted_by(one => (-one.pass, one.span.from))
     .filter_map(one => {
       _ = tasks.yield_now()  // The sealer is a logger too, and has to go on listening.
-      saved = io.read(piece_path(bench, logger, one)) catch io.Error { reason: :missing, .. } {
+      saved = folder.read(piece_name(one)) catch io.Error { reason: :missing, .. } {
         return none  // It was tidied away after the listing.
       }
 
@@ -241,5 +255,5 @@ pub fn load(bench: Bench, logger: Str, window: Span) -> List<Piece> {
 }
 
 pub fn discard(bench: Bench, logger: Str, saved: Saved) {
-  io.remove(piece_path(bench, logger, saved), durable: false)
+  folder_of(bench, logger).remove(piece_name(saved), durable: false)
 }

@@ -42,11 +42,11 @@ fn split_time(name: Str) -> (Str, Moment?) {
   (stem, Moment.checked_from_micros(micros))
 }
 
-fn pending_path(bench: Bench, id: Str) -> Path { bench.entry(:triggers, "{pending_prefix}{id}") }
+fn pending_name(id: Str) -> Text { "{pending_prefix}{id}" }
 
 // Returns none if there's no regular file there, as when another process has just renamed it.
-fn look_up(path: Path, id: Str) -> Trigger? {
-  stat = try io.stat_no_follow(path)
+fn look_up(folder: io.Folder, name: Str, id: Str) -> Trigger? {
+  stat = try folder.stat(name)
   if stat.kind is :file { Trigger { at: stat.modified.moment(), id } } else { none }
 }
 
@@ -59,11 +59,11 @@ pub fn Source.new(name: Str) -> Source { Source { name, draft: ".new.{with_uniqu
 // If this fails there's no trigger, so it's safe to try again. The trigger survives a power cut
 // once `sync` has succeeded.
 pub fn Source.raise(self, bench: Bench, at: Moment, reason: [u8]) {
-  draft = bench.entry(:triggers, @draft)
-  io.save(draft, reason, durable: false)
-  file_details.set_times(draft, FileTime.of(at), FileTime.of(at))
-  io.sync(draft)
-  io.rename(draft, bench.entry(:triggers, with_unique_tag(@name)), durable: false)
+  folder = bench.folder(:triggers)
+  folder.save(@draft, reason, durable: false)
+  file_details.set_metadata(folder, @draft, modified: FileTime.of(at), accessed: FileTime.of(at))
+  folder.sync(@draft)
+  folder.rename(@draft, with_unique_tag(@name), durable: false)
 }
 
 // The trigger for the death of one run of a vital logger.
@@ -75,25 +75,32 @@ fn Armed.name(self) -> Text { with_time("{armed_prefix}{@stem}.{@pass}", @starte
 // name that's too long for its own.
 pub fn arm(bench: Bench, logger: Str, pass: Int, started: Moment) -> Armed {
   run = Armed { logger, pass, started, stem: with_unique_tag(logger) }
-  path = bench.entry(:triggers, run.name())
+  folder = bench.folder(:triggers)
   if logger.size <= max_name_bytes {
-    _ = io.open_to_write(path)
+    make_empty(folder, run.name())
   } else {
-    io.save(path, logger.bytes[max_name_bytes..])
+    folder.save(run.name(), logger.bytes[max_name_bytes..])
   }
 
   run
 }
 
-pub fn disarm(bench: Bench, run: Armed) { io.remove(bench.entry(:triggers, run.name())) }
+// It syncs by a call of its own, since other tasks can run during that one.
+fn make_empty(folder: io.Folder, name: Str) {
+  _ = folder.open_to_write(name, durable: false)
+  folder.sync()
+}
+
+pub fn disarm(bench: Bench, run: Armed) { bench.folder(:triggers).remove(run.name()) }
 
 pub fn armed(bench: Bench) -> List<Armed> {
-  io.list_names(bench.folder(:triggers)).filter_map(name => {
+  folder = bench.folder(:triggers)
+  folder.list_names().filter_map(name => {
     (front, some(started)) = split_time(try name.strip_prefix(armed_prefix)) else return none
     (stem, pass) = front.cut_last('.')
     var logger = copy stem.cut('.').0
     if logger.size == max_name_bytes {
-      logger += io.read_text(bench.entry(:triggers, name)) catch io.Error { reason: :missing, .. } {
+      logger += folder.read_text(name) catch io.Error { reason: :missing, .. } {
         return none  // It was fired or disarmed after the listing.
       }
     }
@@ -105,37 +112,42 @@ pub fn armed(bench: Bench) -> List<Armed> {
 // Raises the trigger as one that's already picked up, unless it's no longer armed.
 pub fn fire(bench: Bench, run: Armed, at: Moment) {
   id = with_time("{run.stem}{death_suffix}", at)
-  rename_if_there(bench, run.name(), "{pending_prefix}{id}")
-  sync(bench)
+  folder = bench.folder(:triggers)
+  rename_if_there(folder, run.name(), pending_name(id))
+  folder.sync()
 }
 
 fn is_death(id: Str) -> Bool { split_time(id).0.ends_with(death_suffix) }
 
 // A hidden name is how a writer prepares a trigger before anyone may act on it.
-fn untaken(bench: Bench) -> List<Trigger> {
-  io.list_names(bench.folder(:triggers))
+fn untaken(folder: io.Folder) -> List<Trigger> {
+  folder.list_names()
     .filter(name => not name.starts_with("."))
-    .filter_map(name => look_up(bench.entry(:triggers, name), name))
+    .filter_map(name => look_up(folder, name, name))
 }
 
-fn taken(bench: Bench) -> List<Trigger> {
-  io.list_names(bench.folder(:triggers)).filter_map(name => {
-    look_up(bench.entry(:triggers, name), try name.strip_prefix(taken_prefix))
-  })
+fn taken(folder: io.Folder) -> List<Trigger> {
+  folder.list_names()
+    .filter_map(name => { look_up(folder, name, try name.strip_prefix(taken_prefix)) })
 }
 
 // Returns the triggers that haven't been picked up yet.
-pub fn arrived(bench: Bench) -> List<Trigger> { untaken(bench) + taken(bench) }
+pub fn arrived(bench: Bench) -> List<Trigger> {
+  folder = bench.folder(:triggers)
+  untaken(folder) + taken(folder)
+}
 
 // Returns the triggers that have been picked up, and whose incidents aren't sealed yet.
-pub fn pending(bench: Bench) -> List<Trigger> { list_pending(bench).map(one => copy one.trigger) }
+pub fn pending(bench: Bench) -> List<Trigger> {
+  list_pending(bench.folder(:triggers)).map(one => copy one.trigger)
+}
 
 // `fixed` is the earliest time that names have for the trigger. One that an older version picked up
 // begins with none.
 data Pending { trigger: Trigger, fixed: Moment? }
 
-fn list_pending(bench: Bench) -> List<Pending> {
-  names = io.list_names(bench.folder(:triggers))
+fn list_pending(folder: io.Folder) -> List<Pending> {
+  names = folder.list_names()
   var notes = Map<Text, List<Moment>>()
   for name in names {
     if name.strip_prefix(note_prefix) is some(note) and split_time(note) is (stem, some(at)) {
@@ -145,7 +157,7 @@ fn list_pending(bench: Bench) -> List<Pending> {
 
   names.filter_map(name => {
     id = try name.strip_prefix(pending_prefix)
-    file = try file_details.metadata(pending_path(bench, id), follow: false)
+    file = try file_details.metadata_in(folder, name)
     if file.kind is not :file { return none }
     (stem, at_pick_up) = split_time(id)
     fixed = notes.get(stem)?.min() else at_pick_up
@@ -171,37 +183,36 @@ fn fault_time(fixed: Moment?, file: Metadata) -> Moment {
 // Gives each new trigger an id of its own, so that whoever wrote it can use its name again, and
 // fixes its time. Only one rename of a file can succeed, so this needs no lock.
 pub fn pick_up(bench: Bench) {
+  folder = bench.folder(:triggers)
+
   // The time is read after this first rename. Until then, the name could pass to another trigger.
-  for trigger in untaken(bench) {
-    rename_if_there(bench, trigger.id, "{taken_prefix}{with_unique_tag(trigger.id)}")
+  for trigger in untaken(folder) {
+    rename_if_there(folder, trigger.id, "{taken_prefix}{with_unique_tag(trigger.id)}")
   }
 
-  news = taken(bench)
+  news = taken(folder)
   for Trigger { at, id } in news {
-    rename_if_there(bench, "{taken_prefix}{id}", "{pending_prefix}{with_time(id, at)}")
+    rename_if_there(folder, "{taken_prefix}{id}", pending_name(with_time(id, at)))
   }
 
-  if not news.is_empty() { sync(bench) }
+  if not news.is_empty() { folder.sync() }
 }
 
-fn rename_if_there(bench: Bench, from: Str, to: Str) {
-  io.rename(
-    bench.entry(:triggers, from),
-    bench.entry(:triggers, to),
-    durable: false,
-  ) catch io.Error { reason: :missing, .. } {}
+fn rename_if_there(folder: io.Folder, from: Str, to: Str) {
+  folder.rename(from, to, durable: false) catch io.Error { reason: :missing, .. } {}
 }
 
 // Fixes each earlier time that a file has been given, so that a later write can't take it back.
 pub fn note_earlier_times(bench: Bench) {
-  for Pending { trigger, fixed } in list_pending(bench) {
+  folder = bench.folder(:triggers)
+  for Pending { trigger, fixed } in list_pending(folder) {
     if fixed == trigger.at { continue }
     note = with_time(split_time(trigger.id).0, trigger.at)
-    _ = io.open_to_write(bench.entry(:triggers, "{note_prefix}{note}"))
+    make_empty(folder, "{note_prefix}{note}")
   }
 }
 
-pub fn sync(bench: Bench) { io.sync(bench.folder(:triggers)) }
+pub fn sync(bench: Bench) { bench.folder(:triggers).sync() }
 
 pub fn reason(bench: Bench, trigger: Trigger) -> Text {
   // However large the file is, its reason is small enough for every process to hold.
@@ -214,7 +225,8 @@ pub fn reason(bench: Bench, trigger: Trigger) -> Text {
 
 // A file that this user may not read is still a trigger.
 fn read_start(bench: Bench, trigger: Trigger) -> Text {
-  file = io.open(pending_path(bench, trigger.id)) catch io.Error { reason: :denied, .. } {
+  folder = bench.folder(:triggers)
+  file = folder.open(pending_name(trigger.id)) catch io.Error { reason: :denied, .. } {
     return "(the trigger file couldn't be read)"
   }
 
@@ -225,16 +237,17 @@ fn read_start(bench: Bench, trigger: Trigger) -> Text {
 }
 
 pub fn remove(bench: Bench, ids: [Text]) {
-  for id in ids { io.remove(pending_path(bench, id), durable: false) }
+  folder = bench.folder(:triggers)
+  for id in ids { folder.remove(pending_name(id), durable: false) }
 
   // A note can be written just after its trigger goes, so this takes all that have none.
-  names = io.list_names(bench.folder(:triggers))
+  names = folder.list_names()
   stems = Set.of(names.filter_map(name => copy split_time(try name.strip_prefix(pending_prefix)).0))
   for name in names {
     if name.strip_prefix(note_prefix) is some(note) and not stems.has(split_time(note).0) {
-      io.remove(bench.entry(:triggers, name), durable: false)
+      folder.remove(name, durable: false)
     }
   }
 
-  sync(bench)
+  folder.sync()
 }

@@ -285,6 +285,30 @@ def retiring_a_logger_as_it_starts():
         assert logger.returncode == 0 and "logger volts: not running" in moment("status", "k")
 
 
+def replacing_a_bench():
+    """A real disk gives a removed file's inode to the next one."""
+    for clear in ["rm -r l", "rm -r l/*", "mv l moved"]:
+        moment("init", "l", "--after", "30s")
+        moment("trigger", "l")
+        commands = [["log", "l", "volts"], ["log", "l", "heat", "--vital", "5s"], ["seal", "l"]]
+        earlier = [subprocess.Popen([PROGRAM, *one], stdin=subprocess.PIPE, stderr=subprocess.PIPE) for one in commands]
+        children.extend(earlier)
+        wait_for(lambda: moment("status", "l").count(": running") == 2)
+        time.sleep(1)
+        for process in earlier:
+            process.send_signal(signal.SIGSTOP)
+            os.waitpid(process.pid, os.WUNTRACED)
+        subprocess.run(clear, shell=True, check=True)
+        moment("init", "l", "--after", "30s")
+        Path("l/triggers/smoke").touch()
+        for process in earlier:
+            process.send_signal(signal.SIGCONT)
+        for process in earlier:
+            assert process.wait(timeout=10) == 1 and b"replaced" in process.stderr.read()
+        assert [str(path) for path in Path("l").glob("*/*")] == ["l/triggers/smoke"]
+        subprocess.run(["rm", "-r", "l"], check=True)
+
+
 try:
     dead_and_frozen_loggers()
     a_stuck_sealer_costs_no_history()
@@ -297,6 +321,7 @@ try:
     stopping_a_whole_vital_pipeline()
     retiring_a_frozen_and_then_dead_logger()
     retiring_a_logger_as_it_starts()
+    replacing_a_bench()
 finally:
     for child in children:
         child.kill()
