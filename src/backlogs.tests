@@ -36,3 +36,54 @@ test "on a slow disk, a lasting fault keeps its start" {
     expect_lines(sealed(), "volts", lines)
   })
 }
+
+// Returns the time and the text of each of volts' lines that isn't part of the alarm before it.
+fn alarms_in(incidents: [Sealed], hold_off: Duration) -> List<(Moment, Text)> {
+  var heard = Set<(Moment, Text)>(), alarms = List<(Moment, Text)>()
+  for incident in incidents {
+    for i, sample in incident.samples {
+      if sample.strip_prefix("volts ") is some(line) { heard.add((incident.stamps[i], copy line)) }
+    }
+  }
+
+  for (at, line) in heard.keys().sorted() {
+    if alarms.last() is some((latest, _)) and at < latest + hold_off { continue }
+    alarms.push((at, copy line))
+  }
+
+  alarms
+}
+
+type SyncTime = Int where 0 <= it <= 120  // in milliseconds
+type Seconds = Int where 1 <= it <= 15
+
+test "however slow the syncs and however long the fault, no logger loses a line or an alarm" (
+  sync_time: SyncTime,
+  length: Seconds,
+  is_vital: Bool,
+  is_stopped: Bool,
+) {
+  set_time_limit(120s)
+  with_settings("--before 1s --after 500ms --max-length 8s", () => {
+    heat = start_logger("heat --history 5s")
+    wait_until(2000)
+    vital = if is_vital { "--vital 1s" } else { "" }
+    volts = start_logger("volts --history 5s --trigger-on FAULT {vital}")
+    wait_until(2500)
+    set_disk_fault(:slow(1ms * sync_time), optional: true)
+    lines = feed([volts, heat], 1s * length, "FAULT")
+    if is_stopped { volts.signal(:term) } else { volts.close_input() }
+    expect volts.wait_for_exit(1m) is not none and run_command("seal b").exit_code == 0
+
+    incidents = sealed()
+    for logger in ["heat", "volts"] { expect_lines(incidents, logger, lines) }
+    for incident in incidents {
+      expect incident.holes.all(hole => hole.0 == "volts not_started" or hole.0 == "volts dead")
+    }
+
+    faults =
+      incidents.flat_map(one => one.summary.triggers.map(fault => (fault.at, copy fault.reason)))
+    expect faults.filter(fault => fault.1 != "volts ended") == alarms_in(incidents, 100ms)
+    expect names_in("triggers") == []
+  })
+}

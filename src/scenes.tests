@@ -53,10 +53,11 @@ pub fn logger_files(logger: Str) -> List<Text> {
 }
 
 // A sealed incident as its files give it. Each hole is "logger cause", and its span is in
-// milliseconds. `missing` has the same holes by logger, without rounding.
+// milliseconds. `missing` has the same holes by logger, without rounding. `stamps` has the samples' times.
 pub data Sealed {
   summary: Summary,
   samples: List<Text>,
+  stamps: List<Moment>,
   holes: List<(Text, Int, Int)>,
   missing: List<(Text, Span)>,
 }
@@ -69,6 +70,7 @@ pub fn sealed() -> List<Sealed> {
   names_in("incidents").filter(name => not name.starts_with(".")).map(name => Sealed {
     summary: json.decode<Summary>(incident_file(name, "incident.json")) catch e { panic("{e}") },
     samples: rows(name, "timeline.tsv").map(row => "{row[1]} {row[3]}"),
+    stamps: rows(name, "timeline.tsv").map(row => to_moment(row[0])),
     holes: rows(name, "holes.tsv").map(row => ("{row[0]} {row[4]}", to_ms(row[1]), to_ms(row[2]))),
     missing: rows(name, "holes.tsv")
       .map(row => (copy row[0], Span { from: to_moment(row[1]), to: to_moment(row[2]) })),
