@@ -27,6 +27,8 @@ None.
 14. A `retire` that fails or is killed leaves the logger either retired or as it was.
 15. Retiring one logger changes nothing for the others.
 16. The program never changes files that were there before its bench, or a bench that replaced its own.
+17. While the disk has time for its lines, a running logger loses none around a fault, however many
+    alarms are waiting. Each alarm keeps its time, and none is lost.
 
 ## Other rules
 - The time around a fault and the length limit are settings of the bench, the same for every trigger.

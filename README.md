@@ -73,6 +73,10 @@ Every span includes its start and not its end.
 Sealing is done in memory. A full minute of three loggers at 10,000 lines a second each took about
 400 MB, and had no holes.
 
+**On a slow disk,** a logger raises its alarms in batches, and saves its lines after each. So an alarm
+may be raised late, but it keeps its time. If syncing a batch takes over half a second, the rest of its
+reasons aren't synced, and a power cut just then can leave those triggers without their text.
+
 ## Vital loggers
 
 For an instrument that should give a line at least every so often, say how often:
@@ -256,4 +260,6 @@ second.
 - src/drifts.tests draws what can happen to a trigger's file after it's picked up.
 - src/benches.tests draws the files that a folder holds before `init`. It also replaces a bench at each
   step of a logger and of `seal`, and nothing in the new one may change.
-- test/bench.py runs real processes, signals and locks.
+- src/backlogs.tests draws lasting faults on slow disks.
+- test/bench.py runs real processes, signals and locks. slow/backlogs.py, which is run by hand, gives
+  them backlogs at their real size.

@@ -28,6 +28,7 @@ pub fn Alarms.notice(edit self, at: Moment, line: [u8]) -> Bool {
 // Adds an alarm that's the logger's own, and so is never the same as another.
 pub fn Alarms.add(edit self, at: Moment, line: [u8]) { @unraised.push_back(Alarm { at, line }) }
 
+pub fn Alarms.count(self) -> Size { @unraised.size }
 pub fn Alarms.times(self) -> List<Moment> { @unraised.map(alarm => alarm.at) }
 pub fn Alarms.oldest(self) -> Alarm? { @unraised.first() }
 pub fn Alarms.drop_oldest(edit self) { @unraised.pop_front() }

@@ -46,6 +46,9 @@ const heartbeat = 100ms
 // kill can lose.
 const round_interval = 250ms
 
+// How long a round may spend on syncing its alarms' reasons, which takes one sync for each.
+const reason_sync_limit = 500ms
+
 shared port Recent = Passes {
   advance,
   add,
@@ -58,7 +61,7 @@ shared port Recent = Passes {
   drop_oldest_set_back,
 }
 
-shared port Noticed = Alarms { notice, add, times, oldest, drop_oldest }
+shared port Noticed = Alarms { notice, add, count, times, oldest, drop_oldest }
 
 // One task at a time raises the alarms or writes off the set-backs. Two may save the same time,
 // since a sample that's in two pieces is shown once.
@@ -273,13 +276,26 @@ fn Logger.perform(edit self, job: Job, round: Round) {
   }
 }
 
+// Raises the alarms so far, and leaves those that come meanwhile for the next round. However slow
+// the disk is, this mustn't fall behind, since no logger saves the lines around an alarm until it's
+// raised.
 fn Logger.raise_alarms(self) {
   semaphore.with_permit(Turns, f: () => {
-    while Noticed.oldest() is some(alarm) {
-      @source.raise(@bench, alarm.at, alarm.line)
+    count = Noticed.count()
+    started = Clock.monotonic()
+    for _ in 0..count {
+      alarm = Noticed.oldest() else panic("only this task drops alarms")
+      if clock.since(started) < reason_sync_limit {
+        @source.raise(@bench, alarm.at, alarm.line)
+      } else {
+        @source.raise_in_haste(@bench, alarm.at, alarm.line)
+      }
+
       Noticed.drop_oldest()
-      triggers.sync(@bench)
+      _ = tasks.yield_now()
     }
+
+    if count > 0 { as_cleanup(() => triggers.sync(@bench)) }
   })
 }
 

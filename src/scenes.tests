@@ -53,7 +53,8 @@ pub fn logger_files(logger: Str) -> List<Text> {
 }
 
 // A sealed incident as its files give it. Each hole is "logger cause", and its span is in
-// milliseconds. `missing` has the same holes by logger, without rounding. `stamps` has the samples' times.
+// milliseconds. `missing` has the same holes by logger, without rounding. `stamps` has the samples'
+// times.
 pub data Sealed {
   summary: Summary,
   samples: List<Text>,

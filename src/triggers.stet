@@ -60,10 +60,23 @@ pub fn Source.new(name: Str) -> Source { Source { name, draft: ".new.{with_uniqu
 // once `sync` has succeeded.
 pub fn Source.raise(self, bench: Bench, at: Moment, reason: [u8]) {
   folder = bench.folder(:triggers)
-  folder.save(@draft, reason, durable: false)
-  file_details.set_metadata(folder, @draft, modified: FileTime.of(at), accessed: FileTime.of(at))
+  @write_draft(folder, at, reason)
   folder.sync(@draft)
   folder.rename(@draft, with_unique_tag(@name), durable: false)
+}
+
+// Like `raise`, but it doesn't wait for the disk, so a power cut may lose the reason. The trigger
+// is raised as one that's already picked up, since its name then keeps its time.
+pub fn Source.raise_in_haste(self, bench: Bench, at: Moment, reason: [u8]) {
+  folder = bench.folder(:triggers)
+  @write_draft(folder, at, reason)
+  id = with_time(with_unique_tag(with_unique_tag(@name)), at)
+  folder.rename(@draft, pending_name(id), durable: false)
+}
+
+fn Source.write_draft(self, folder: io.Folder, at: Moment, reason: [u8]) {
+  folder.save(@draft, reason, durable: false)
+  file_details.set_metadata(folder, @draft, modified: FileTime.of(at), accessed: FileTime.of(at))
 }
 
 // The trigger for the death of one run of a vital logger.
