@@ -1,6 +1,6 @@
 // A logger has more alarms to raise, or more old triggers to answer and seal, than its disk keeps
 // up with. Its lines have to be saved all the same.
-import server/scenarios { HostProcess, run_command, set_disk_fault, wait }
+import server/scenarios { HostProcess, run_command, set_disk_fault, wait, write_file }
 import ./scenes { Sealed, ms, names_in, sealed, start_logger, wait_until, with_settings }
 
 with scenarios
@@ -85,5 +85,28 @@ test "however slow the syncs and however long the fault, no logger loses a line 
       incidents.flat_map(one => one.summary.triggers.map(fault => (fault.at, copy fault.reason)))
     expect faults.filter(fault => fault.1 != "volts ended") == alarms_in(incidents, 100ms)
     expect names_in("triggers") == []
+  })
+}
+
+// Leaves that many triggers waiting, one for each `step` back from now.
+fn leave_triggers(count: Int, step: Duration) {
+  now = Clock.now()
+  for i in 1..=count {
+    write_file("b/triggers/.pending.old.{i}@{(now - step * i).micros()}", "")
+  }
+}
+
+test "a fault gets its lines while old triggers are being sealed" {
+  set_time_limit(120s)
+  with_settings("", () => {
+    leave_triggers(300, 1m)
+    set_disk_fault(:slow(20ms))
+    volts = start_logger("volts --trigger-on FAULT")
+    _ = feed([volts], 11s, "fine")
+    lines = feed([volts], 4s, "fine") + feed([volts], 100ms, "FAULT") + feed([volts], 1s, "fine")
+    wait(85s)
+    incidents = sealed()
+    expect incidents.size == 301 and incidents[300].holes == []
+    expect_lines(incidents[300..], "volts", lines)
   })
 }
