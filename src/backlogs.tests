@@ -1,6 +1,6 @@
 // A logger has more alarms to raise, or more old triggers to answer and seal, than its disk keeps
 // up with. Its lines have to be saved all the same.
-import server/scenarios { HostProcess, run_command, set_disk_fault, wait, write_file }
+import server/scenarios { HostProcess, run_command, set_disk_fault, wait, wait_for, write_file }
 import ./scenes { Sealed, ms, names_in, sealed, start_logger, wait_until, with_settings }
 
 with scenarios
@@ -108,5 +108,49 @@ test "a fault gets its lines while old triggers are being sealed" {
     incidents = sealed()
     expect incidents.size == 301 and incidents[300].holes == []
     expect_lines(incidents[300..], "volts", lines)
+  })
+}
+
+type Backlog = Int where 0 <= it <= 40
+type Tenths = Int where 0 <= it <= 50
+
+test "whatever old triggers are waiting, all are sealed, and no logger loses a line of a new fault" (
+  count: Backlog,
+  sync_time: SyncTime,
+  delay: Tenths,
+  are_recent: Bool,
+  is_alarm: Bool,
+) {
+  set_time_limit(120s)
+  with_settings("--before 200ms --after 100ms --grace 4s", () => {
+    loggers = ["heat", "volts"].map(name => start_logger("{name} --history 4s --trigger-on FAULT"))
+    wait_until(5000)
+    set_disk_fault(:slow(1ms * sync_time), optional: true)
+    leave_triggers(count, if are_recent { 300ms } else { 1m })
+    _ = feed(loggers, 500ms + 100ms * delay, "fine")
+    var lines = feed(loggers, 100ms, "fine")
+    if is_alarm {
+      lines += feed(loggers[..1], 100ms, "FAULT")
+    } else {
+      write_file("b/triggers/x", "")
+    }
+
+    wait(5s)
+    set_disk_fault(:ok)
+    wait_for(1m, () => names_in("triggers") == [])
+    wait(1s)
+
+    incidents = sealed()
+    expect incidents.size == count + 1 and incidents[count].holes == []
+    expect_lines(incidents[count..], "heat", lines)
+    expect_lines(incidents[count..], "volts", lines[..1])
+
+    // The old ones lack only what the loggers never heard or had forgotten, and nobody is late.
+    for incident in incidents {
+      for (label, _, to) in incident.holes {
+        expect (label.ends_with("not_started") and to <= 20)
+          or (label.ends_with("expired") and to <= 2000)
+      }
+    }
   })
 }
