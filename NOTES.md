@@ -28,7 +28,7 @@ None.
 15. Retiring one logger changes nothing for the others.
 16. The program never changes files that were there before its bench, or a bench that replaced its own.
 17. While the disk has time for its lines, a running logger loses none around a fault, however many
-    alarms are waiting. Each alarm keeps its time, and none is lost.
+    alarms or old triggers are waiting. Each alarm keeps its time, and none is lost.
 
 ## Other rules
 - The time around a fault and the length limit are settings of the bench, the same for every trigger.
@@ -85,6 +85,8 @@ None.
   samples inside a hole (rule 5) or drop saved ones (rule 3). Rules 9, 11 and 12 give way there.
 - Where several passes of the clock leave a hole, it has the earliest one's cause.
 - After a set-back, a running logger is waited for again, though it had answered in an earlier pass.
+- A logger that owes more than three separate spans at once also hands over the time between all but
+  the last two. If that had `expired`, it stays a hole after a set-back, until those incidents are sealed.
 - A saved piece is removed once no open incident wants it, and neither a new fault nor a vital logger's
   death would reach it. So a trigger about the past may find that a dead logger's pieces are gone, even
   a vital one's.

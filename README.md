@@ -77,6 +77,10 @@ Sealing is done in memory. A full minute of three loggers at 10,000 lines a seco
 may be raised late, but it keeps its time. If syncing a batch takes over half a second, the rest of its
 reasons aren't synced, and a power cut just then can leave those triggers without their text.
 
+**Behind a backlog of old triggers,** a new fault's incident waits its turn to be sealed, but the loggers
+save its lines at once. With 300,000 waiting, a logger still lost no line, though it saved only every
+five seconds or so.
+
 ## Vital loggers
 
 For an instrument that should give a line at least every so often, say how often:
@@ -174,6 +178,8 @@ These rules hold for every input to the functions named. Two gaps apply to them 
 
 These are about one pass of the clock, and leave out time that a set-back has written off. Reading the
 input into the history, and asking for the right spans, are only tested.
+- What a round plans to save has all the time that it's asked for that has passed and isn't saved yet,
+  and no time that's saved or still to come (`backlog.plan`). That it's only a few pieces is tested.
 - A logger's new pieces cover exactly the requested time that has passed and isn't saved yet. If saving
   succeeds, every one of them was written and synced.
 - A recorded piece has exactly the lines that were added to the history in its span, in order. A line
@@ -260,6 +266,6 @@ second.
 - src/drifts.tests draws what can happen to a trigger's file after it's picked up.
 - src/benches.tests draws the files that a folder holds before `init`. It also replaces a bench at each
   step of a logger and of `seal`, and nothing in the new one may change.
-- src/backlogs.tests draws lasting faults on slow disks.
+- src/backlogs.tests draws lasting faults and backlogs of old triggers, on slow disks.
 - test/bench.py runs real processes, signals and locks. slow/backlogs.py, which is run by hand, gives
   them backlogs at their real size.

@@ -77,7 +77,32 @@ def a_lasting_fault(bench, sync_ms, is_stopped=False, settings=(), options=(), h
     assert all(cause == "dead" and to_time(start) >= alarms[-1][0] for _, start, _, _, cause in holes), holes
 
 
+def a_fault_behind_old_triggers(bench, sync_ms, count):
+    moment("init", bench)
+    for i in range(1, count + 1):
+        Path(bench, "triggers", f"w{i}").touch()
+        os.utime(Path(bench, "triggers", f"w{i}"), (time.time() - 60 * i,) * 2)
+    loggers = [start_logger(bench, name, sync_ms, "--trigger-on", "FAULT") for name in ["volts", "heat"]]
+    feed(loggers, 11, "fine")
+    lines = feed(loggers, 4, "fine")
+    feed(loggers[:1], 0.005, "FAULT")
+    lines += feed(loggers, 1, "fine")
+    while os.listdir(f"{bench}/triggers"):
+        feed(loggers, 1, "fine")
+    for logger in loggers:
+        logger.stdin.close()
+        assert logger.wait(timeout=120) == 0
+
+    *old, fault = sorted(Path(bench, "incidents").iterdir())
+    assert len(old) == count and rows(fault, "holes.tsv") == []
+    assert {cause for incident in old for *_, cause in rows(incident, "holes.tsv")} == {"not_started"}
+    for name in ["heat", "volts"]:
+        assert not set(lines) - {text for _, logger, _, text in rows(fault, "timeline.tsv") if logger == name}
+
+
 CASES = [
+    lambda bench: a_fault_behind_old_triggers(bench, 0, 5000),
+    lambda bench: a_fault_behind_old_triggers(bench, 20, 300),
     lambda bench: a_lasting_fault(bench, 60),
     lambda bench: a_lasting_fault(bench, 60, is_stopped=True, options=["--vital", "2s"]),
     lambda bench: a_lasting_fault(bench, 60, settings=["--after", "20ms"], hold_off_ms=20),

@@ -1,5 +1,5 @@
 // One logger. One task listens to its input, and another does the bench's file work, so that a slow
-// disk doesn't make it miss anything. Two more do the work that can't wait for a long sealing.
+// disk doesn't make it miss anything. Others do the work that can't wait for a long sealing.
 import cli
 import clock
 import error
@@ -10,6 +10,7 @@ import streams
 import system
 import tasks
 import ./alarms { Alarms }
+import ./backlog
 import ./bench { Bench, Replaced }
 import ./deaths
 import ./history { History, VitalTime }
@@ -96,6 +97,7 @@ type Logger {
   armed: triggers.Armed?,  // if it's vital
   sealer: Sealer = Sealer(),
   failing: Set<Job> = Set(),
+  has_been_unable_to_save: Bool = false,  // since it last tried to seal
 }
 
 // Logs standard input until it ends or the task is canceled.
@@ -191,11 +193,29 @@ fn listen(name: Str) -> system.FsError? {
 }
 
 fn Logger.serve(take self, edit watch: file_watch.TreeWatch) {
+  var sealing = copy self
   while not tasks.is_canceled() {
-    round = @begin_round()
-    for job in [Job.raise, :pick_up, :contribute, :seal, :tidy] { @attempt(job, round) }
+    round = @save_round()
+
+    // The loggers share a disk, so if this one couldn't save, the others may not have either.
+    if replace(edit @has_been_unable_to_save, false) { sealing.sealer.restart_grace() }
+
+    // Sealing can take longer than the history lasts, so the saving goes on beside it.
+    tasks.cancel_when_with(
+      edit self,
+      () => for job in [Job.seal, :tidy] { sealing.attempt(job, round) },
+      (edit saving) => while tasks.sleep(round_interval) is :woke { _ = saving.save_round() },
+    )
+
     @wait_for_news(edit watch, round.pass)
   }
+}
+
+fn Logger.save_round(edit self) -> Round {
+  round = @begin_round()
+  if @failing.has(:contribute) { @has_been_unable_to_save = true }
+  for job in [Job.raise, :pick_up, :contribute] { @attempt(job, round) }
+  round
 }
 
 fn Logger.repeat(take self, job: Job, interval: Duration) {
@@ -256,13 +276,11 @@ fn Logger.perform(edit self, job: Job, round: Round) {
       triggers.note_earlier_times(@bench)
     }
     :contribute => {
-      // The loggers share a disk, so if this one couldn't save, the others may not have either.
-      if @failing.has(:contribute) { @sealer.restart_grace() }
       waiting = triggers.pending(@bench)
       @write_off_set_backs(waiting)
 
       // An alarm since the round began isn't raised yet, so the incident mustn't close without it.
-      @hand_over(round.pass, @requests(waiting).map(request => request.before(round.now)))
+      @hand_over(round.pass, @plan(round, waiting))
     }
     :seal => @sealer.seal_due(@bench)
     :tidy => sealer.tidy(@bench, @name)
@@ -302,6 +320,11 @@ fn Logger.raise_alarms(self) {
 // Returns the spans that these triggers' incidents ask each logger for.
 fn Logger.requests(self, waiting: [Trigger]) -> List<Span> {
   incidents.group(waiting, @bench.policy).map(incident => incident.wanted(@bench.policy))
+}
+
+// Returns the spans that the round has to save for these triggers.
+fn Logger.plan(self, round: Round, waiting: [Trigger]) -> List<Span> {
+  backlog.plan(@requests(waiting), roster.saved_spans(@bench, @name, round.pass), round.now)
 }
 
 // Marks as lost what the open incidents wanted of a history that was dropped with the clock. That
@@ -450,5 +473,5 @@ fn Logger.save_last(self) {
   @write_off_set_backs(waiting)
   end = Recent.latest_time()
   @hand_over(Recent.pass(), [Span { from: end - @bench.policy.before, to: end }])
-  @hand_over(Recent.pass(), @requests(waiting))
+  @hand_over(Recent.pass(), @plan(Round { pass: Recent.pass(), now: end }, waiting))
 }

@@ -119,7 +119,7 @@ pub fn Sealer.seal_due(edit self, bench: Bench) {
   // Look first without the lock, since a process that freezes while it has that delays all sealing.
   if @find_due(bench).is_empty() and not archive.has_unpublished(bench) { return }
   turn = archive.take_turn(bench) else {
-    // A logger can't contribute while it seals, so that time mustn't count against it.
+    // Sealing slows a logger's saving, so that time mustn't count against it.
     @restart_grace()
     return
   }
@@ -201,6 +201,7 @@ fn Sealer.find_due(edit self, bench: Bench) -> List<Due> {
   requests = Set.of(closed.map(request_of))
   @waiting_since.retain((request, _) => requests.has(request))
   closed.filter_map(incident => {
+    _ = tasks.yield_now()
     attendance = call_roll(looks, incident, bench.policy)
     waited = clock.since(@waiting_since.get_or_insert(request_of(incident), Clock.monotonic()))
     is_overdue = waited >= bench.policy.grace
@@ -299,6 +300,7 @@ pub fn tidy(bench: Bench, logger: Str) {
   triggers.pick_up(bench)
   spare = unwanted(saved.map(piece => piece.span), triggers.pending(bench), now, bench.policy)
   for piece in saved {
+    _ = tasks.yield_now()
     if at_risk.any(window => window.overlaps(piece.span)) { continue }
     if spare.has(piece.span) { roster.discard(bench, logger, piece) }
   }
@@ -337,7 +339,10 @@ fn unwanted(saved: [Span], waiting: [Trigger], now: Moment, policy: Policy) -> L
 
   var wanted = incidents.group(waiting, policy).map(incident => incident.wanted(policy))
   wanted.push(policy.window_around(now))
-  saved.filter(span => not wanted.any(one => one.overlaps(span)))
+  saved.filter(span => {
+    _ = tasks.yield_now()  // There may be thousands of each, and a logger has to go on listening.
+    not wanted.any(one => one.overlaps(span))
+  })
 }
 
 // Seals the incidents that have begun, waiting for them to close. It needs no logger to be running.

@@ -72,3 +72,15 @@ pub fn Span.is_covered_by(self, others: [Span]) -> Bool {
   parts = @without(others)
   parts.is_empty()
 }
+
+// Returns the shortest span that has all of these.
+pub fn around(spans: [Span]) -> Span {
+  claim every span in spans { result.from <= span.from and span.to <= result.to }
+
+  var whole = spans.first() else Span { from: Moment.epoch(), to: Moment.epoch() }
+  for span in spans {
+    whole = Span { from: min(whole.from, span.from), to: max(whole.to, span.to) }
+  }
+
+  whole
+}

@@ -8,10 +8,13 @@
 //
 // The trigger for a vital logger's death is made beforehand, and waits under a hidden name too.
 // It's raised by one rename, which only one process can do.
+//
+// There may be any number of triggers, so each loop over their files lets a logger go on listening.
 import codec
 import file_details
 import io
 import system { FileTime }
+import tasks
 import unix { Metadata }
 import ./bench { Bench }
 import ./incidents { Trigger }
@@ -46,6 +49,7 @@ fn pending_name(id: Str) -> Text { "{pending_prefix}{id}" }
 
 // Returns none if there's no regular file there, as when another process has just renamed it.
 fn look_up(folder: io.Folder, name: Str, id: Str) -> Trigger? {
+  _ = tasks.yield_now()
   stat = try folder.stat(name)
   if stat.kind is :file { Trigger { at: stat.modified.moment(), id } } else { none }
 }
@@ -169,6 +173,7 @@ fn list_pending(folder: io.Folder) -> List<Pending> {
   }
 
   names.filter_map(name => {
+    _ = tasks.yield_now()
     id = try name.strip_prefix(pending_prefix)
     file = try file_details.metadata_in(folder, name)
     if file.kind is not :file { return none }
@@ -212,6 +217,7 @@ pub fn pick_up(bench: Bench) {
 }
 
 fn rename_if_there(folder: io.Folder, from: Str, to: Str) {
+  _ = tasks.yield_now()
   folder.rename(from, to, durable: false) catch io.Error { reason: :missing, .. } {}
 }
 
@@ -251,7 +257,10 @@ fn read_start(bench: Bench, trigger: Trigger) -> Text {
 
 pub fn remove(bench: Bench, ids: [Text]) {
   folder = bench.folder(:triggers)
-  for id in ids { folder.remove(pending_name(id), durable: false) }
+  for id in ids {
+    _ = tasks.yield_now()
+    folder.remove(pending_name(id), durable: false)
+  }
 
   // A note can be written just after its trigger goes, so this takes all that have none.
   names = folder.list_names()
