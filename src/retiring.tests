@@ -330,3 +330,19 @@ test "wherever a retirement freezes, the others' incident is sealed on time and 
     })
   })
 }
+
+test "retiring a logger after a set-back doesn't hide its loss" {
+  with_settings("--before 2s --after 1s", () => {
+    volts = start_logger("volts")
+    type_at(19_000, volts, "3.7")
+    wait_until(19_500)
+    volts.signal(:kill)
+    trigger_at(20_000)
+    wait_until(21_000)
+    move_clock(-16s)
+    retire("volts")
+    wait_until(25_000)
+    expect seal_and_list() == [["volts"]]
+    expect sealed()[0].holes == [("volts dead", 18_000, 21_000)]
+  })
+}
