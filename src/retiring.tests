@@ -1,12 +1,15 @@
 // A logger is retired, and perhaps brought back.
+import file_details
+import io
 import sim
+import system { FileTime }
 import server/scenarios {
-  CommandResult, HostProcess, check_all_or_nothing, check_concurrent, move_clock, power_loss,
-  run_command, set_disk_fault, start_command, wait,
+  CommandResult, HostProcess, check_all_or_nothing, check_concurrent, main_host, move_clock,
+  power_loss, run_command, set_disk_fault, start_command, wait, write_file,
 }
 import ./scenes {
-  logger_files, names_in, rounded_ms, saved_spans, sealed, sealed_faults, start_logger, trigger_at,
-  trigger_for, type_at, wait_until, with_bench, with_settings,
+  logger_files, ms, names_in, rounded_ms, saved_spans, sealed, sealed_faults, start_logger,
+  trigger_at, trigger_for, type_at, wait_until, with_bench, with_settings,
 }
 
 with scenarios
@@ -344,5 +347,113 @@ test "retiring a logger after a set-back doesn't hide its loss" {
     wait_until(25_000)
     expect seal_and_list() == [["volts"]]
     expect sealed()[0].holes == [("volts dead", 18_000, 21_000)]
+  })
+}
+
+// Slots are far apart, so triggers share an incident only if they share a slot.
+type Slot = Int where 0 <= it <= 4
+type Event = command(Slot) | file(Slot) | pick_up | set_clock(Slot) | retire
+type Events = List<Event> where it.size <= 6
+
+fn fault_in(slot: Slot) -> Moment { ms(100_000 * slot + 50_000) }
+
+// What the test knows of one trigger.
+data Raised { slot: Slot, was_waiting: Bool = false }
+
+test "a retired logger is listed if a trigger was waiting then, and otherwise by the clock" (
+  earlier: Events,
+  later: Events,
+) {
+  set_time_limit(120s)
+  with_bench(() => {
+    // The logger has saved nothing, and nothing may be sealed until the end.
+    start_and_wait("log b volts").signal(:kill)
+    turn = main_host().run_function(() => io.lock("b/incidents/") catch e { panic("{e}") })
+    var raised = List<Raised>(), in_file: Int? = none, retired_at: Moment? = none
+    for step, event in earlier + [:retire] + later {
+      match event {
+        :command(slot) => {
+          expect run_command("trigger b --at {fault_in(slot)}") == CommandResult {}
+          raised.push(Raised { slot })
+        }
+
+        // The name is always the same. Until it's picked up, this only moves the trigger.
+        :file(slot) => {
+          if in_file is none {
+            write_file("b/triggers/x", "")
+            in_file = raised.size
+            raised.push(Raised { slot })
+          }
+
+          raised[in_file else panic("it was just set")].slot = slot
+          set_time("b/triggers/x", fault_in(slot) + 1ms * step)
+        }
+        :pick_up => {
+          start_and_wait("seal b").signal(:kill)
+          in_file = none
+        }
+        :set_clock(slot) => move_clock(ms(100_000 * slot) - Clock.now())
+        :retire => {
+          expect run_command("retire b volts").exit_code == if retired_at is none { 0 } else { 1 }
+          if retired_at is not none { continue }
+          retired_at = Clock.now()
+          for edit one in raised { one.was_waiting = true }
+        }
+      }
+    }
+
+    _ = take turn
+    move_clock(ms(1_000_000) - Clock.now())
+    expect run_command("seal b").exit_code == 0
+    slots = Set.of(raised.map(one => one.slot)).keys().sorted()
+    expect sealed().size == slots.size
+    for i, incident in sealed() {
+      fault = fault_in(slots[i])
+      is_listed = raised.any(one => one.slot == slots[i] and one.was_waiting)
+        or fault - 2s <= (retired_at else fault)
+      expect incident.summary.loggers.size == if is_listed { 1 } else { 0 }
+      expect incident.is_missing("volts", fault) == is_listed
+    }
+
+    expect logger_files("volts").all(name => name.starts_with(".retired_"))
+  })
+}
+
+fn set_time(path: Path, at: Moment) {
+  main_host().run_function(() => {
+    file_details.set_times(path, FileTime.of(at), FileTime.of(at)) catch e { panic("{e}") }
+  })
+}
+
+fn expect_hole_in_each(count: Int) {
+  move_clock(1h)
+  expect seal_and_list().size == count
+  expect sealed().all(incident => incident.holes is [("volts dead", _, _)])
+}
+
+test "whatever fails in a retirement, an open incident keeps its hole" {
+  with_bench(() => {
+    run_briefly("volts")
+    trigger_for(50_000)
+    _ = simulate(() => run_command("retire b volts"))
+    expect_hole_in_each(1)
+  })
+}
+
+test "wherever a retirement is as triggers are picked up and raised, their incidents keep the hole" {
+  set_time_limit(120s)
+  with_bench(() => {
+    run_briefly("volts")
+    write_file("b/triggers/x", "")
+    set_time("b/triggers/x", ms(50_000))
+    (retiring, some(is_raised)) = pause_each_step("retire b volts", 150, _ => {
+      expect run_command("seal b") == CommandResult {}
+      is_still_expected = listed() != []
+      if is_still_expected { trigger_for(60_000) }
+      is_still_expected
+    }) else return
+
+    expect retiring.wait_for_exit(1s) == 0
+    expect_hole_in_each(if is_raised { 2 } else { 1 })
   })
 }
