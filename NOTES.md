@@ -29,6 +29,7 @@ None.
 16. The program never changes files that were there before its bench, or a bench that replaced its own.
 17. While the disk has time for its lines, a running logger loses none around a fault, however many
     alarms or old triggers are waiting. Each alarm keeps its time, and none is lost.
+18. Retiring a logger never takes a hole out of an incident that was already open.
 
 ## Other rules
 - The time around a fault and the length limit are settings of the bench, the same for every trigger.
@@ -65,12 +66,15 @@ None.
 - A logger that has run is expected in every incident, until `retire`. An incident that expects no
   logger lists none, and no holes.
 - `retire` refuses a logger that's running or frozen, already retired, or not on the bench.
-- A retired logger isn't in `status`, or in an incident whose window begins after its retirement. Any
-  other incident has its lines and its holes as usual, to the window's end, however late it's sealed.
+- A retired logger isn't in `status`, or in an incident whose triggers all came after its retirement and
+  whose window begins after it. Any other incident has its lines and its holes as usual, to the window's
+  end, however late it's sealed.
+- A trigger that was waiting at a retirement is known again by the name that it came with, and either
+  its file or its exact time. A death counts as waiting only once it has been raised.
 - A vital logger's death is still raised after it's retired (rule 10), by the next logger or `seal`.
-- A retirement is dated by the clock. If that was set back before it, an older incident can seem to
-  begin later. It lists the logger if that had handed over any of its window (rule 3). Otherwise it's
-  taken for a new one and has no hole for the logger, so rules 5 and 9 give way there.
+- For triggers that come after it, a retirement is dated by the clock. If that was set back before it,
+  an incident about the past can seem to begin later. It lists the logger if that had handed over any of
+  its window (rule 3). Otherwise it has no hole for the logger, so rules 5 and 9 give way there.
 - `log` brings a retired logger back, for every incident that isn't sealed yet. The time that it was
   away is `dead`, like any other between two runs.
 - `retire` waits for a frozen `retire`, which holds up nothing else but the start of the logger it names.

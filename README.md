@@ -118,18 +118,20 @@ leaves a `dead` hole in each. Stop the logger, and retire it:
 
     tmp/main retire tmp/bench vlots
 
-`status` then leaves it out, and so does every incident whose window begins after that. An incident
-that reaches back further, as one does for a fault within `--before`, still has its lines and its holes.
+`status` then leaves it out, and so does every new incident whose window begins after that. An incident
+still has the logger's lines and holes if any of its triggers was already waiting, even one that's dated
+in the future. So does one that reaches back further, as it does for a fault within `--before`.
 If it was vital and died, that's still raised. So leave its folder in `loggers/` where it is.
 
 A running logger is refused, even a frozen one. Running `log` with the name brings it back, and the
 time that it was away is `dead`. An older version knows nothing of retirement, and lists the logger in
 the incidents that it seals, so upgrade the others first.
 
-A retirement is dated by the clock. If the clock is then set back, incidents list the logger until that
-time comes round again. If it was set back just before, an older incident can seem to begin after the
-retirement. That still lists a logger that had handed over any of its window, but has no hole for one
-that hadn't.
+**The limit** is that an incident whose triggers all came after the retirement goes by the clock. If the
+clock is then set back, such incidents list the logger until that time comes round again. If it was set
+back just before, a later trigger about the time before the set-back, or a death that nobody had raised
+yet, can seem to be about time after the retirement. Its incident still lists a logger that had handed
+over any of its window, but has no hole for one that hadn't.
 
 ## When the clock is set back
 
@@ -220,7 +222,9 @@ input into the history, and asking for the right spans, are only tested.
   worked out for a death is the end of what that run saved in its last pass, or else the run's start.
   That its trigger gets this time is only tested.
 - The list of an incident's loggers leaves one out exactly if it's not running, was retired before the
-  window begins, and handed over none of that window. That the sealer uses this list is only tested.
+  window begins, handed over none of that window, and has none of the incident's triggers noted as
+  waiting at its retirement. Knowing a trigger again by its note, and that the sealer uses this list,
+  are only tested.
 - An incident is built with its own window and triggers, and every logger on its list. No reason is
   over 200 kB.
 - An incident's files are all written, and then synced, before the rename that commits it. Only the
@@ -235,7 +239,7 @@ input into the history, and asking for the right spans, are only tested.
 
 **Retiring** (`roster.retire`)
 - `retire` removes and renames nothing. It marks a logger as retired only after finding it not running,
-  and not already retired.
+  and not already retired, and after its call to note the waiting triggers has succeeded.
 - Only a logger's start calls the function that undoes that, once it has taken its lock. That the locks
   keep the two apart is only tested.
 
@@ -261,7 +265,7 @@ second.
 - src/deaths.tests kills a vital logger at each write, and raises deaths under every single fault,
   under races, with one process frozen at each step, and during a long sealing.
 - src/retiring.tests retires a logger under every single fault, and with `retire` or `log` frozen at
-  each step while the other runs.
+  each step while the other runs. It also draws triggers and changes of the clock around a retirement.
 - src/set_backs.tests draws set-backs of the clock, with restarts and a full disk.
 - src/drifts.tests draws what can happen to a trigger's file after it's picked up.
 - src/benches.tests draws the files that a folder holds before `init`. It also replaces a bench at each

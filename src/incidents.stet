@@ -5,8 +5,8 @@
 import ./policy { Policy }
 import ./spans { Span }
 
-// The id is unique among a bench's triggers.
-pub data Trigger { at: Moment, id: Text }
+// The id is unique among a bench's triggers. The inode is its file's, if it has one yet.
+pub data Trigger { at: Moment, id: Text, inode: Int = 0 }
 pub Trigger is Ordered
 
 pub data Incident { window: Span, triggers: List<Trigger> }

@@ -23,6 +23,7 @@ claim never uses roster.remove_unfinished except [roster.enroll]
 claim never uses io.Folder.remove except [
   roster.discard,
   roster.remove_unfinished,
+  roster.forget_gone_triggers,
   roster.bring_back,
   triggers.remove,
   triggers.disarm,

@@ -119,7 +119,7 @@ test "a mistyped name is retired, and the next incident has no hole for it" {
   })
 }
 
-test "an incident's window decides whether it lists a retired logger, and not when it's raised" {
+test "an incident lists a retired logger if it was open then, or if its window reaches back that far" {
   with_bench(() => {
     run_briefly("volts")
     fault = each(-5000, 3000, 5000, 6990, 7010, 9000)
@@ -129,9 +129,10 @@ test "an incident's window decides whether it lists a retired logger, and not wh
     retire("volts")
     wait_until(20_000)
     if not is_raised_first { trigger_for(fault) }
-    expect seal_and_list() == if fault < 7000 { [["volts"]] } else { [[]] }
+    is_listed = is_raised_first or fault < 7000
+    expect seal_and_list() == if is_listed { [["volts"]] } else { [[]] }
     expect sealed()[0].holes
-      == if fault < 7000 { [("volts dead", fault - 2000, fault + 1000)] } else { [] }
+      == if is_listed { [("volts dead", fault - 2000, fault + 1000)] } else { [] }
   })
 }
 
@@ -272,7 +273,7 @@ test "wherever a retirement is when its logger starts, that runs and isn't retir
   with_bench(() => {
     run_briefly("volts")
     (retiring, some(volts)) =
-      pause_each_step("retire b volts", 40, _ => start_and_wait("log b volts")) else return
+      pause_each_step("retire b volts", 100, _ => start_and_wait("log b volts")) else return
     expect_running_and_not_retired(volts)
     expect retiring.exit_code() == 0
       or (retiring.exit_code() == 1 and retiring.stderr().contains("running"))
@@ -322,7 +323,7 @@ test "wherever a retirement freezes, the others' incident is sealed on time and 
     wait_until(3000)
     volts.signal(:kill)
     end = rounded_ms(saved_spans("volts").map(span => span.to).max() else panic("it has saved"))
-    _ = pause_each_step("retire b volts", 40, _ => {
+    _ = pause_each_step("retire b volts", 100, _ => {
       wait_until(3200)
       type_at(3500, start_logger("heat"), "25.0")  // It raises the death before it listens.
       wait_until(end + 3500)

@@ -6,8 +6,10 @@ import file_trees
 import io
 import tasks
 import ./bench { Bench }
+import ./incidents { Trigger }
 import ./pieces { Piece }
 import ./spans { Span }
+import ./triggers
 
 pub type Name = Text where is_name(it), "may only have letters, digits, - and _"
 
@@ -77,13 +79,19 @@ pub fn retire(bench: Bench, logger: Name) {
     io.Folder.sync,
   ]
 
-  // The mark is made only once the logger has been found not running, and not retired.
+  // A file is made only once the logger has been found not running, and not retired.
   claim before io.Folder.open_to_write(_, _, _, _, _) {
     keep_stopped(_, logger) returned some(_) and last retired_at(_, logger) returned none
   }
 
+  // The mark is made only once the triggers that are waiting have been noted.
+  claim before time_mark(_, _) { note_waiting(_, logger) returned _ }
+
   if not names(bench).has(logger) { fail error.other("this bench has no logger named {logger}") }
   is_newly_retired = mark_retired(bench, logger)
+
+  // This is for a trigger that came while it was being marked.
+  if is_newly_retired { _ = note_waiting(bench, logger) }
 
   // A logger that's starting doesn't wait for this. An earlier try may have been killed before it.
   folder_of(bench, logger).sync()
@@ -93,11 +101,51 @@ pub fn retire(bench: Bench, logger: Name) {
 // Returns false if it was marked already.
 fn mark_retired(bench: Bench, logger: Str) -> Bool {
   _turn = bench.folder(:loggers).lock()  // So that just one of two at once succeeds.
-  _stopped = keep_stopped(bench, logger)
-    else fail error.other("the logger {logger} is running, so it can't be retired")
+  if is_running(bench, logger) { fail still_running(logger) }
   if retired_at(bench, logger) is not none { return false }
+
+  // The notes are durable before the mark is made. The logger may start meanwhile.
+  if note_waiting(bench, logger) { folder_of(bench, logger).sync() }
+  _stopped = keep_stopped(bench, logger) else fail still_running(logger)
   leave_mark(folder_of(bench, logger), time_mark(retired_prefix, Clock.now()))
   true
+}
+
+fn still_running(logger: Str) -> error.Error {
+  error.other("the logger {logger} is running, so it can't be retired")
+}
+
+// Empty files name the triggers that were waiting at a retirement, since the clock can't be trusted
+// to tell. One that's left from an earlier try does no harm, as its trigger is either waiting or
+// gone.
+const waiting_prefix = ".waiting_"
+
+// Returns false if no trigger is waiting.
+fn note_waiting(bench: Bench, logger: Str) -> Bool {
+  waiting = triggers.waiting_aliases(bench)
+  folder = folder_of(bench, logger)
+  for alias in waiting { leave_mark(folder, "{waiting_prefix}{alias}") }
+  not waiting.is_empty()
+}
+
+fn noted_waiting(bench: Bench, logger: Str) -> Set<Text> {
+  Set.of(
+    folder_of(bench, logger)
+      .list_names()
+      .filter_map(name => copy try name.strip_prefix(waiting_prefix))
+  )
+}
+
+// Removes the notes of triggers that are gone, since a new one could get the same name and inode.
+pub fn forget_gone_triggers(bench: Bench, logger: Str) {
+  // The notes are listed first, so the trigger of one that's made meanwhile isn't taken for gone.
+  noted = noted_waiting(bench, logger)
+  if noted.is_empty() { return }
+  folder = folder_of(bench, logger)
+  for alias in noted.difference(triggers.waiting_aliases(bench)) {
+    _ = tasks.yield_now()
+    folder.remove("{waiting_prefix}{alias}", durable: false)
+  }
 }
 
 // Returns none unless the logger is retired.
@@ -105,12 +153,21 @@ pub fn retired_at(bench: Bench, logger: Str) -> Moment? {
   marked_time(bench, logger, retired_prefix)
 }
 
-// `handed_over` has the spans of the pieces that the logger left, of every pass.
-pub data Retirement { at: Moment, handed_over: List<Span> }
+// `handed_over` has the spans of the pieces that the logger left, of every pass. `waiting` has the
+// aliases of the triggers that were waiting then.
+pub data Retirement { at: Moment, handed_over: List<Span>, waiting: Set<Text> }
+
+pub fn Retirement.came_after(self, trigger: Trigger) -> Bool {
+  triggers.aliases(trigger).any(alias => @waiting.has(alias))
+}
 
 pub fn retirement(bench: Bench, logger: Str) -> Retirement? {
   at = try retired_at(bench, logger)
-  Retirement { at, handed_over: list(bench, logger).map(one => one.span) }
+  Retirement {
+    at,
+    handed_over: list(bench, logger).map(one => one.span),
+    waiting: noted_waiting(bench, logger),
+  }
 }
 
 // The mark is renamed before it's removed, so that if this run ends before the sync, the next knows

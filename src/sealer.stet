@@ -37,13 +37,14 @@ pub fn Sealer.restart_grace(edit self) { @waiting_since.clear() }
 // What a look at one logger found. `saved` has the spans of its latest pass.
 data Look { logger: Text, is_running: Bool, saved: List<Span>, retirement: Retirement? }
 
-// Retiring a logger doesn't take it out of the past. Its pieces are dated after its retirement only
-// if the clock was set back in between.
-fn Look.is_expected(self, window: Span) -> Bool {
+// Retiring a logger doesn't take it out of the past, or out of an incident that was open. Its
+// pieces are dated after its retirement only if the clock was set back in between.
+fn Look.is_expected(self, incident: Incident) -> Bool {
   retirement = @retirement else return true
   @is_running
-    or window.from <= retirement.at
-    or retirement.handed_over.any(span => span.overlaps(window))
+    or incident.window.from <= retirement.at
+    or incident.triggers.any(trigger => retirement.came_after(trigger))
+    or retirement.handed_over.any(span => span.overlaps(incident.window))
 }
 
 data Attendance { logger: Text, is_running: Bool, has_answered: Bool }
@@ -90,19 +91,29 @@ fn call_roll(looks: [Look], incident: Incident, policy: Policy) -> List<Attendan
     }
   }
 
+  // Nor is it left out of an incident that was open when it was retired, whatever the clock said.
+  claim every look in looks {
+    if look.retirement is some(retirement) {
+      every trigger in incident.triggers {
+        if retirement.came_after(trigger) { is_among(result, look) }
+      }
+    }
+  }
+
   // Any other retired logger is left out.
   claim every one in result {
     any look in looks {
       look.logger == one.logger
         and if not look.is_running and look.retirement is some(retirement) {
           incident.window.from <= retirement.at
+            or (any trigger in incident.triggers { retirement.came_after(trigger) })
             or any span in retirement.handed_over { share_a_moment(span, incident.window) }
         }
     }
   }
 
   looks
-    .filter(look => look.is_expected(incident.window))
+    .filter(look => look.is_expected(incident))
     .map(look => attend(look.logger, look.is_running, look.saved, incident, policy))
 }
 
@@ -133,7 +144,10 @@ pub fn Sealer.seal_due(edit self, bench: Bench) {
   announce(sealed)
 
   // A running logger tidies up after itself, but a dead one can't.
-  for logger in roster.names(bench) { tidy(bench, logger) }
+  for logger in roster.names(bench) {
+    roster.forget_gone_triggers(bench, logger)
+    tidy(bench, logger)
+  }
 }
 
 // Adds the name of each incident that it seals to `sealed`.

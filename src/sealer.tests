@@ -19,9 +19,12 @@ test "a piece from before the clock was set back goes, unless a trigger asks for
   expect unwanted_at(10, [span(20, 21), span(30, 31)], [30]) == [span(20, 21)]
 }
 
-test "a retired logger is left out only of a window that begins after its retirement" {
-  retirement = Retirement { at: at(10), handed_over: [span(5, 10)] }
+test "a retired logger is left out of a new incident only if its window begins after the retirement" {
+  retirement = Retirement { at: at(10), handed_over: [span(5, 10)], waiting: Set() }
   look = Look { logger: "volts", is_running: false, saved: [], retirement }
-  expect look.is_expected(span(10, 14))
-  expect not look.is_expected(Span { from: at(10) + 1us, to: at(14) })
+  expect look.is_expected(Incident { window: span(10, 14), triggers: [] })
+  expect not look.is_expected(Incident {
+    window: Span { from: at(10) + 1us, to: at(14) },
+    triggers: [],
+  })
 }

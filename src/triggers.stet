@@ -51,7 +51,11 @@ fn pending_name(id: Str) -> Text { "{pending_prefix}{id}" }
 fn look_up(folder: io.Folder, name: Str, id: Str) -> Trigger? {
   _ = tasks.yield_now()
   stat = try folder.stat(name)
-  if stat.kind is :file { Trigger { at: stat.modified.moment(), id } } else { none }
+  if stat.kind is :file {
+    Trigger { at: stat.modified.moment(), id, inode: stat.inode }
+  } else {
+    none
+  }
 }
 
 // One process's way to raise triggers. It prepares each under the same hidden name, so that failed
@@ -159,6 +163,30 @@ pub fn pending(bench: Bench) -> List<Trigger> {
   list_pending(bench.folder(:triggers)).map(one => copy one.trigger)
 }
 
+// A trigger has no id until it's picked up, and its name can then be used again. So to know it
+// later, its first name goes with its inode, which outlasts a change of its time, and with that
+// time, which outlasts a copying of the bench.
+fn aliases_of(first_name: Str, at: Moment, inode: Int) -> List<Text> {
+  name = first_name.first_bytes(max_name_bytes)
+  ["{name}#{inode}", with_time(name, at)]
+}
+
+// Returns the aliases of a trigger that has an id.
+pub fn aliases(trigger: Trigger) -> List<Text> {
+  (stem, at_pick_up) = split_time(trigger.id)
+  aliases_of(stem.cut_last('.').0, at_pick_up else trigger.at, trigger.inode)
+}
+
+// Returns the aliases of every trigger that's waiting. It looks in the order in which they move, so
+// it misses none that's picked up meanwhile.
+pub fn waiting_aliases(bench: Bench) -> Set<Text> {
+  folder = bench.folder(:triggers)
+  var found = Set.of(untaken(folder).flat_map(one => aliases_of(one.id, one.at, one.inode)))
+  for trigger in taken(folder) { found.extend(aliases(trigger)) }
+  for trigger in pending(bench) { found.extend(aliases(trigger)) }
+  found
+}
+
 // `fixed` is the earliest time that names have for the trigger. One that an older version picked up
 // begins with none.
 data Pending { trigger: Trigger, fixed: Moment? }
@@ -182,7 +210,7 @@ fn list_pending(folder: io.Folder) -> List<Pending> {
 
     // A death's file is as old as its run, which says nothing of the fault.
     at = if is_death(id) { try fixed } else { fault_time(fixed, file) }
-    some(Pending { trigger: Trigger { at, id }, fixed })
+    some(Pending { trigger: Trigger { at, id, inode: file.inode }, fixed })
   })
 }
 
@@ -209,7 +237,7 @@ pub fn pick_up(bench: Bench) {
   }
 
   news = taken(folder)
-  for Trigger { at, id } in news {
+  for Trigger { at, id, .. } in news {
     rename_if_there(folder, "{taken_prefix}{id}", pending_name(with_time(id, at)))
   }
 

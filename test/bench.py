@@ -285,6 +285,24 @@ def retiring_a_logger_as_it_starts():
         assert logger.returncode == 0 and "logger volts: not running" in moment("status", "k")
 
 
+def retiring_while_triggers_wait():
+    moment("init", "m", "--before", "0s", "--after", "100ms")
+    subprocess.run([PROGRAM, "log", "m", "volts"], input=b"", check=True)
+    soon = time.time() + 1
+    for name in [b"x", b"n" * 255, b"\xff#1@2."]:
+        soon += 0.2
+        Path(os.fsdecode(b"m/triggers/" + name)).touch()
+        os.utime(b"m/triggers/" + name, (soon, soon))
+    moment("retire", "m", "volts")
+    subprocess.run(["cp", "-a", "m", "copied"], check=True)
+    time.sleep(2)
+    for bench in ["m", "copied"]:
+        moment("seal", bench)
+        Path(bench, "triggers/x").touch()  # It may get the first one's inode too.
+        moment("seal", bench)
+        assert [len(check(incident)[1]) for incident in sealed(bench)] == [1, 1, 1, 0]
+
+
 def replacing_a_bench():
     """A real disk gives a removed file's inode to the next one."""
     for clear in ["rm -r l", "rm -r l/*", "mv l moved"]:
@@ -321,6 +339,7 @@ try:
     stopping_a_whole_vital_pipeline()
     retiring_a_frozen_and_then_dead_logger()
     retiring_a_logger_as_it_starts()
+    retiring_while_triggers_wait()
     replacing_a_bench()
 finally:
     for child in children:
