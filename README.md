@@ -251,12 +251,12 @@ no trigger is lost or sealed twice in a crash, and that a dead or late logger co
 It's also only tested that a vital logger's death gives exactly one trigger, and costs at most half a
 second.
 
-- src/losses.tests takes two loggers through an incident with every single disk error, kill and power
-  cut that the simulator offers, and with either one frozen at each step. A logger that's unharmed
-  must have every line and no hole, and the other's holes must be just what it didn't save. It also
-  tries a quarter of those faults around a set-back of the clock.
-- src/faults.tests tries sealing under the same faults and under races, and the loggers under pauses
-  and changes of the clock, and under a sample of every kind of fault together.
+- src/losses.tests takes two loggers through an incident with every single kill and power cut that the
+  simulator offers, nearly nine in ten of its disk errors, and with either one frozen at each step. A
+  logger that's unharmed must have every line and no hole, and the other's holes must be just what it
+  didn't save. It also tries a sample of those faults around a set-back of the clock.
+- src/faults.tests tries sealing under a sample of the same faults and under races, and the loggers under
+  pauses and changes of the clock, and under a sample of every kind of fault together.
 - src/logging.tests raises an alarm and ends a logger under disk errors and signals.
 - src/days.tests draws runs of faults, kills, freezes and restarts. Each fault must be in one
   incident, and each line near it must be there or in a hole. It also draws a vital logger's

@@ -53,13 +53,15 @@ fn with_two_loggers(options: Str = "", scene: fn(edit List<Logger>)) {
 
 // Types the other lines, and notes how long each logger lives.
 fn go_through_incident(edit loggers: List<Logger>, from: Int = fault_time, to: Int = 3600) {
-  for time in from + 20..=to by 20 {
+  for time in (from + 1).round_up(20)..=to by 20 {
     wait_until(time)
     for edit logger in loggers {
       if not logger.has_ended() { logger.alive_at = time }
       if time is 3120 | 3280 { logger.type_line() }
     }
   }
+
+  wait_until(to)
 }
 
 fn only_incident() -> Sealed {
@@ -149,6 +151,14 @@ test "errors as the incident closes cost no history, unless a logger's own input
 test "errors up to the sealing cost no history, unless a logger's own input fails" {
   set_time_limit(120s)
   expect_errors_cost_nothing(3400, 3600)
+}
+
+// Each of those has more again, so this takes the bursts of work one at a time.
+test "an error at any one step costs no history, unless a logger's own input fails" {
+  set_time_limit(120s)
+  ends = [fault_time, 3009, 3010, 3011, 3200, 3266, 3400, 3521, 3522, 3523, 3600]
+  part = each(1..ends.size)
+  expect_errors_cost_nothing(ends[part - 1], ends[part])
 }
 
 test "a kill or a power cut costs the dead their last round, and the living nothing" {
