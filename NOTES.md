@@ -58,6 +58,8 @@ None.
 - A bench is known by its `settings` file. Another file there, even a copy, means that it was replaced,
   and with none it's missing. It's looked for by the path that was given, so a bench that was named `.`
   and removed stays missing.
+- If a new bench reuses the old one's emptied `triggers`, `loggers` or `incidents` folder itself, a process
+  that was paused at work there can finish that step in it. Rule 16 gives way there.
 - A logger that leaves a replaced bench hands over nothing, even if the old one was only moved. So a
   vital one has died there.
 - `status` doesn't list a link in incidents/.

@@ -249,7 +249,8 @@ Everything else, which includes telling who is running, timing the grace period,
 what the work on disk leaves behind. So it's only tested that a sealed incident never changes, that
 no trigger is lost or sealed twice in a crash, and that a dead or late logger costs the others nothing.
 It's also only tested that a vital logger's death gives exactly one trigger, and costs at most half a
-second.
+second. So is leaving alone the user's files and a bench that replaced this one, and that a backlog costs
+no lines.
 
 - src/losses.tests takes two loggers through an incident with every single kill and power cut that the
   simulator offers, nearly nine in ten of its disk errors, and with either one frozen at each step. A

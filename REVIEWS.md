@@ -1,5 +1,7 @@
 # Reviews
 
+Bugs 1 to 3 and findings 4 and 10 have since been fixed. The rest stand as limits.
+
 ## 2027-01-09, at 120efe4
 Two bugs. In both, a healthy, running logger loses the lines around a fault. The holes do say so.
 
