@@ -108,6 +108,7 @@ CASES = [
     lambda bench: a_lasting_fault(bench, 60, settings=["--after", "20ms"], hold_off_ms=20),
     lambda bench: a_lasting_fault(bench, 250, is_stopped=True),
     lambda bench: a_lasting_fault(bench, 250, options=["--vital", "2s"]),
+    lambda bench: a_lasting_fault(bench, 300, settings=["--before", "1s", "--max-length", "8s", "--grace", "20s"]),
 ]
 
 with tempfile.TemporaryDirectory() as folder, ThreadPoolExecutor(len(CASES)) as pool:

@@ -71,6 +71,8 @@ shared port Turns = semaphore.Semaphore
 // Starts a round at once, for an alarm or a set-back.
 const urgent = tasks.Notify.new()
 
+const sealing_ended = tasks.Notify.new()
+
 // The jobs in a round. One that fails is tried again in the next, and doesn't stop the others.
 table Job    | action: LogLine {
   raise      | "raise a trigger"
@@ -200,15 +202,26 @@ fn Logger.serve(take self, edit watch: file_watch.TreeWatch) {
     // The loggers share a disk, so if this one couldn't save, the others may not have either.
     if replace(edit @has_been_unable_to_save, false) { sealing.sealer.restart_grace() }
 
-    // Sealing can take longer than the history lasts, so the saving goes on beside it.
-    tasks.cancel_when_with(
-      edit self,
-      () => for job in [Job.seal, :tidy] { sealing.attempt(job, round) },
-      (edit saving) => while tasks.sleep(round_interval) is :woke { _ = saving.save_round() },
-    )
-
+    @save_while_sealing(edit sealing, round)
     @wait_for_news(edit watch, round.pass)
   }
+}
+
+// Sealing can take longer than the history lasts, so the rounds go on beside it. Its end doesn't
+// cancel one, because a canceled save finishes its syncs with every other task held up, the
+// listener too.
+fn Logger.save_while_sealing(edit self, edit sealing: Logger, round: Round) {
+  sealing_ended.watch(
+    end => tasks.cancel_when_with(
+      edit sealing,
+      () => while end.wait(round_interval) is :timed_out { _ = @save_round() },
+      (edit lent) => {
+        for job in [Job.seal, :tidy] { lent.attempt(job, round) }
+        sealing_ended.wake_all()
+        _ = tasks.sleep(forever)
+      },
+    )
+  )
 }
 
 fn Logger.save_round(edit self) -> Round {
