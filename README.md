@@ -252,7 +252,7 @@ It's also only tested that a vital logger's death gives exactly one trigger, and
 second. So is leaving alone the user's files and a bench that replaced this one, and that a backlog costs
 no lines.
 
-- src/losses.tests takes two loggers through an incident with every single kill and power cut that the
+- src/losses.tests takes two loggers through an incident with nearly every kill and power cut that the
   simulator offers, nearly nine in ten of its disk errors, and with either one frozen at each step. A
   logger that's unharmed must have every line and no hole, and the other's holes must be just what it
   didn't save. It also tries a sample of those faults around a set-back of the clock.
