@@ -10,6 +10,7 @@ import json
 import time
 import ./bench { Bench }
 import ./report { File, Summary }
+import ./trigger_names { Id }
 import ./triggers
 
 const draft = ".draft"
@@ -66,7 +67,7 @@ pub fn Turn.publish(self, bench: Bench) -> Text {
     io.Folder.sync returned _
       and last read_summary(_, name) returned summary
       and name == committed
-      and ids == summary.triggers.map(fault => copy fault.id)
+      and ids == summary.triggers.map(fault => Id { text: fault.id })
   }
 
   claim before io.Folder.rename_new(_, _, _, _, _) { triggers.remove returned _ }
@@ -74,7 +75,7 @@ pub fn Turn.publish(self, bench: Bench) -> Text {
   folder = bench.folder(:incidents)
   sync(bench)  // The last sealer may have died before its rename was durable.
   summary = read_summary(bench, committed)
-  triggers.remove(bench, summary.triggers.map(fault => copy fault.id))
+  triggers.remove(bench, summary.triggers.map(fault => Id { text: fault.id }))
   make_read_only(folder, committed)
 
   name = unused_name(folder, summary)

@@ -1,9 +1,9 @@
 // A vital logger's death. Each of its runs leaves an armed trigger, which only a last hand-over
 // takes away. Whoever finds that trigger and no running logger fires it.
 import ./bench { Bench }
-import ./incidents { Trigger }
 import ./roster { Saved }
-import ./triggers { Armed }
+import ./trigger_names { Armed }
+import ./triggers
 
 // Raises every death that nobody has yet.
 pub fn raise(bench: Bench) {
@@ -29,10 +29,8 @@ pub fn raise_last_run(bench: Bench, logger: Str) {
   }
 }
 
-// Returns the triggers that there would be if every vital logger were found dead now.
-pub fn possible(bench: Bench) -> List<Trigger> {
-  triggers.armed(bench).map(run => Trigger { at: date(bench, run), id: "" })
-}
+// Returns the time that each vital logger's death would get, if it were found dead now.
+pub fn possible(bench: Bench) -> List<Moment> { triggers.armed(bench).map(run => date(bench, run)) }
 
 fn date(bench: Bench, run: Armed) -> Moment {
   saved = if roster.has_joined(bench, run.logger) { roster.list(bench, run.logger) } else { [] }

@@ -4,33 +4,46 @@
 // they all agree without talking to each other.
 import ./policy { Policy }
 import ./spans { Span }
+import ./trigger_names { Id }
 
-// The id is unique among a bench's triggers. The inode is its file's, if it has one yet.
-pub data Trigger { at: Moment, id: Text, inode: Int = 0 }
+// Anything that gives the time of a fault. Triggers are grouped for sealing, and bare times where
+// there's no file to name, as for a death that may never come.
+pub trait Dated { time(self) -> Moment }
+
+// A trigger that has been picked up. The inode is its file's.
+pub data Trigger { at: Moment, id: Id, inode: Int }
 pub Trigger is Ordered
 
-pub data Incident { window: Span, triggers: List<Trigger> }
+pub Trigger is Dated {
+  fn time(self) -> Moment { @at }
+}
+
+pub Moment is Dated {
+  fn time(self) -> Moment { self }
+}
+
+pub data Incident<T: Dated = Trigger> { window: Span, triggers: List<T> }
 
 // The window reaches from before the first fault to after the last, and no fault is outside those.
 spec fn Incident.fits_its_triggers(self, policy: Policy) -> Bool {
   first = @triggers.first() else return false
   last = @triggers.last() else return false
-  @window.from == first.at - policy.before
-    and @window.to == last.at + policy.after
-    and every trigger in @triggers { first.at <= trigger.at <= last.at }
+  @window.from == first.time() - policy.before
+    and @window.to == last.time() + policy.after
+    and every trigger in @triggers { first.time() <= trigger.time() <= last.time() }
 }
 
 // Each fault asks for time that overlaps the time of the fault before it.
-spec fn form_a_chain(triggers: [Trigger], policy: Policy) -> Bool {
+spec fn form_a_chain<T: Dated>(triggers: [T], policy: Policy) -> Bool {
   every i in 1..triggers.size {
-    triggers[i].at - policy.before < triggers[i - 1].at + policy.after
+    triggers[i].time() - policy.before < triggers[i - 1].time() + policy.after
   }
 }
 
-spec fn are_apart(earlier: Span, later: Incident, policy: Policy) -> Bool {
+spec fn are_apart<T: Dated>(earlier: Span, later: Incident<T>, policy: Policy) -> Bool {
   first = later.triggers.first() else return false
-  first.at - policy.before >= earlier.to
-    or first.at + policy.after - earlier.from > policy.max_length
+  first.time() - policy.before >= earlier.to
+    or first.time() + policy.after - earlier.from > policy.max_length
 }
 
 // Returns true if a fault at this time widens `window`, which began with an earlier fault.
@@ -40,7 +53,7 @@ fn joins(fault: Moment, window: Span, policy: Policy) -> Bool {
 }
 
 // Returns the incidents of these triggers, earliest first.
-pub fn group(triggers: [Trigger], policy: Policy) -> List<Incident> {
+pub fn group<T: Dated + Ordered + Copy>(triggers: [T], policy: Policy) -> List<Incident<T>> {
   // Every trigger is in exactly one incident.
   claim is_permutation(result.flat_map(incident => incident.triggers), triggers)
   claim every incident in result { incident.fits_its_triggers(policy) }
@@ -50,8 +63,8 @@ pub fn group(triggers: [Trigger], policy: Policy) -> List<Incident> {
   claim every trigger in triggers {
     any incident in result {
       incident.triggers.has(trigger)
-        and incident.window.from <= trigger.at - policy.before
-        and trigger.at + policy.after <= incident.window.to
+        and incident.window.from <= trigger.time() - policy.before
+        and trigger.time() + policy.after <= incident.window.to
     }
   }
 
@@ -61,15 +74,18 @@ pub fn group(triggers: [Trigger], policy: Policy) -> List<Incident> {
   // A new incident begins only if the last one is over, or would get too long.
   claim every i in 1..result.size { are_apart(result[i - 1].window, result[i], policy) }
 
-  in_order = triggers.sorted()
-  var incidents = List<Incident>()
+  // The first sort settles ties, so that every process gets the same order.
+  var in_order = triggers.sorted()
+  in_order.sort_by(trigger => trigger.time())
+
+  var incidents = List<Incident<T>>()
   for done, trigger in in_order {
     invariant incidents.flat_map(incident => incident.triggers) == in_order[..done]
     invariant every incident in incidents { incident.fits_its_triggers(policy) }
 
     spec earlier = incidents
-    wanted = policy.window_around(trigger.at)
-    if edit incidents.last() is some(latest) and joins(trigger.at, latest.window, policy) {
+    wanted = policy.window_around(trigger.time())
+    if edit incidents.last() is some(latest) and joins(trigger.time(), latest.window, policy) {
       latest.window.to = wanted.to
       latest.triggers.push(trigger)
       spec rest = earlier[..earlier.size - 1]
@@ -80,7 +96,15 @@ pub fn group(triggers: [Trigger], policy: Policy) -> List<Incident> {
     }
   }
 
+  proof each_has_its_incident(triggers, incidents)
   incidents
+}
+
+proof fn each_has_its_incident<T: Dated + Equal + Copy>(triggers: [T], incidents: [Incident<T>]) {
+  require is_permutation(incidents.flat_map(incident => incident.triggers), triggers)
+  claim every trigger in triggers {
+    any incident in incidents { incident.triggers.has(trigger) }
+  }
 }
 
 // Returns the time from which no new fault can widen the incident. That's usually after its window

@@ -1,10 +1,6 @@
-import ./helpers { Second, at, span }
+import ./helpers { Second, at, span, triggers_at }
 
 const short = Policy { before: 3s, after: 1s, max_length: 10s }
-
-fn triggers_at(seconds: [Int]) -> List<Trigger> {
-  List.filled_by(seconds.size, i => Trigger { at: at(seconds[i]), id: "t{i}" })
-}
 
 fn windows(seconds: [Int]) -> List<Span> {
   group(triggers_at(seconds), short).map(incident => incident.window)

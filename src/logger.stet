@@ -21,6 +21,7 @@ import ./pieces { Piece }
 import ./roster
 import ./sealer { Sealer }
 import ./spans { Span, is_in_any }
+import ./trigger_names { Armed }
 import ./triggers
 
 pub data Options {
@@ -96,7 +97,7 @@ type Logger {
   bench: Bench,
   name: Text,
   source: triggers.Source,
-  armed: triggers.Armed?,  // if it's vital
+  armed: Armed?,  // if it's vital
   sealer: Sealer = Sealer(),
   failing: Set<Job> = Set(),
   has_been_unable_to_save: Bool = false,  // since it last tried to seal
@@ -289,11 +290,11 @@ fn Logger.perform(edit self, job: Job, round: Round) {
       triggers.note_earlier_times(@bench)
     }
     :contribute => {
-      waiting = triggers.pending(@bench)
-      @write_off_set_backs(waiting)
+      pending = triggers.pending(@bench)
+      @write_off_set_backs(pending)
 
       // An alarm since the round began isn't raised yet, so the incident mustn't close without it.
-      @hand_over(round.pass, @plan(round, waiting))
+      @hand_over(round.pass, @plan(round, pending))
     }
     :seal => @sealer.seal_due(@bench)
     :tidy => sealer.tidy(@bench, @name)
@@ -330,19 +331,23 @@ fn Logger.raise_alarms(self) {
   })
 }
 
-// Returns the spans that these triggers' incidents ask each logger for.
-fn Logger.requests(self, waiting: [Trigger]) -> List<Span> {
-  incidents.group(waiting, @bench.policy).map(incident => incident.wanted(@bench.policy))
+// Returns the spans that these faults' incidents ask each logger for.
+fn Logger.requests(self, faults: [Moment]) -> List<Span> {
+  incidents.group(faults, @bench.policy).map(incident => incident.wanted(@bench.policy))
 }
 
 // Returns the spans that the round has to save for these triggers.
-fn Logger.plan(self, round: Round, waiting: [Trigger]) -> List<Span> {
-  backlog.plan(@requests(waiting), roster.saved_spans(@bench, @name, round.pass), round.now)
+fn Logger.plan(self, round: Round, pending: [Trigger]) -> List<Span> {
+  backlog.plan(
+    @requests(pending.map(trigger => trigger.at)),
+    roster.saved_spans(@bench, @name, round.pass),
+    round.now,
+  )
 }
 
 // Marks as lost what the open incidents wanted of a history that was dropped with the clock. That
 // time will come round again, and recording it then would hide the loss.
-fn Logger.write_off_set_backs(self, waiting: [Trigger]) {
+fn Logger.write_off_set_backs(self, pending: [Trigger]) {
   // A set-back is forgotten only once its loss is on the disk.
   claim before Recent.drop_oldest_set_back() {
     last Recent.oldest_set_back returned some(oldest)
@@ -351,7 +356,7 @@ fn Logger.write_off_set_backs(self, waiting: [Trigger]) {
   }
 
   // A fault counts from when it's first heard of, however long its trigger takes.
-  times = (waiting + triggers.arrived(@bench)).map(trigger => trigger.at) + Noticed.times()
+  times = pending.map(trigger => trigger.at) + triggers.arrived(@bench) + Noticed.times()
   Recent.note_faults(times, Clock.now())
   semaphore.with_permit(Turns, f: () => {
     roster.mark_pass(@bench, @name, Recent.pass())
@@ -365,8 +370,7 @@ fn Logger.write_off_set_backs(self, waiting: [Trigger]) {
 fn Logger.write_off(self, set_back: SetBack) {
   claim if succeeds { roster.save never failed }
 
-  faults = set_back.faults.map(at => Trigger { at, id: "" })
-  requests = @requests(faults).map(request => request.before(set_back.end))
+  requests = @requests(set_back.faults).map(request => request.before(set_back.end))
   for request in requests {
     for span in request.without(@spans_of_any_pass()) {
       roster.save(@bench, @name, set_back.pass, Piece { span, content: :lost(:clock_changed) })
@@ -482,9 +486,9 @@ fn Logger.run_last_round(self) {
 fn Logger.save_last(self) {
   claim before Logger.hand_over(_, _, _) { Logger.write_off_set_backs returned _ }
 
-  waiting = triggers.pending(@bench)
-  @write_off_set_backs(waiting)
+  pending = triggers.pending(@bench)
+  @write_off_set_backs(pending)
   end = Recent.latest_time()
   @hand_over(Recent.pass(), [Span { from: end - @bench.policy.before, to: end }])
-  @hand_over(Recent.pass(), @plan(Round { pass: Recent.pass(), now: end }, waiting))
+  @hand_over(Recent.pass(), @plan(Round { pass: Recent.pass(), now: end }, pending))
 }

@@ -5,7 +5,7 @@ import tasks
 import ./archive { Turn }
 import ./bench { Bench }
 import ./deaths
-import ./incidents { Incident, Trigger }
+import ./incidents { Dated, Incident, Trigger }
 import ./pieces { Cause, Contribution }
 import ./policy { Policy }
 import ./report
@@ -249,7 +249,7 @@ fn seal(turn: Turn, bench: Bench, due: Due) -> Text? {
     sealed == due.incident.window
       and listed.size == due.incident.triggers.size
       and (every i, trigger in due.incident.triggers {
-        listed[i].id == trigger.id and listed[i].at == trigger.at
+        listed[i].id == trigger.id.text and listed[i].at == trigger.at
       })
       and given.size == due.attendance.size
       and every i, one in due.attendance {
@@ -259,12 +259,12 @@ fn seal(turn: Turn, bench: Bench, due: Due) -> Text? {
   }
 
   claim before report.build(_, listed, _) {
-    every fault in listed { fault.reason.size <= 200_000 }
+    every fault in listed { fault.reason.size <= triggers.max_reason_bytes }
   }
 
   window = due.incident.window
   faults = due.incident.triggers.map(trigger => {
-    report.Fault { id: trigger.id, at: trigger.at, reason: triggers.reason(bench, trigger) }
+    report.Fault { id: trigger.id.text, at: trigger.at, reason: triggers.reason(bench, trigger) }
   })
 
   contributions = due.attendance.map(one => Contribution {
@@ -292,10 +292,10 @@ fn announce(sealed: [Text]) {
 pub fn tidy(bench: Bench, logger: Str) {
   claim before roster.discard(_, owner, piece) {
     owner == logger
-      and (last triggers.pending returned waiting
-        and spares_triggers(piece.span, waiting, bench.policy))
+      and (last triggers.pending returned pending
+        and spares_faults(piece.span, pending, bench.policy))
       and (last deaths.possible returned possible
-        and spares_triggers(piece.span, possible, bench.policy))
+        and spares_faults(piece.span, possible, bench.policy))
       and any Clock.now returned now { spares_new_faults(piece.span, now, bench.policy) }
   }
 
@@ -310,7 +310,7 @@ pub fn tidy(bench: Bench, logger: Str) {
   saved = roster.list(bench, logger)
   if saved.is_empty() { return }
   now = Clock.now()
-  at_risk = deaths.possible(bench).map(death => bench.policy.window_around(death.at))
+  at_risk = deaths.possible(bench).map(death => bench.policy.window_around(death))
   triggers.pick_up(bench)
   spare = unwanted(saved.map(piece => piece.span), triggers.pending(bench), now, bench.policy)
   for piece in saved {
@@ -324,9 +324,9 @@ spec fn is_asked_for(span: Span, fault: Moment, policy: Policy) -> Bool {
   share_a_moment(span, Span { from: fault - policy.before, to: fault + policy.after })
 }
 
-// Removing this span takes no moment that a waiting trigger asked for.
-spec fn spares_triggers(span: Span, waiting: [Trigger], policy: Policy) -> Bool {
-  every trigger in waiting { not is_asked_for(span, trigger.at, policy) }
+// Removing this span takes no moment that one of these faults asks for.
+spec fn spares_faults<T: Dated>(span: Span, faults: [T], policy: Policy) -> Bool {
+  every fault in faults { not is_asked_for(span, fault.time(), policy) }
 }
 
 // Nor one that a fault from now on would ask for. A piece that's dated in the future is left out,
@@ -337,21 +337,21 @@ spec fn spares_new_faults(span: Span, now: Moment, policy: Policy) -> Bool {
   }
 }
 
-fn unwanted(saved: [Span], waiting: [Trigger], now: Moment, policy: Policy) -> List<Span> {
+fn unwanted(saved: [Span], pending: [Trigger], now: Moment, policy: Policy) -> List<Span> {
   claim every span: Span {
     result.has(span)
       == (saved.has(span)
         and not is_asked_for(span, now, policy)
-        and not any incident in incidents.group(waiting, policy) {
+        and not any incident in incidents.group(pending, policy) {
           share_a_moment(span, Span { from: incident.window.from, to: incident.closes_at(policy) })
         })
   }
 
   claim every span in result {
-    spares_triggers(span, waiting, policy) and spares_new_faults(span, now, policy)
+    spares_faults(span, pending, policy) and spares_new_faults(span, now, policy)
   }
 
-  var wanted = incidents.group(waiting, policy).map(incident => incident.wanted(policy))
+  var wanted = incidents.group(pending, policy).map(incident => incident.wanted(policy))
   wanted.push(policy.window_around(now))
   saved.filter(span => {
     _ = tasks.yield_now()  // There may be thousands of each, and a logger has to go on listening.

@@ -1,9 +1,9 @@
-import ./helpers { at, span }
+import ./helpers { at, span, triggers_at }
 
 const short = Policy { before: 3s, after: 1s, max_length: 10s }
 
 fn unwanted_at(second: Int, saved: [Span], faults: [Int]) -> List<Span> {
-  unwanted(saved, faults.map(fault => Trigger { at: at(fault), id: "t" }), at(second), short)
+  unwanted(saved, triggers_at(faults), at(second), short)
 }
 
 test "a piece stays as long as a new fault would reach back to it" {

@@ -27,7 +27,8 @@ pub fn describe(bench: Bench) -> Text {
     text.add("sealed {name}: {counts.join(", ")}\n")
   }
 
-  for incident in incidents.group(triggers.pending(bench) + triggers.arrived(bench), bench.policy) {
+  waiting = triggers.pending(bench).map(trigger => trigger.at) + triggers.arrived(bench)
+  for incident in incidents.group(waiting, bench.policy) {
     count = incident.triggers.size.with_noun("trigger", "triggers")
     text.add("open {incident.window.from} to {incident.window.to}: {count}\n")
   }
