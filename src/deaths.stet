@@ -1,7 +1,8 @@
 // A vital logger's death. Each of its runs leaves an armed trigger, which only a last hand-over
 // takes away. Whoever finds that trigger and no running logger fires it.
 import ./bench { Bench }
-import ./roster { Saved }
+import ./piece_files { Saved }
+import ./roster
 import ./trigger_names { Armed }
 import ./triggers
 
@@ -33,7 +34,12 @@ pub fn raise_last_run(bench: Bench, logger: Str) {
 pub fn possible(bench: Bench) -> List<Moment> { triggers.armed(bench).map(run => date(bench, run)) }
 
 fn date(bench: Bench, run: Armed) -> Moment {
-  saved = if roster.has_joined(bench, run.logger) { roster.list(bench, run.logger) } else { [] }
+  saved = if roster.has_joined(bench, run.logger) {
+    piece_files.list(bench, run.logger)
+  } else {
+    []
+  }
+
   end_of_saved(run.pass, run.started, saved)
 }
 

@@ -17,8 +17,10 @@ import ./history { History, VitalTime }
 import ./holes
 import ./incidents { Trigger }
 import ./passes { Passes, SetBack }
+import ./piece_files
 import ./pieces { Piece }
 import ./roster
+import ./runs
 import ./sealer { Sealer }
 import ./spans { Span, is_in_any }
 import ./trigger_names { Armed }
@@ -127,11 +129,11 @@ fn record(bench: Bench, name: roster.Name, options: Options) {
   var watch = bench.watch(:triggers)
   keep = options.history else max(30s, bench.policy.before * 2)
   now = Clock.now()
-  if is_first_run { roster.mark_first_run(bench, name, now) }
-  pass = roster.pass_at_start(bench, name, now)
+  if is_first_run { runs.mark_first(bench, name, now) }
+  pass = runs.pass_at_start(bench, name, now)
 
   // After a set-back, an earlier time may have come after the first run.
-  first_run = if pass == 0 { roster.first_run(bench, name) } else { none }
+  first_run = if pass == 0 { runs.first_began(bench, name) } else { none }
 
   // A signal mustn't stop it between this and the hand-over, or that would count as its death.
   armed = as_cleanup(() => options.vital.map(_ => triggers.arm(bench, name, pass, now)))
@@ -340,7 +342,7 @@ fn Logger.requests(self, faults: [Moment]) -> List<Span> {
 fn Logger.plan(self, round: Round, pending: [Trigger]) -> List<Span> {
   backlog.plan(
     @requests(pending.map(trigger => trigger.at)),
-    roster.saved_spans(@bench, @name, round.pass),
+    piece_files.saved_spans(@bench, @name, round.pass),
     round.now,
   )
 }
@@ -359,7 +361,7 @@ fn Logger.write_off_set_backs(self, pending: [Trigger]) {
   times = pending.map(trigger => trigger.at) + triggers.arrived(@bench) + Noticed.times()
   Recent.note_faults(times, Clock.now())
   semaphore.with_permit(Turns, f: () => {
-    roster.mark_pass(@bench, @name, Recent.pass())
+    runs.mark_pass(@bench, @name, Recent.pass())
     while Recent.oldest_set_back() is some(set_back) {
       @write_off(set_back)
       Recent.drop_oldest_set_back()
@@ -368,12 +370,12 @@ fn Logger.write_off_set_backs(self, pending: [Trigger]) {
 }
 
 fn Logger.write_off(self, set_back: SetBack) {
-  claim if succeeds { roster.save never failed }
+  claim if succeeds { piece_files.save never failed }
 
   requests = @requests(set_back.faults).map(request => request.before(set_back.end))
   for request in requests {
     for span in request.without(@spans_of_any_pass()) {
-      roster.save(@bench, @name, set_back.pass, Piece { span, content: :lost(:clock_changed) })
+      piece_files.save(@bench, @name, set_back.pass, Piece { span, content: :lost(:clock_changed) })
     }
   }
 
@@ -382,7 +384,9 @@ fn Logger.write_off(self, set_back: SetBack) {
   @contribute(set_back.pass, requests)
 }
 
-fn Logger.spans_of_any_pass(self) -> List<Span> { roster.list(@bench, @name).map(one => one.span) }
+fn Logger.spans_of_any_pass(self) -> List<Span> {
+  piece_files.list(@bench, @name).map(one => one.span)
+}
 
 // Saves what this pass owes of `requests`.
 fn Logger.hand_over(self, pass: Int, requests: [Span]) {
@@ -410,9 +414,9 @@ fn Logger.hand_over(self, pass: Int, requests: [Span]) {
 fn Logger.keep_written_off(self, pass: Int, requests: [Span]) {
   if pass == 0 { return }
   for request in requests {
-    for span in request.without(roster.saved_spans(@bench, @name, pass)) {
-      for hole in holes.written_off(span, roster.load(@bench, @name, span)) {
-        roster.save(@bench, @name, pass, Piece { span: hole.span, content: :lost(hole.cause) })
+    for span in request.without(piece_files.saved_spans(@bench, @name, pass)) {
+      for hole in holes.written_off(span, piece_files.load(@bench, @name, span)) {
+        piece_files.save(@bench, @name, pass, Piece { span: hole.span, content: :lost(hole.cause) })
       }
     }
   }
@@ -424,23 +428,23 @@ fn Logger.contribute(self, pass: Int, requests: [Span]) {
   claim before Recent.owed(owing, asked, saved) {
     owing == pass
       and asked == requests
-      and last roster.saved_spans(_, owner, listed_pass) returned listed
+      and last piece_files.saved_spans(_, owner, listed_pass) returned listed
       and owner == @name
       and listed_pass == pass
       and listed == saved
   }
 
-  claim before roster.save(_, owner, saved_pass, piece) {
+  claim before piece_files.save(_, owner, saved_pass, piece) {
     owner == @name and saved_pass == pass and last Recent.owed returned owed and owed.has(piece)
   }
 
   claim if succeeds {
     last Recent.owed returned owed
-      and every piece in owed { roster.save(_, _, _, piece) returned _ }
+      and every piece in owed { piece_files.save(_, _, _, piece) returned _ }
   }
 
-  for piece in Recent.owed(pass, requests, roster.saved_spans(@bench, @name, pass)) {
-    roster.save(@bench, @name, pass, piece)
+  for piece in Recent.owed(pass, requests, piece_files.saved_spans(@bench, @name, pass)) {
+    piece_files.save(@bench, @name, pass, piece)
   }
 }
 

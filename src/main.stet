@@ -5,7 +5,9 @@ import sockets
 import ./archive
 import ./bench
 import ./logger
+import ./piece_files
 import ./policy { Policy }
+import ./retirement
 import ./roster
 import ./sealer
 import ./simulator
@@ -14,17 +16,17 @@ import ./triggers
 
 // Pieces, triggers and retirements are removed only by the functions whose claims say when they may
 // be.
-claim never uses roster.discard except [sealer.tidy]
+claim never uses piece_files.discard except [sealer.tidy]
 claim never uses triggers.remove except [archive.Turn.publish]
 claim never uses triggers.disarm except [logger.Logger.run_last_round]
-claim never uses roster.bring_back except [roster.enroll]
-claim never uses roster.remove_unfinished except [roster.enroll]
+claim never uses retirement.bring_back except [roster.enroll]
+claim never uses piece_files.remove_unfinished except [roster.enroll]
 
 claim never uses io.Folder.remove except [
-  roster.discard,
-  roster.remove_unfinished,
-  roster.forget_gone_triggers,
-  roster.bring_back,
+  piece_files.discard,
+  piece_files.remove_unfinished,
+  retirement.forget_gone_triggers,
+  retirement.bring_back,
   triggers.remove,
   triggers.disarm,
 ]
@@ -62,7 +64,7 @@ fn run(command: Command) {
     :init(top, policy) => bench.create(top.path(), policy)
     :log(top, name, options) =>
       bench.with_open(top.path(), opened => logger.run(opened, name, options))
-    :retire(top, name) => bench.with_open(top.path(), opened => roster.retire(opened, name))
+    :retire(top, name) => bench.with_open(top.path(), opened => retirement.retire(opened, name))
     :trigger(top, options) => {
       at = options.at else Clock.now()
       bench.with_open(top.path(), opened => {

@@ -6,10 +6,13 @@ import ./archive { Turn }
 import ./bench { Bench }
 import ./deaths
 import ./incidents { Dated, Incident, Trigger }
+import ./piece_files
 import ./pieces { Cause, Contribution }
 import ./policy { Policy }
 import ./report
-import ./roster { Retirement }
+import ./retirement { Retirement }
+import ./roster
+import ./runs
 import ./spans { Span, is_in_any, share_a_moment }
 import ./triggers
 
@@ -145,7 +148,7 @@ pub fn Sealer.seal_due(edit self, bench: Bench) {
 
   // A running logger tidies up after itself, but a dead one can't.
   for logger in roster.names(bench) {
-    roster.forget_gone_triggers(bench, logger)
+    retirement.forget_gone_triggers(bench, logger)
     tidy(bench, logger)
   }
 }
@@ -181,7 +184,7 @@ fn Sealer.find_due(edit self, bench: Bench) -> List<Due> {
   // comes from a listing of the triggers that follows every look at a logger.
   claim if succeeds {
     (after roster.is_running(_, _) returned _ { open_incidents returned _ })
-      and (after roster.latest_pass(_, _) returned _ { open_incidents returned _ })
+      and (after runs.latest_pass(_, _) returned _ { open_incidents returned _ })
       and last open_incidents returned open
       and every due in result { open.has(due.incident) }
   }
@@ -189,7 +192,7 @@ fn Sealer.find_due(edit self, bench: Bench) -> List<Due> {
   // Nor is a death left out, since they're all raised between those looks and that listing.
   claim if succeeds {
     deaths.raise returned _
-      and (after roster.latest_pass(_, _) returned _ { deaths.raise returned _ })
+      and (after runs.latest_pass(_, _) returned _ { deaths.raise returned _ })
       and after deaths.raise(_) returned _ { open_incidents returned _ }
   }
 
@@ -206,8 +209,8 @@ fn Sealer.find_due(edit self, bench: Bench) -> List<Due> {
   looks = roster.names(bench).map(name => Look {
     logger: name,
     is_running: roster.is_running(bench, name),
-    saved: roster.latest_pass(bench, name).1,
-    retirement: roster.retirement(bench, name),
+    saved: runs.latest_pass(bench, name).1,
+    retirement: retirement.look_up(bench, name),
   })
 
   deaths.raise(bench)
@@ -269,7 +272,7 @@ fn seal(turn: Turn, bench: Bench, due: Due) -> Text? {
 
   contributions = due.attendance.map(one => Contribution {
     logger: one.logger,
-    pieces: roster.load(bench, one.logger, window),
+    pieces: piece_files.load(bench, one.logger, window),
     absence: if one.is_running { Cause.late } else { Cause.dead },
   })
 
@@ -290,7 +293,7 @@ fn announce(sealed: [Text]) {
 // Removes the logger's pieces that no open incident, new trigger or vital logger's death could
 // want.
 pub fn tidy(bench: Bench, logger: Str) {
-  claim before roster.discard(_, owner, piece) {
+  claim before piece_files.discard(_, owner, piece) {
     owner == logger
       and (last triggers.pending returned pending
         and spares_faults(piece.span, pending, bench.policy))
@@ -301,13 +304,13 @@ pub fn tidy(bench: Bench, logger: Str) {
 
   // The pieces are listed before the triggers, so whichever trigger one was saved for is seen too.
   claim before triggers.pending(_) { triggers.pick_up returned _ }
-  claim before triggers.pick_up(_) { roster.list returned _ and Clock.now called }
-  claim before roster.list(_, _) { not triggers.pick_up called }
+  claim before triggers.pick_up(_) { piece_files.list returned _ and Clock.now called }
+  claim before piece_files.list(_, _) { not triggers.pick_up called }
 
   // A death that's raised meanwhile is in one listing or the other.
   claim before triggers.pending(_) { deaths.possible returned _ }
 
-  saved = roster.list(bench, logger)
+  saved = piece_files.list(bench, logger)
   if saved.is_empty() { return }
   now = Clock.now()
   at_risk = deaths.possible(bench).map(death => bench.policy.window_around(death))
@@ -316,7 +319,7 @@ pub fn tidy(bench: Bench, logger: Str) {
   for piece in saved {
     _ = tasks.yield_now()
     if at_risk.any(window => window.overlaps(piece.span)) { continue }
-    if spare.has(piece.span) { roster.discard(bench, logger, piece) }
+    if spare.has(piece.span) { piece_files.discard(bench, logger, piece) }
   }
 }
 

@@ -3,6 +3,7 @@ import ./archive
 import ./bench { Bench }
 import ./incidents
 import ./policy { Policy }
+import ./retirement
 import ./roster
 import ./triggers
 
@@ -12,7 +13,7 @@ pub fn describe(bench: Bench) -> Text {
   for logger in roster.names(bench) {
     if roster.is_running(bench, logger) {
       text.add("logger {logger}: running\n")
-    } else if roster.retired_at(bench, logger) is none {
+    } else if retirement.retired_at(bench, logger) is none {
       text.add("logger {logger}: not running\n")
     }
   }
