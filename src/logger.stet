@@ -23,6 +23,7 @@ import ./roster
 import ./runs
 import ./sealer { Sealer }
 import ./spans { Span, is_in_any }
+import ./tidying
 import ./trigger_names { Armed }
 import ./triggers
 
@@ -299,7 +300,7 @@ fn Logger.perform(edit self, job: Job, round: Round) {
       @hand_over(round.pass, @plan(round, pending))
     }
     :seal => @sealer.seal_due(@bench)
-    :tidy => sealer.tidy(@bench, @name)
+    :tidy => tidying.tidy(@bench, @name)
     :keep => {
       // These pieces answer for the logger too, so its alarms go first. :raise reports a failure.
       @raise_alarms() catch _ {}

@@ -12,16 +12,22 @@ import ./roster
 import ./sealer
 import ./simulator
 import ./status
+import ./tidying
 import ./triggers
 
 // Pieces, triggers and retirements are removed only by the functions whose claims say when they may
 // be.
-claim never uses piece_files.discard except [sealer.tidy]
+claim never uses piece_files.discard except [tidying.tidy]
 claim never uses triggers.remove except [archive.Turn.publish]
 claim never uses triggers.disarm except [logger.Logger.run_last_round]
 claim never uses retirement.bring_back except [roster.enroll]
+
+// Only a logger's start removes what its last run left half saved. That it takes nothing else, and
+// has the logger's lock by then, is only tested.
 claim never uses piece_files.remove_unfinished except [roster.enroll]
 
+// Besides those, `forget_gone_triggers` removes a retirement's notes of triggers that are gone, and
+// a sealing removes an abandoned draft. No claim says when they may, so that's only tested too.
 claim never uses io.Folder.remove except [
   piece_files.discard,
   piece_files.remove_unfinished,

@@ -2,8 +2,8 @@ import ./helpers { at, span, triggers_at }
 
 const short = Policy { before: 3s, after: 1s, max_length: 10s }
 
-fn unwanted_at(second: Int, saved: [Span], faults: [Int]) -> List<Span> {
-  unwanted(saved, triggers_at(faults), at(second), short)
+fn unwanted_at(second: Int, saved: [Span], faults: [Int], dying: [Int] = []) -> List<Span> {
+  unwanted(saved, triggers_at(faults), dying.map(at), at(second), short)
 }
 
 test "a piece stays as long as a new fault would reach back to it" {
@@ -19,12 +19,7 @@ test "a piece from before the clock was set back goes, unless a trigger asks for
   expect unwanted_at(10, [span(20, 21), span(30, 31)], [30]) == [span(20, 21)]
 }
 
-test "a retired logger is left out of a new incident only if its window begins after the retirement" {
-  retirement = Retirement { at: at(10), handed_over: [span(5, 10)], waiting: Set() }
-  look = Look { logger: "volts", is_running: false, saved: [], retirement }
-  expect look.is_expected(Incident { window: span(10, 14), triggers: [] })
-  expect not look.is_expected(Incident {
-    window: Span { from: at(10) + 1us, to: at(14) },
-    triggers: [],
-  })
+test "a piece stays if a vital logger's death would ask for it" {
+  saved = [span(5, 7), span(6, 8), span(10, 11), span(11, 12)]
+  expect unwanted_at(30, saved, [], dying: [10]) == [span(5, 7), span(11, 12)]
 }
