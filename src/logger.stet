@@ -6,8 +6,6 @@ import error
 import file_watch
 import io
 import semaphore
-import streams
-import system
 import tasks
 import ./alarms { Alarms }
 import ./backlog
@@ -16,9 +14,12 @@ import ./deaths
 import ./history { History, VitalTime }
 import ./holes
 import ./incidents { Trigger }
+import ./listener
+import ./memory { Noticed, Recent, Turns, urgent }
 import ./passes { Passes, SetBack }
 import ./piece_files
 import ./pieces { Piece }
+import ./raising
 import ./roster
 import ./runs
 import ./sealer { Sealer }
@@ -44,36 +45,9 @@ const signal_lag = 50ms
 // Every round looks for deaths, but a sealing can make one longer than the 2 s that they may wait.
 const death_check_interval = 1s
 
-// How often a quiet logger notes that it's still listening. It's well under history.stall_limit.
-const heartbeat = 100ms
-
 // How often pieces are saved while an incident is open or the logger is vital, and so how much a
 // kill can lose.
 const round_interval = 250ms
-
-// How long a round may spend on syncing its alarms' reasons, which takes one sync for each.
-const reason_sync_limit = 500ms
-
-shared port Recent = Passes {
-  advance,
-  add,
-  finish,
-  latest_time,
-  pass,
-  owed,
-  note_faults,
-  oldest_set_back,
-  drop_oldest_set_back,
-}
-
-shared port Noticed = Alarms { notice, add, count, times, oldest, drop_oldest }
-
-// One task at a time raises the alarms or writes off the set-backs. Two may save the same time,
-// since a sample that's in two pieces is shown once.
-shared port Turns = semaphore.Semaphore
-
-// Starts a round at once, for an alarm or a set-back.
-const urgent = tasks.Notify.new()
 
 const sealing_ended = tasks.Notify.new()
 
@@ -92,7 +66,7 @@ table Job    | action: LogLine {
 data Round { pass: Int, now: Moment }
 
 fn Logger.begin_round(self) -> Round {
-  look_at_clock(@name)
+  listener.look_at_clock(@name)
   Round { pass: Recent.pass(), now: Recent.latest_time() }
 }
 
@@ -144,7 +118,7 @@ fn record(bench: Bench, name: roster.Name, options: Options) {
       Turns = semaphore.Semaphore.new(1) {
     input_failure = tasks.cancel_when_with(
       edit watch,
-      () => listen(name),
+      () => listener.listen(name),
       (edit lent) => {
         _ = tasks.all(
           () => (copy logger).serve(edit lent),
@@ -160,41 +134,6 @@ fn record(bench: Bench, name: roster.Name, options: Options) {
 
     as_cleanup(() => logger.hand_over_last())
     if input_failure is some(reason) { fail io.Error { path: "standard input", reason } }
-  }
-}
-
-// Notes that the logger is listening now, and makes an alarm of a silence that has just begun.
-fn look_at_clock(name: Str) {
-  if Recent.advance(Clock.now()) is some(at) {
-    Noticed.add(at, "{name} silent")
-    urgent.wake_all()
-  }
-}
-
-// Adds each line to the history. Returns why the input ended, if that was a failure.
-fn listen(name: Str) -> system.FsError? {
-  var lines = streams.LineReader.new(system.no_limit)
-  loop {
-    input = tasks.limit_waits(heartbeat, () => Stdin.read(65_536))
-    look_at_clock(name)
-    if Recent.oldest_set_back() is not none { urgent.wake_all() }
-    var chunk = List<u8>(), has_ended = tasks.is_canceled(), failure: system.FsError? = none
-    match take input {
-      :ok(bytes) => chunk = bytes
-      :timed_out | :canceled => {}
-      :closed => has_ended = true
-      :failed(reason) => (has_ended, failure) = (true, reason)
-      :malformed => (has_ended, failure) = (true, :other)
-    }
-
-    while lines.next_from_buffer(edit chunk, has_ended) catch _ { panic("lines have no limit") } {
-      is_whole = lines.line_with_ending().ends_with("\n")
-      Recent.add(if is_whole { copy lines.line() } else { concat([lines.line(), " (cut short)"]) })
-      if Noticed.notice(Recent.latest_time(), lines.line()) { urgent.wake_all() }
-    }
-
-    if has_ended { return failure }
-    _ = tasks.yield_now()  // An input that's always ready mustn't starve the other task.
   }
 }
 
@@ -287,7 +226,7 @@ fn Logger.perform(edit self, job: Job, round: Round) {
   claim if succeeds and job is :contribute | :keep { Logger.hand_over returned _ }
 
   match job {
-    :raise => @raise_alarms()
+    :raise => raising.raise_alarms(@bench, @source)
     :pick_up => {
       triggers.pick_up(@bench)
       triggers.note_earlier_times(@bench)
@@ -303,35 +242,12 @@ fn Logger.perform(edit self, job: Job, round: Round) {
     :tidy => tidying.tidy(@bench, @name)
     :keep => {
       // These pieces answer for the logger too, so its alarms go first. :raise reports a failure.
-      @raise_alarms() catch _ {}
+      raising.raise_alarms(@bench, @source) catch _ {}
       @write_off_set_backs(triggers.pending(@bench))
       @hand_over(round.pass, [@bench.policy.window_around(round.now).before(round.now)])
     }
     :check => deaths.raise(@bench)
   }
-}
-
-// Raises the alarms so far, and leaves those that come meanwhile for the next round. However slow
-// the disk is, this mustn't fall behind, since no logger saves the lines around an alarm until it's
-// raised.
-fn Logger.raise_alarms(self) {
-  semaphore.with_permit(Turns, f: () => {
-    count = Noticed.count()
-    started = Clock.monotonic()
-    for _ in 0..count {
-      alarm = Noticed.oldest() else panic("only this task drops alarms")
-      if clock.since(started) < reason_sync_limit {
-        @source.raise(@bench, alarm.at, alarm.line)
-      } else {
-        @source.raise_in_haste(@bench, alarm.at, alarm.line)
-      }
-
-      Noticed.drop_oldest()
-      _ = tasks.yield_now()
-    }
-
-    if count > 0 { as_cleanup(() => triggers.sync(@bench)) }
-  })
 }
 
 // Returns the spans that these faults' incidents ask each logger for.
@@ -471,11 +387,11 @@ fn Logger.run_last_round(self) {
 
   // A vital logger's end goes unreported only if all of its last hand-over succeeds.
   claim before triggers.disarm(_, _) {
-    Logger.raise_alarms returned _ and Logger.save_last returned _
+    raising.raise_alarms returned _ and Logger.save_last returned _
   }
 
   {
-    @raise_alarms()
+    raising.raise_alarms(@bench, @source)
     triggers.pick_up(@bench)
   } catch e {
     @save_last()
