@@ -123,6 +123,11 @@ pub fn Incident.wanted(self, policy: Policy) -> Span {
   Span { from: @window.from, to: @closes_at(policy) }
 }
 
+// Returns the spans that these triggers' incidents ask each logger for.
+pub fn requests<T: Dated + Ordered + Copy>(triggers: [T], policy: Policy) -> List<Span> {
+  group(triggers, policy).map(incident => incident.wanted(policy))
+}
+
 // Sealing an incident after it closes never shuts out a trigger that's raised on time. The second
 // requirement leaves out faults at the very end of Moment's range, 18,000 years from now.
 pub proof fn nothing_joins_after_closing(incident: Incident, fault: Moment, policy: Policy) {

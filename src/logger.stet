@@ -8,22 +8,17 @@ import io
 import semaphore
 import tasks
 import ./alarms { Alarms }
-import ./backlog
 import ./bench { Bench, Replaced }
 import ./deaths
+import ./handover { Cutoff }
 import ./history { History, VitalTime }
-import ./holes
-import ./incidents { Trigger }
 import ./listener
 import ./memory { Noticed, Recent, Turns, urgent }
-import ./passes { Passes, SetBack }
-import ./piece_files
-import ./pieces { Piece }
+import ./passes { Passes }
 import ./raising
 import ./roster
 import ./runs
 import ./sealer { Sealer }
-import ./spans { Span, is_in_any }
 import ./tidying
 import ./trigger_names { Armed }
 import ./triggers
@@ -62,12 +57,9 @@ table Job    | action: LogLine {
   check      | "check on the vital loggers"
 }
 
-// When a round began.
-data Round { pass: Int, now: Moment }
-
-fn Logger.begin_round(self) -> Round {
+fn Logger.begin_round(self) -> Cutoff {
   listener.look_at_clock(@name)
-  Round { pass: Recent.pass(), now: Recent.latest_time() }
+  Cutoff()
 }
 
 type Logger {
@@ -153,7 +145,7 @@ fn Logger.serve(take self, edit watch: file_watch.TreeWatch) {
 // Sealing can take longer than the history lasts, so the rounds go on beside it. Its end doesn't
 // cancel one, because a canceled save finishes its syncs with every other task held up, the
 // listener too.
-fn Logger.save_while_sealing(edit self, edit sealing: Logger, round: Round) {
+fn Logger.save_while_sealing(edit self, edit sealing: Logger, round: Cutoff) {
   sealing_ended.watch(
     end => tasks.cancel_when_with(
       edit sealing,
@@ -167,7 +159,7 @@ fn Logger.save_while_sealing(edit self, edit sealing: Logger, round: Round) {
   )
 }
 
-fn Logger.save_round(edit self) -> Round {
+fn Logger.save_round(edit self) -> Cutoff {
   round = @begin_round()
   if @failing.has(:contribute) { @has_been_unable_to_save = true }
   for job in [Job.raise, :pick_up, :contribute] { @attempt(job, round) }
@@ -204,7 +196,7 @@ fn Logger.wait_for_news(self, edit watch: file_watch.TreeWatch, pass: Int) {
 }
 
 // Reports a failure only as it begins, and not in every round.
-fn Logger.attempt(edit self, job: Job, round: Round) {
+fn Logger.attempt(edit self, job: Job, round: Cutoff) {
   @perform(job, round) catch e {
     if not tasks.is_canceled() and e is not Replaced(_) and @failing.add(job) {
       Log.line("{@name}: can't {job.action}: {e}")
@@ -216,14 +208,9 @@ fn Logger.attempt(edit self, job: Job, round: Round) {
   if @failing.swap_remove(job) { Log.line("{@name}: can {job.action} again") }
 }
 
-fn Logger.perform(edit self, job: Job, round: Round) {
-  claim before Logger.hand_over(_, pass, requests) {
-    Logger.write_off_set_backs returned _
-      and pass == round.pass
-      and every request in requests { request.to <= round.now }
-  }
-
-  claim if succeeds and job is :contribute | :keep { Logger.hand_over returned _ }
+fn Logger.perform(edit self, job: Job, round: Cutoff) {
+  claim if succeeds and job is :contribute { handover.save_for_incidents(_, _, round) returned _ }
+  claim if succeeds and job is :keep { handover.save_for_death(_, _, round) returned _ }
 
   match job {
     :raise => raising.raise_alarms(@bench, @source)
@@ -231,137 +218,15 @@ fn Logger.perform(edit self, job: Job, round: Round) {
       triggers.pick_up(@bench)
       triggers.note_earlier_times(@bench)
     }
-    :contribute => {
-      pending = triggers.pending(@bench)
-      @write_off_set_backs(pending)
-
-      // An alarm since the round began isn't raised yet, so the incident mustn't close without it.
-      @hand_over(round.pass, @plan(round, pending))
-    }
+    :contribute => handover.save_for_incidents(@bench, @name, round)
     :seal => @sealer.seal_due(@bench)
     :tidy => tidying.tidy(@bench, @name)
     :keep => {
       // These pieces answer for the logger too, so its alarms go first. :raise reports a failure.
       raising.raise_alarms(@bench, @source) catch _ {}
-      @write_off_set_backs(triggers.pending(@bench))
-      @hand_over(round.pass, [@bench.policy.window_around(round.now).before(round.now)])
+      handover.save_for_death(@bench, @name, round)
     }
     :check => deaths.raise(@bench)
-  }
-}
-
-// Returns the spans that these faults' incidents ask each logger for.
-fn Logger.requests(self, faults: [Moment]) -> List<Span> {
-  incidents.group(faults, @bench.policy).map(incident => incident.wanted(@bench.policy))
-}
-
-// Returns the spans that the round has to save for these triggers.
-fn Logger.plan(self, round: Round, pending: [Trigger]) -> List<Span> {
-  backlog.plan(
-    @requests(pending.map(trigger => trigger.at)),
-    piece_files.saved_spans(@bench, @name, round.pass),
-    round.now,
-  )
-}
-
-// Marks as lost what the open incidents wanted of a history that was dropped with the clock. That
-// time will come round again, and recording it then would hide the loss.
-fn Logger.write_off_set_backs(self, pending: [Trigger]) {
-  // A set-back is forgotten only once its loss is on the disk.
-  claim before Recent.drop_oldest_set_back() {
-    last Recent.oldest_set_back returned some(oldest)
-      and last Logger.write_off(_, written) returned _
-      and written == oldest
-  }
-
-  // A fault counts from when it's first heard of, however long its trigger takes.
-  times = pending.map(trigger => trigger.at) + triggers.arrived(@bench) + Noticed.times()
-  Recent.note_faults(times, Clock.now())
-  semaphore.with_permit(Turns, f: () => {
-    runs.mark_pass(@bench, @name, Recent.pass())
-    while Recent.oldest_set_back() is some(set_back) {
-      @write_off(set_back)
-      Recent.drop_oldest_set_back()
-    }
-  })
-}
-
-fn Logger.write_off(self, set_back: SetBack) {
-  claim if succeeds { piece_files.save never failed }
-
-  requests = @requests(set_back.faults).map(request => request.before(set_back.end))
-  for request in requests {
-    for span in request.without(@spans_of_any_pass()) {
-      piece_files.save(@bench, @name, set_back.pass, Piece { span, content: :lost(:clock_changed) })
-    }
-  }
-
-  // A hole can't show a loss in time that an earlier pass saved, so those lines are handed over.
-  @keep_written_off(set_back.pass, requests)
-  @contribute(set_back.pass, requests)
-}
-
-fn Logger.spans_of_any_pass(self) -> List<Span> {
-  piece_files.list(@bench, @name).map(one => one.span)
-}
-
-// Saves what this pass owes of `requests`.
-fn Logger.hand_over(self, pass: Int, requests: [Span]) {
-  claim before Logger.contribute(_, given, asked) {
-    given == pass and every t: Moment {
-      if is_in_any(t, asked) { is_in_any(t, requests) }
-    }
-  }
-
-  claim if succeeds {
-    last Logger.contribute(_, given, asked) returned _ and given == pass and asked == requests
-  }
-
-  @keep_written_off(pass, requests) catch e {
-    // A piece that can't be read holds up only the time that's coming round again.
-    repeated = @spans_of_any_pass()
-    @contribute(pass, requests.flat_map(request => request.without(repeated)))
-    fail e
-  }
-
-  @contribute(pass, requests)
-}
-
-// Saves in this pass the holes that earlier ones wrote off, so that it records nothing there.
-fn Logger.keep_written_off(self, pass: Int, requests: [Span]) {
-  if pass == 0 { return }
-  for request in requests {
-    for span in request.without(piece_files.saved_spans(@bench, @name, pass)) {
-      for hole in holes.written_off(span, piece_files.load(@bench, @name, span)) {
-        piece_files.save(@bench, @name, pass, Piece { span: hole.span, content: :lost(hole.cause) })
-      }
-    }
-  }
-}
-
-// Saves the parts of `requests` that have passed, unless this run or an earlier one has saved them
-// in this pass. It takes no lock, so no other process can hold it up.
-fn Logger.contribute(self, pass: Int, requests: [Span]) {
-  claim before Recent.owed(owing, asked, saved) {
-    owing == pass
-      and asked == requests
-      and last piece_files.saved_spans(_, owner, listed_pass) returned listed
-      and owner == @name
-      and listed_pass == pass
-      and listed == saved
-  }
-
-  claim before piece_files.save(_, owner, saved_pass, piece) {
-    owner == @name and saved_pass == pass and last Recent.owed returned owed and owed.has(piece)
-  }
-
-  claim if succeeds {
-    last Recent.owed returned owed
-      and every piece in owed { piece_files.save(_, _, _, piece) returned _ }
-  }
-
-  for piece in Recent.owed(pass, requests, piece_files.saved_spans(@bench, @name, pass)) {
-    piece_files.save(@bench, @name, pass, piece)
   }
 }
 
@@ -383,33 +248,21 @@ fn Logger.hand_over_last(self) {
 
 // Trouble with the triggers doesn't keep the lines from being saved.
 fn Logger.run_last_round(self) {
-  claim Logger.save_last called
+  claim handover.save_for_exit called
 
   // A vital logger's end goes unreported only if all of its last hand-over succeeds.
   claim before triggers.disarm(_, _) {
-    raising.raise_alarms returned _ and Logger.save_last returned _
+    raising.raise_alarms returned _ and handover.save_for_exit returned _
   }
 
   {
     raising.raise_alarms(@bench, @source)
     triggers.pick_up(@bench)
   } catch e {
-    @save_last()
+    handover.save_for_exit(@bench, @name)
     fail e
   }
 
-  @save_last()
+  handover.save_for_exit(@bench, @name)
   if @armed is some(run) { triggers.disarm(@bench, run) }
-}
-
-// A logger may be ending because of a fault that nobody has reported yet. So it also leaves behind
-// as much as a new trigger would ask for.
-fn Logger.save_last(self) {
-  claim before Logger.hand_over(_, _, _) { Logger.write_off_set_backs returned _ }
-
-  pending = triggers.pending(@bench)
-  @write_off_set_backs(pending)
-  end = Recent.latest_time()
-  @hand_over(Recent.pass(), [Span { from: end - @bench.policy.before, to: end }])
-  @hand_over(Recent.pass(), @plan(Round { pass: Recent.pass(), now: end }, pending))
 }

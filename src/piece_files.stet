@@ -34,6 +34,10 @@ pub fn list(bench: Bench, logger: Str) -> List<Saved> {
   folder_of(bench, logger).list_names().filter_map(name => parse_name(name))
 }
 
+pub fn spans_of_any_pass(bench: Bench, logger: Str) -> List<Span> {
+  list(bench, logger).map(one => one.span)
+}
+
 pub fn saved_spans(bench: Bench, logger: Str, pass: Int) -> List<Span> {
   spans_in(pass, list(bench, logger))
 }

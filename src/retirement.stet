@@ -104,7 +104,7 @@ pub fn look_up(bench: Bench, logger: Str) -> Retirement? {
   at = try retired_at(bench, logger)
   Retirement {
     at,
-    handed_over: piece_files.list(bench, logger).map(one => one.span),
+    handed_over: piece_files.spans_of_any_pass(bench, logger),
     waiting: noted_waiting(bench, logger),
   }
 }

@@ -82,7 +82,7 @@ fn unwanted(
       and spares_new_faults(span, now, policy)
   }
 
-  var wanted = incidents.group(pending, policy).map(incident => incident.wanted(policy))
+  var wanted = incidents.requests(pending, policy)
   wanted.append(death_times.map(at => policy.window_around(at)))
   wanted.push(policy.window_around(now))
   saved.filter(span => {
