@@ -1,25 +1,24 @@
-// One logger. One task listens to its input, and another does the bench's file work, so that a slow
-// disk doesn't make it miss anything. Others do the work that can't wait for a long sealing.
+// One run of a logger, from its start to its last hand-over. In between, listener.stet reads its
+// input, and rounds.stet does its work on the bench.
 import cli
 import clock
 import error
-import file_watch
 import io
 import semaphore
 import tasks
 import ./alarms { Alarms }
 import ./bench { Bench, Replaced }
 import ./deaths
-import ./handover { Cutoff }
+import ./handover
 import ./history { History, VitalTime }
 import ./listener
-import ./memory { Noticed, Recent, Turns, urgent }
+import ./memory { Noticed, Recent, Turns }
 import ./passes { Passes }
 import ./raising
 import ./roster
+import ./rounds { Logger }
 import ./runs
-import ./sealer { Sealer }
-import ./tidying
+import ./sealer
 import ./trigger_names { Armed }
 import ./triggers
 
@@ -36,41 +35,6 @@ type HistoryLength = Duration where it >= 1s, "must be at least 1s"
 
 // A signal to a whole pipeline ends the input too, and a logger may see that first.
 const signal_lag = 50ms
-
-// Every round looks for deaths, but a sealing can make one longer than the 2 s that they may wait.
-const death_check_interval = 1s
-
-// How often pieces are saved while an incident is open or the logger is vital, and so how much a
-// kill can lose.
-const round_interval = 250ms
-
-const sealing_ended = tasks.Notify.new()
-
-// The jobs in a round. One that fails is tried again in the next, and doesn't stop the others.
-table Job    | action: LogLine {
-  raise      | "raise a trigger"
-  pick_up    | "pick up triggers"
-  contribute | "save pieces"
-  seal       | "seal an incident"
-  tidy       | "remove old pieces"
-  keep       | "save its history"
-  check      | "check on the vital loggers"
-}
-
-fn Logger.begin_round(self) -> Cutoff {
-  listener.look_at_clock(@name)
-  Cutoff()
-}
-
-type Logger {
-  bench: Bench,
-  name: Text,
-  source: triggers.Source,
-  armed: Armed?,  // if it's vital
-  sealer: Sealer = Sealer(),
-  failing: Set<Job> = Set(),
-  has_been_unable_to_save: Bool = false,  // since it last tried to seal
-}
 
 // Logs standard input until it ends or the task is canceled.
 pub fn run(bench: Bench, name: roster.Name, options: Options) {
@@ -104,141 +68,34 @@ fn record(bench: Bench, name: roster.Name, options: Options) {
 
   // A signal mustn't stop it between this and the hand-over, or that would count as its death.
   armed = as_cleanup(() => options.vital.map(_ => triggers.arm(bench, name, pass, now)))
-  logger = Logger { bench, name, source: triggers.Source(name), armed }
+  logger = Logger { bench, name, source: triggers.Source(name) }
   with Recent = Passes.new(History.new(keep, now, first_run, pass, options.vital else forever)),
       Noticed = Alarms.new(options.trigger_on, bench.policy),
       Turns = semaphore.Semaphore.new(1) {
     input_failure = tasks.cancel_when_with(
       edit watch,
       () => listener.listen(name),
-      (edit lent) => {
-        _ = tasks.all(
-          () => (copy logger).serve(edit lent),
-          () => if logger.armed is not none { (copy logger).repeat(:keep, round_interval) },
-          () => (copy logger).repeat(:check, death_check_interval),
-        )
-      },
+      (edit lent) => rounds.run(logger, armed is not none, edit lent),
     )
 
     if options.vital is not none and tasks.sleep(signal_lag) is not :canceled {
       Noticed.add(Recent.latest_time(), "{name} ended")
     }
 
-    as_cleanup(() => logger.hand_over_last())
+    as_cleanup(() => leave(logger, armed))
     if input_failure is some(reason) { fail io.Error { path: "standard input", reason } }
   }
 }
 
-fn Logger.serve(take self, edit watch: file_watch.TreeWatch) {
-  var sealing = copy self
-  while not tasks.is_canceled() {
-    round = @save_round()
-
-    // The loggers share a disk, so if this one couldn't save, the others may not have either.
-    if replace(edit @has_been_unable_to_save, false) { sealing.sealer.restart_grace() }
-
-    @save_while_sealing(edit sealing, round)
-    @wait_for_news(edit watch, round.pass)
-  }
-}
-
-// Sealing can take longer than the history lasts, so the rounds go on beside it. Its end doesn't
-// cancel one, because a canceled save finishes its syncs with every other task held up, the
-// listener too.
-fn Logger.save_while_sealing(edit self, edit sealing: Logger, round: Cutoff) {
-  sealing_ended.watch(
-    end => tasks.cancel_when_with(
-      edit sealing,
-      () => while end.wait(round_interval) is :timed_out { _ = @save_round() },
-      (edit lent) => {
-        for job in [Job.seal, :tidy] { lent.attempt(job, round) }
-        sealing_ended.wake_all()
-        _ = tasks.sleep(forever)
-      },
-    )
-  )
-}
-
-fn Logger.save_round(edit self) -> Cutoff {
-  round = @begin_round()
-  if @failing.has(:contribute) { @has_been_unable_to_save = true }
-  for job in [Job.raise, :pick_up, :contribute] { @attempt(job, round) }
-  round
-}
-
-fn Logger.repeat(take self, job: Job, interval: Duration) {
-  while not tasks.is_canceled() {
-    @attempt(job, @begin_round())
-    _ = tasks.sleep(interval)
-  }
-}
-
-// Waits for a trigger file, an alarm, the end of this pass or the time for the next round.
-fn Logger.wait_for_news(self, edit watch: file_watch.TreeWatch, pass: Int) {
-  // An alarm that can't be raised would end the wait at once, and so would its own hidden file.
-  if @failing.has(:raise) {
-    _ = tasks.sleep(round_interval)
-    return
-  }
-
-  tasks.cancel_when(
-    // The watch only starts a round sooner, so the logger can do without it.
-    () => {
-      _ = watch.next() catch _ { _ = tasks.sleep(forever) }
-    },
-    () => {
-      _ = urgent.wait_until(
-        round_interval,
-        () => Noticed.oldest() is not none or Recent.pass() != pass,
-      )
-    },
-  )
-}
-
-// Reports a failure only as it begins, and not in every round.
-fn Logger.attempt(edit self, job: Job, round: Cutoff) {
-  @perform(job, round) catch e {
-    if not tasks.is_canceled() and e is not Replaced(_) and @failing.add(job) {
-      Log.line("{@name}: can't {job.action}: {e}")
-    }
-
-    return
-  }
-
-  if @failing.swap_remove(job) { Log.line("{@name}: can {job.action} again") }
-}
-
-fn Logger.perform(edit self, job: Job, round: Cutoff) {
-  claim if succeeds and job is :contribute { handover.save_for_incidents(_, _, round) returned _ }
-  claim if succeeds and job is :keep { handover.save_for_death(_, _, round) returned _ }
-
-  match job {
-    :raise => raising.raise_alarms(@bench, @source)
-    :pick_up => {
-      triggers.pick_up(@bench)
-      triggers.note_earlier_times(@bench)
-    }
-    :contribute => handover.save_for_incidents(@bench, @name, round)
-    :seal => @sealer.seal_due(@bench)
-    :tidy => tidying.tidy(@bench, @name)
-    :keep => {
-      // These pieces answer for the logger too, so its alarms go first. :raise reports a failure.
-      raising.raise_alarms(@bench, @source) catch _ {}
-      handover.save_for_death(@bench, @name, round)
-    }
-    :check => deaths.raise(@bench)
-  }
-}
-
-// Keeps trying for as long as the others would wait for it. After a signal, `as_cleanup` may end
-// that sooner.
-fn Logger.hand_over_last(self) {
+// Makes the last hand-over, and keeps trying for as long as the others would wait for it. After a
+// signal, `as_cleanup` may end that sooner.
+fn leave(logger: Logger, armed: Armed?) {
   Recent.finish()
   started = Clock.monotonic()
   loop {
-    @run_last_round() catch e {
-      if e is Replaced(_) or clock.since(started) >= @bench.policy.grace { fail e }
-      if tasks.sleep(round_interval) is not :woke { fail e }
+    try_to_leave(logger, armed) catch e {
+      if e is Replaced(_) or clock.since(started) >= logger.bench.policy.grace { fail e }
+      if tasks.sleep(rounds.interval) is not :woke { fail e }
       continue
     }
 
@@ -247,7 +104,7 @@ fn Logger.hand_over_last(self) {
 }
 
 // Trouble with the triggers doesn't keep the lines from being saved.
-fn Logger.run_last_round(self) {
+fn try_to_leave(logger: Logger, armed: Armed?) {
   claim handover.save_for_exit called
 
   // A vital logger's end goes unreported only if all of its last hand-over succeeds.
@@ -256,13 +113,13 @@ fn Logger.run_last_round(self) {
   }
 
   {
-    raising.raise_alarms(@bench, @source)
-    triggers.pick_up(@bench)
+    raising.raise_alarms(logger.bench, logger.source)
+    triggers.pick_up(logger.bench)
   } catch e {
-    handover.save_for_exit(@bench, @name)
+    handover.save_for_exit(logger.bench, logger.name)
     fail e
   }
 
-  handover.save_for_exit(@bench, @name)
-  if @armed is some(run) { triggers.disarm(@bench, run) }
+  handover.save_for_exit(logger.bench, logger.name)
+  if armed is some(run) { triggers.disarm(logger.bench, run) }
 }

@@ -19,7 +19,7 @@ import ./triggers
 // be.
 claim never uses piece_files.discard except [tidying.tidy]
 claim never uses triggers.remove except [archive.Turn.publish]
-claim never uses triggers.disarm except [logger.Logger.run_last_round]
+claim never uses triggers.disarm except [logger.try_to_leave]
 claim never uses retirement.bring_back except [roster.enroll]
 
 // Only a logger's start removes what its last run left half saved. That it takes nothing else, and
