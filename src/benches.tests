@@ -8,6 +8,7 @@ import ./main
 import ./scenes {
   ms, sealed, start_logger, trigger_at, trigger_for, type_at, wait_until, with_bench, with_settings,
 }
+import ./steps { pause_each_step }
 
 with scenarios
 
@@ -197,21 +198,20 @@ fn replace_bench(keeps_folder: Bool) -> List<(Text, io.Stat)> {
 }
 
 // Replaces the bench at each of the process's next steps, up to the end of an incident.
-fn replace_at_each_step(process: HostProcess, count: Int) {
-  operation = each(1..=count)
-  (_, some(before)) = sim.pause_at_file_operation(
-    operation,
-    1m,
+fn replace_at_each_step(process: HostProcess) {
+  (_, some((before, steps))) = pause_each_step(
     () => {
       process.signal(:cont)
-      _ = process.wait_for_exit(5s)
+      process
     },
-    _ => {
-      if operation == count { expect sealed().size == 1 }  // So no step was left out.
-      replace_bench(each(false, true))
-    },
-  ) else panic("it has more steps than that")
-  expect_to_leave(process)
+    _ => (replace_bench(each(false, true)), sim.file_operations()),
+    time: 500ms,
+    is_enough: () => sealed().size == 1,
+  ) else return
+
+  // At the very last step of `seal`, it has already looked at the bench for the last time.
+  was_last_step = process.wait_for_exit(2s) is not none and sim.file_operations() == steps
+  if was_last_step { expect process.exit_code() == 0 } else { expect_to_leave(process) }
   expect tree("b") == before
 }
 
@@ -223,7 +223,7 @@ test "wherever a logger is when its bench is replaced, it changes nothing in the
     wait_until(1000)
     volts.signal(:stop)
     volts.type_text("FAULT\n")
-    replace_at_each_step(volts, 500)
+    replace_at_each_step(volts)
   })
 }
 
@@ -237,7 +237,7 @@ test "wherever `seal` is when its bench is replaced, it changes nothing in the n
     wait(50ms)
     sealer.signal(:stop)
     trigger_for(900)
-    replace_at_each_step(sealer, 300)
+    replace_at_each_step(sealer)
   })
 }
 

@@ -10,6 +10,7 @@ import ./scenes {
   logger_files, ms, names_in, rounded_ms, saved_spans, sealed, sealed_faults, start_logger,
   trigger_at, trigger_for, type_at, wait_until, with_bench,
 }
+import ./steps { pause_each_step }
 
 with scenarios
 
@@ -211,16 +212,12 @@ test "wherever one process freezes on noticing deaths, another raises them, and 
   set_time_limit(120s)
   with_bench(() => {
     deaths = leave_two_dead()
-    first = start_command(each("seal b", "log b volts"))
-    operation = each(1..=100)
-    _ = sim.pause_at_file_operation(
-      operation,
-      1m,
-      () => wait(50ms),
-      _ => {
-        if operation == 100 { expect not is_any_armed() }  // So no step of raising was left out.
-        first.signal(:stop)
-      },
+    command = each("seal b", "log b volts")
+    (first, _) = pause_each_step(
+      () => start_command(command),
+      process => process.signal(:stop),
+      time: 10ms,
+      is_enough: () => not is_any_armed(),
     )
 
     second = start_logger("load")
@@ -252,17 +249,12 @@ test "a logger that dies while its successor waits for the name is raised, at it
 test "a signal at any step of a vital logger's start raises nothing" {
   set_time_limit(120s)
   with_bench(() => {
-    volts = start_logger("volts --vital 1s")
-    operation = each(1..=100)
-    _ = sim.pause_at_file_operation(
-      operation,
-      1m,
-      () => wait(900ms),
-      _ => {
-        if operation == 100 { expect is_any_armed() }  // So no step was left out.
-        volts.signal(:term)
-      },
-    )
+    (volts, some(_)) = pause_each_step(
+      () => start_logger("volts --vital 1s"),
+      process => process.signal(:term),
+      time: 100ms,
+      is_enough: is_any_armed,
+    ) else return
     expect volts.wait_for_exit(1s) is not none and run_command("seal b") == CommandResult {}
     expect sealed() == [] and names_in("triggers") == []
   })

@@ -1,12 +1,12 @@
 // A trigger's file can change after it's picked up, through a handle that its writer still has.
 import file_details
 import io
-import sim
 import system { FileTime }
-import server/scenarios { main_host, move_clock, run_command, wait }
+import server/scenarios { main_host, move_clock, run_command, start_command, wait }
 import ./scenes {
   ms, names_in, sealed, start_logger, trigger_for, type_at, wait_until, with_bench, with_settings,
 }
+import ./steps { pause_each_step }
 
 with scenarios
 
@@ -114,20 +114,17 @@ test "a name that's used again at any step of a pick-up gets its own time" {
   with_bench(() => {
     wait_until(5000)
     first = time_of(open_trigger())
-    operation = each(1..=30)
-    (_, second) = sim.pause_at_file_operation(
-      operation,
-      1m,
-      () => run_command("seal b"),
+    (_, some(second)) = pause_each_step(
+      () => start_command("seal b"),
       _ => {
-        // So no step was left out.
-        if operation == 30 { expect names_in("triggers")[0].starts_with(".pending.") }
         _ = start_logger("volts")
         wait(500ms)
         time_of(open_trigger())
       },
-    )
-    wait(5s)
-    expect fault_times() == [first, second else panic("it was paused")]
+      time: 50ms,
+      is_enough: () => names_in("triggers")[0].starts_with(".pending."),
+    ) else return
+    wait(10s)
+    expect fault_times() == [first, second]
   })
 }

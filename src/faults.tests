@@ -4,12 +4,14 @@ import io
 import sim
 import tasks
 import server/scenarios {
-  DiskFault, main_host, move_clock, power_loss, remove_file, run_command, set_disk_fault, wait,
+  DiskFault, main_host, move_clock, power_loss, remove_file, run_command, set_disk_fault,
+  start_command, wait,
 }
 import ./scenes {
   Sealed, logger_files, ms, names_in, rounded_ms, sealed, start_logger, trigger_at, trigger_for,
   type_at, wait_until, with_bench,
 }
+import ./steps { pause_each_step }
 
 with scenarios
 
@@ -71,16 +73,9 @@ test "a trigger that comes at any point of a sealing belongs to exactly one inci
   set_time_limit(120s)
   with_bench(() => {
     leave_unsealed()
-    operation = each(1..=450)
-    (outcome, raised) = sim.pause_at_file_operation(
-      operation,
-      1m,
-      () => run_command("seal b"),
-      _ => trigger_for(1200),
-    )
-    if operation == 450 { expect raised is none }  // So no operation was left out.
-    if raised is none { return }
-    expect outcome.exit_code == 0 and run_command("seal b").exit_code == 0
+    (sealer, some(_)) =
+      pause_each_step(() => start_command("seal b"), _ => trigger_for(1200)) else return
+    expect sealer.exit_code() == 0 and run_command("seal b").exit_code == 0
     expect fault_times(sealed()).flat_map(times => copy times).sorted()
       == [ms(1000), ms(1200), ms(1500), ms(9000)]
   })
@@ -313,18 +308,15 @@ test "a running logger gets to save again what's tidied away during a sealing" {
     volts.signal(:stop)
     [first_piece, ..] = logger_files("volts") else panic("it has answered")
 
-    operation = each(1..=350)
-    (outcome, removed) = sim.pause_at_file_operation(
-      operation,
-      1m,
-      () => run_command("seal b"),
+    (sealer, _) = pause_each_step(
+      () => start_command("seal b"),
       _ => {
         remove_file("b/loggers/volts/{first_piece}")
         volts.signal(:cont)
       },
     )
-    if operation == 350 { expect removed is none }  // So no operation was left out.
-    expect outcome.exit_code == 0
+
+    expect sealer.exit_code() == 0
     expect sealed().map(one => (copy one.samples, copy one.holes)) == [(["volts 3.7"], [])]
   })
 }
@@ -378,17 +370,15 @@ test "an alarm that's noticed before an incident closes widens it, wherever a se
     expect names_in("triggers").any(name => name.starts_with(".new.volts"))
     wait_until(11_510)
 
-    operation = each(1..=300)
-    _ = sim.pause_at_file_operation(
-      operation,
-      1m,
-      () => run_command("seal b"),
+    (_, some(_)) = pause_each_step(
+      () => start_command("seal b"),
       _ => {
-        if operation == 300 { expect sealed().size == 1 }  // So no step of that one was left out.
         volts.signal(:cont)
         wait(50ms)
       },
-    )
+      time: 100ms,
+      is_enough: () => sealed().size == 1,
+    ) else return
     wait(5s)
     expect sealed().map(one => one.summary.triggers.size) == [2, 2]
   })

@@ -9,6 +9,7 @@ import ./pieces { Piece }
 import ./scenes {
   logger_files, ms, names_in, sealed, start_logger, trigger_at, type_at, wait_until, with_bench,
 }
+import ./steps { pause_each_step }
 
 with scenarios
 
@@ -127,20 +128,15 @@ test "a logger that's stopped at any step of raising an alarm raises it once" {
   with_bench(() => {
     volts = start_logger("volts --trigger-on LOW")
     wait_until(5000)
-    operation = each(1..=60)
-    _ = sim.pause_at_file_operation(
-      operation,
-      1m,
+    (_, some(_)) = pause_each_step(
       () => {
         volts.type_text("2.4 LOW\n")
-        wait(50ms)
+        volts
       },
-      _ => {
-        // So no step of raising it was left out.
-        if operation == 60 { expect names_in("triggers")[0].starts_with(".pending.") }
-        volts.signal(:term)
-      },
-    )
+      _ => volts.signal(:term),
+      time: 50ms,
+      is_enough: () => names_in("triggers")[0].starts_with(".pending."),
+    ) else return
     expect volts.wait_for_exit(1s) is not none and run_command("seal b").exit_code == 0
     expect reasons() == [["2.4 LOW"]]
   })

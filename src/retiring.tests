@@ -1,7 +1,6 @@
 // A logger is retired, and perhaps brought back.
 import file_details
 import io
-import sim
 import system { FileTime }
 import server/scenarios {
   CommandResult, HostProcess, check_all_or_nothing, check_concurrent, main_host, move_clock,
@@ -11,6 +10,7 @@ import ./scenes {
   logger_files, ms, names_in, rounded_ms, saved_spans, sealed, sealed_faults, start_logger,
   trigger_at, trigger_for, type_at, wait_until, with_bench, with_settings,
 }
+import ./steps { pause_each_step }
 
 with scenarios
 
@@ -228,28 +228,17 @@ test "of two retirements at once, both succeed only if their loggers differ" {
   })
 }
 
-// Starts a command, and runs `meanwhile` with it paused before each of its first `count` file
-// operations in turn. That gets the caller, as `sim.kill` takes it.
-fn pause_each_step<T>(
-  command: Str,
-  count: Int,
-  meanwhile: concurrent fn(Int) -> T,
-) -> (HostProcess, T?) {
-  operation = each(1..=count)
-  sim.pause_at_file_operation(
-    operation,
-    1m,
-    () => {
-      // A command runs as far as its first wait at once, so the pause has to be set before this.
-      process = start_command(command)
-      _ = process.wait_for_exit(5s)  // The pause ends when this closure does.
-      process
-    },
-    caller => {
-      // So no step was left out: `retire` has ended by then, and a logger has done with its mark.
-      if operation == count { expect command.starts_with("log") and not has_marks() }
-      meanwhile(caller)
-    },
+fn pause_retiring<T>(meanwhile: concurrent fn() -> T) -> (HostProcess, T?) {
+  pause_each_step(() => start_command("retire b volts"), _ => meanwhile())
+}
+
+// A logger's start is over once it has done with the mark of its retirement.
+fn pause_starting<T>(meanwhile: concurrent fn(HostProcess) -> T) -> (HostProcess, T?) {
+  pause_each_step(
+    () => start_logger("volts"),
+    meanwhile,
+    time: 50ms,
+    is_enough: () => not has_marks(),
   )
 }
 
@@ -272,8 +261,7 @@ test "wherever a retirement is when its logger starts, that runs and isn't retir
   set_time_limit(120s)
   with_bench(() => {
     run_briefly("volts")
-    (retiring, some(volts)) =
-      pause_each_step("retire b volts", 100, _ => start_and_wait("log b volts")) else return
+    (retiring, some(volts)) = pause_retiring(() => start_and_wait("log b volts")) else return
     expect_running_and_not_retired(volts)
     expect retiring.exit_code() == 0
       or (retiring.exit_code() == 1 and retiring.stderr().contains("running"))
@@ -286,10 +274,8 @@ test "wherever a logger's start is when it's to be retired, it runs and isn't re
     run_briefly("volts")
     was_retired = each(true, false)
     if was_retired { retire("volts") }
-    (volts, some((was_running, outcome))) = pause_each_step(
-      "log b volts",
-      60,
-      _ => (listed() == ["volts: running"], run_command("retire b volts")),
+    (volts, some((was_running, outcome))) = pause_starting(
+      _ => (listed() == ["volts: running"], run_command("retire b volts"))
     ) else return
     expect outcome
       == if was_running {
@@ -309,7 +295,7 @@ test "wherever a logger's return is cut short, its next run isn't retired by a p
   with_bench(() => {
     run_briefly("volts")
     retire("volts")
-    (first, some(_)) = pause_each_step("log b volts", 60, caller => sim.kill(caller)) else return
+    (first, some(_)) = pause_starting(volts => volts.signal(:kill)) else return
     expect first.exit_code() == 137
     expect_running_and_not_retired(start_logger("volts"))
   })
@@ -323,7 +309,7 @@ test "wherever a retirement freezes, the others' incident is sealed on time and 
     wait_until(3000)
     volts.signal(:kill)
     end = rounded_ms(saved_spans("volts").map(span => span.to).max() else panic("it has saved"))
-    _ = pause_each_step("retire b volts", 100, _ => {
+    _ = pause_retiring(() => {
       wait_until(3200)
       type_at(3500, start_logger("heat"), "25.0")  // It raises the death before it listens.
       wait_until(end + 3500)
@@ -447,7 +433,7 @@ test "wherever a retirement is as triggers are picked up and raised, their incid
     run_briefly("volts")
     write_file("b/triggers/x", "")
     set_time("b/triggers/x", ms(50_000))
-    (retiring, some(is_raised)) = pause_each_step("retire b volts", 150, _ => {
+    (retiring, some(is_raised)) = pause_retiring(() => {
       expect run_command("seal b") == CommandResult {}
       is_still_expected = listed() != []
       if is_still_expected { trigger_for(60_000) }
