@@ -2,11 +2,12 @@
 import io
 import sim
 import server/scenarios {
-  CommandResult, HostProcess, main_host, read_file, run_command, start_command, wait, write_file,
+  CommandResult, HostProcess, read_file, run_command, start_command, wait, write_file,
 }
 import ./main
 import ./scenes {
-  ms, sealed, start_logger, trigger_at, trigger_for, type_at, wait_until, with_bench, with_settings,
+  ms, outside, sealed, start_logger, trigger_at, trigger_for, type_at, wait_until, with_bench,
+  with_settings,
 }
 import ./steps { pause_each_step }
 
@@ -53,10 +54,7 @@ test "other files don't keep a bench from being made, and a real one can be made
 
 // Returns everything below the folder. Any change to a file shows in its entry.
 fn tree(top: Path) -> List<(Text, io.Stat)> {
-  main_host().run_function(() => {
-    entries = io.walk(top, _ => true) catch e { panic("{e}") }
-    entries.map(entry => (copy entry.name, entry.stat))
-  })
+  outside(() => io.walk(top, _ => true)).map(entry => (copy entry.name, entry.stat))
 }
 
 table Place | folder: Str {
@@ -88,9 +86,7 @@ test "whatever a folder held, making a bench there and using it changes none of 
   with_no_bench(() => {
     write_file("b/notes.txt", "pack 7\n")
     for (place, item) in belongings { write_file("b/{place.folder}{item.path}", "mine\n") }
-    if has_empty_area {
-      main_host().run_function(() => io.make_folders("b/triggers") catch e { panic("{e}") })
-    }
+    if has_empty_area { outside(() => io.make_folders("b/triggers")) }
 
     before = tree("b")
     outcome = run_command("init b --before 0s --after 100ms")
@@ -108,13 +104,9 @@ test "whatever a folder held, making a bench there and using it changes none of 
   })
 }
 
-fn move(from: Path, to: Path) {
-  main_host().run_function(() => io.rename(from, to, durable: false) catch e { panic("{e}") })
-}
+fn move(from: Path, to: Path) { outside(() => io.rename(from, to, durable: false)) }
 
-fn remove(path: Path) {
-  main_host().run_function(() => io.remove_tree(path, durable: false) catch e { panic("{e}") })
-}
+fn remove(path: Path) { outside(() => io.remove_tree(path, durable: false)) }
 
 fn expect_to_leave(process: HostProcess) {
   expect process.wait_for_exit(2s) == 1 and process.stderr().contains("replaced")

@@ -3,11 +3,11 @@ import io
 import sim
 import tasks
 import server/scenarios {
-  CommandResult, HostProcess, becomes_true, main_host, move_clock, power_loss, run_command,
-  set_disk_fault, start_command, wait,
+  CommandResult, HostProcess, becomes_true, move_clock, power_loss, run_command, set_disk_fault,
+  start_command, wait,
 }
 import ./scenes {
-  logger_files, ms, names_in, rounded_ms, saved_spans, sealed, sealed_faults, start_logger,
+  logger_files, ms, names_in, outside, rounded_ms, saved_until, sealed, sealed_faults, start_logger,
   trigger_at, trigger_for, type_at, wait_until, with_bench,
 }
 import ./steps { pause_each_step }
@@ -25,10 +25,6 @@ fn feed(loggers: [HostProcess], from: Int, to: Int) -> List<Moment> {
   }
 
   typed
-}
-
-fn saved_until(logger: Str) -> Moment {
-  saved_spans(logger).map(span => span.to).max() else panic("it has saved")
 }
 
 // Checks that the only incident has every line of the logger's from its start until `end`.
@@ -153,9 +149,7 @@ test "a death is raised under the longest name, and though its logger's folder i
     volts.signal(:kill)
     is_removed = each(false, true)
     end = if is_removed { 1000 } else { rounded_ms(saved_until(name)) }
-    if is_removed {
-      main_host().run_function(() => io.remove_tree("b/loggers/{name}") catch e { panic("{e}") })
-    }
+    if is_removed { outside(() => io.remove_tree("b/loggers/{name}")) }
 
     expect run_command("seal b").exit_code == 0
     expect sealed_faults() == [[("{name} died", end)]] and names_in("triggers") == []

@@ -2,18 +2,14 @@
 import file_details
 import io
 import system { FileTime }
-import server/scenarios { main_host, move_clock, run_command, start_command, wait }
+import server/scenarios { move_clock, run_command, start_command, wait }
 import ./scenes {
-  ms, names_in, sealed, start_logger, trigger_for, type_at, wait_until, with_bench, with_settings,
+  ms, names_in, outside, sealed, start_logger, trigger_for, type_at, wait_until, with_bench,
+  with_settings,
 }
 import ./steps { pause_each_step }
 
 with scenarios
-
-// Does this as another program on the bench's machine.
-fn outside<T: Owned>(action: fn() -> T fails io.Error) -> T {
-  main_host().run_function(() => action() catch e { panic("{e}") })
-}
 
 fn open_trigger() -> io.File {
   outside(() => io.create_new("b/triggers/x", replacing: none))

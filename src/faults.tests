@@ -8,8 +8,8 @@ import server/scenarios {
   start_command, wait,
 }
 import ./scenes {
-  Sealed, logger_files, ms, names_in, rounded_ms, sealed, start_logger, trigger_at, trigger_for,
-  type_at, wait_until, with_bench,
+  Sealed, logger_files, ms, names_in, outside, rounded_ms, sealed, start_logger, trigger_at,
+  trigger_for, type_at, wait_until, with_bench,
 }
 import ./steps { pause_each_step }
 
@@ -21,8 +21,8 @@ fn fault_times(incidents: [Sealed]) -> List<List<Moment>> {
 
 // Keeps the right to seal for that long, as a slow sealer would.
 fn hold_up_sealing(time: Duration) {
-  main_host().run_function(() => {
-    _turn = io.lock("b/incidents/") catch e { panic("{e}") }
+  outside(() => {
+    _turn = io.lock("b/incidents/")
     _ = tasks.sleep(time)
   })
 }
@@ -285,9 +285,7 @@ test "a logger that alone can't save doesn't keep an incident open" {
   with_bench(() => {
     _ = start_logger("heat")
     type_at(4000, start_logger("volts"), "3.7")
-    main_host().run_function(() => {
-      file_details.chmod("b/loggers/heat", 0o555) catch e { panic("{e}") }
-    })
+    outside(() => file_details.chmod("b/loggers/heat", 0o555))
 
     trigger_at(5000)
     wait_until(10_600)

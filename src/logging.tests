@@ -3,11 +3,12 @@ import bytes
 import file_details
 import sim
 import server/scenarios {
-  CommandResult, DiskFault, main_host, read_file_bytes, run_command, set_disk_fault, wait,
+  CommandResult, DiskFault, read_file_bytes, run_command, set_disk_fault, wait,
 }
 import ./pieces { Piece }
 import ./scenes {
-  logger_files, ms, names_in, sealed, start_logger, trigger_at, type_at, wait_until, with_bench,
+  logger_files, ms, names_in, outside, sealed, start_logger, trigger_at, type_at, wait_until,
+  with_bench,
 }
 import ./steps { pause_each_step }
 
@@ -197,9 +198,7 @@ test "a disk that's full for a moment as a logger ends costs it nothing" {
 test "a logger that can never raise its alarm still hands over its lines, and says that it failed" {
   with_bench(() => {
     volts = start_logger("volts --trigger-on LOW")
-    main_host().run_function(() => {
-      file_details.chmod("b/triggers", 0o555) catch e { panic("{e}") }
-    })
+    outside(() => file_details.chmod("b/triggers", 0o555))
 
     type_at(5000, volts, "2.4 LOW")
     wait(10ms)

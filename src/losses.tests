@@ -256,7 +256,7 @@ test "wherever one logger freezes, the other loses nothing, and a sealed inciden
     saved = saved_spans(frozen.name)
     wait_until(4900)
     seen = sealed()
-    if (saved.last()?.to else ms(0)) < ms(3500) { expect seen.size == 1 }
+    if saved.all(span => span.to < ms(3500)) { expect seen.size == 1 }
 
     // By now, the other logger has forgotten whatever it didn't save.
     wait_until(6000)

@@ -3,11 +3,11 @@ import file_details
 import io
 import system { FileTime }
 import server/scenarios {
-  CommandResult, HostProcess, check_all_or_nothing, check_concurrent, main_host, move_clock,
-  power_loss, run_command, set_disk_fault, start_command, wait, write_file,
+  CommandResult, HostProcess, check_all_or_nothing, check_concurrent, move_clock, power_loss,
+  run_command, set_disk_fault, start_command, wait, write_file,
 }
 import ./scenes {
-  logger_files, ms, names_in, rounded_ms, saved_spans, sealed, sealed_faults, start_logger,
+  logger_files, ms, names_in, outside, rounded_ms, saved_until, sealed, sealed_faults, start_logger,
   trigger_at, trigger_for, type_at, wait_until, with_bench, with_settings,
 }
 import ./steps { pause_each_step }
@@ -165,7 +165,7 @@ test "a vital logger that's retired before anyone notices its death still gives 
     for time in 500..=4500 by 500 { type_at(time, volts, "{time}") }
     wait_until(5000)
     volts.signal(:kill)
-    end = rounded_ms(saved_spans("volts").map(span => span.to).max() else panic("it has saved"))
+    end = rounded_ms(saved_until("volts"))
     wait_until(60_000)
     retire("volts")
     trigger_at(65_000)
@@ -308,7 +308,7 @@ test "wherever a retirement freezes, the others' incident is sealed on time and 
     type_at(1900, volts, "3.7")
     wait_until(3000)
     volts.signal(:kill)
-    end = rounded_ms(saved_spans("volts").map(span => span.to).max() else panic("it has saved"))
+    end = rounded_ms(saved_until("volts"))
     _ = pause_retiring(() => {
       wait_until(3200)
       type_at(3500, start_logger("heat"), "25.0")  // It raises the death before it listens.
@@ -355,7 +355,7 @@ test "a retired logger is listed if a trigger was waiting then, and otherwise by
   with_bench(() => {
     // The logger has saved nothing, and nothing may be sealed until the end.
     start_and_wait("log b volts").signal(:kill)
-    turn = main_host().run_function(() => io.lock("b/incidents/") catch e { panic("{e}") })
+    turn = outside(() => io.lock("b/incidents/"))
     var raised = List<Raised>(), in_file: Int? = none, retired_at: Moment? = none
     for step, event in earlier + [:retire] + later {
       match event {
@@ -407,9 +407,7 @@ test "a retired logger is listed if a trigger was waiting then, and otherwise by
 }
 
 fn set_time(path: Path, at: Moment) {
-  main_host().run_function(() => {
-    file_details.set_times(path, FileTime.of(at), FileTime.of(at)) catch e { panic("{e}") }
-  })
+  outside(() => file_details.set_times(path, FileTime.of(at), FileTime.of(at)))
 }
 
 fn expect_hole_in_each(count: Int) {

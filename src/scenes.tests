@@ -40,11 +40,14 @@ pub fn trigger_for(count: Int) {
   expect run_command("trigger b --at {ms(count)}") == CommandResult {}
 }
 
+// Does this as another program on the bench's machine.
+pub fn outside<T: Owned>(action: fn() -> T fails io.Error) -> T {
+  main_host().run_function(() => action() catch e { panic("{e}") })
+}
+
 pub fn names_in(folder: Str) -> List<Text> {
-  main_host().run_function(() => {
-    top: Path = "b"
-    io.list_names(top.inside(folder) else panic("it's a plain path")) catch e { panic("{e}") }
-  })
+  top: Path = "b"
+  outside(() => io.list_names(top.inside(folder) else panic("it's a plain path")))
 }
 
 // Lists the logger's folder, but for the mark of its first run, which is always there.
@@ -109,4 +112,8 @@ pub fn saved_spans(logger: Str) -> List<Span> {
       .map(micros => Moment.epoch() + 1us * (micros.to_int() else panic("it's a span")))
     Span { from: times[0], to: times[1] }
   })
+}
+
+pub fn saved_until(logger: Str) -> Moment {
+  saved_spans(logger).map(span => span.to).max() else panic("it has saved")
 }

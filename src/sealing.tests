@@ -5,8 +5,8 @@ import server/scenarios { read_file_bytes, remove_file, run_command, wait, write
 import ./pieces { Content }
 import ./spans { Span }
 import ./scenes {
-  incident_file, logger_files, ms, names_in, rounded_ms, sealed, start_logger, trigger_at,
-  trigger_for, type_at, wait_until, with_bench,
+  incident_file, logger_files, ms, names_in, rounded_ms, saved_until, sealed, start_logger,
+  trigger_at, trigger_for, type_at, wait_until, with_bench,
 }
 
 with scenarios
@@ -58,14 +58,12 @@ test "a dead logger keeps what it had saved, and the rest is missing" {
     trigger_at(5000)
     wait_until(5100)
     heat.signal(:kill)
-    last_piece = logger_files("heat").last() else panic("it saves at once")
-    saved_until = Moment.epoch() + 1us * (last_piece.cut('_').1?.to_int() else panic("it's a span"))
-    expect ms(5000) <= saved_until <= ms(5100)
+    end = saved_until("heat")
+    expect ms(5000) <= end <= ms(5100)
     wait_until(8400)  // Nobody waits for the dead.
     [incident] = sealed() else panic("there should be one incident")
     expect incident.samples == ["heat 41"]
-    expect incident.holes
-      == [("gone dead", 3000, 6000), ("heat dead", rounded_ms(saved_until), 6000)]
+    expect incident.holes == [("gone dead", 3000, 6000), ("heat dead", rounded_ms(end), 6000)]
   })
 }
 

@@ -1,10 +1,10 @@
 // The clock is set back, and time comes round again. A fault at 5000 asks for 3000 to 6000, and its
 // incident closes at 8000.
 import file_details
-import server/scenarios { HostProcess, main_host, move_clock, set_disk_fault, start_command, wait }
+import server/scenarios { HostProcess, move_clock, set_disk_fault, start_command, wait }
 import ./scenes {
-  Sealed, logger_files, ms, names_in, sealed, start_logger, trigger_at, trigger_for, type_at,
-  wait_until, with_bench, with_settings,
+  Sealed, logger_files, ms, names_in, outside, sealed, start_logger, trigger_at, trigger_for,
+  type_at, wait_until, with_bench, with_settings,
 }
 
 with scenarios
@@ -130,9 +130,7 @@ test "an unreadable piece of an earlier pass doesn't stop new time from being sa
   })
 }
 
-fn set_mode(path: Path, mode: Int) {
-  main_host().run_function(() => file_details.chmod(path, mode) catch e { panic("{e}") })
-}
+fn set_mode(path: Path, mode: Int) { outside(() => file_details.chmod(path, mode)) }
 
 type Jump = Int where 7 <= it <= 30  // in tenths of a second
 type Step = idle | set_back(Jump) | restart | restart_and_set_back(Jump) | fill_disk | free_disk

@@ -43,6 +43,11 @@ def sealed(bench):
     return sorted(Path(bench, "incidents").glob("[!.]*"))
 
 
+def saved_until(bench, name):
+    """Returns the end of the logger's last piece, in microseconds."""
+    return max(int(piece.name.split("_")[1]) for piece in Path(bench, "loggers", name).glob("[!.]*"))
+
+
 def contents(incident):
     return {file.name: file.read_bytes() for file in incident.iterdir()}
 
@@ -82,7 +87,7 @@ def dead_and_frozen_loggers():
     wait_for(lambda: list(Path("a/loggers/killed").glob("[!.]*")))
     killed.kill()
     killed.wait()
-    saved_until = max(int(piece.name.split("_")[1]) for piece in Path("a/loggers/killed").glob("[!.]*"))
+    last_saved = saved_until("a", "killed")
 
     wait_for(lambda: sealed("a"))
     [incident] = sealed("a")
@@ -91,7 +96,7 @@ def dead_and_frozen_loggers():
     start, end = seconds(summary["from"]), seconds(summary["to"])
     assert [(name, seconds(a), seconds(b), cause) for name, a, b, _, cause in holes] == [
         ("frozen", start, end, "late"),
-        ("killed", saved_until / 1e6, end, "dead"),
+        ("killed", last_saved / 1e6, end, "dead"),
     ], holes
 
     before = contents(incident)
@@ -209,7 +214,7 @@ def vital_loggers_that_die_together_or_hang():
     for logger in loggers:
         logger.kill()
         logger.wait()
-    ends = [max(int(piece.name.split("_")[1]) for piece in Path("h/loggers", name).glob("[!.]*")) for name in names]
+    ends = [saved_until("h", name) for name in names]
     time.sleep(3)  # By now, a new fault wouldn't reach their lines.
 
     # This instrument keeps its pipe open and says nothing.
