@@ -78,7 +78,9 @@ test "however slow the syncs and however long the fault, no logger loses a line 
     incidents = sealed()
     for logger in ["heat", "volts"] { expect_lines(incidents, logger, lines) }
     for incident in incidents {
-      expect incident.holes.all(hole => hole.0 == "volts not_started" or hole.0 == "volts dead")
+      expect incident.holes.all(
+        hole => hole.logger == "volts" and hole.cause is "not_started" | "dead"
+      )
     }
 
     faults =
@@ -147,9 +149,8 @@ test "whatever old triggers are waiting, all are sealed, and no logger loses a l
 
     // The old ones lack only what the loggers never heard or had forgotten, and nobody is late.
     for incident in incidents {
-      for (label, _, to) in incident.holes {
-        expect (label.ends_with("not_started") and to <= 20)
-          or (label.ends_with("expired") and to <= 2000)
+      for (_, cause, _, to) in incident.holes_in_ms() {
+        expect (cause == "not_started" and to <= 20) or (cause == "expired" and to <= 2000)
       }
     }
   })

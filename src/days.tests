@@ -34,7 +34,7 @@ fn Logger.suffer(edit self, mishap: Mishap) {
 }
 
 fn Sealed.expect_honest_about(self, logger: Logger) {
-  holes = @holes.filter(hole => hole.0.starts_with(logger.name))
+  holes = @holes_of(logger.name)
   for time in logger.heard {
     count = @samples.count(sample => sample == "{logger.name} {time}")
     if not @summary.from <= ms(time) < @summary.to {
@@ -93,7 +93,7 @@ test "on any day, each fault is in one incident, and each line near it is there 
     expect reasons.sorted() == faults.sorted()
     for incident in incidents {
       expect incident.summary.to - incident.summary.from <= 1500ms
-      expect not incident.holes.any(hole => hole.0.starts_with("volts"))
+      expect incident.holes_of("volts") == []
       for logger in loggers { incident.expect_honest_about(logger) }
     }
   })
@@ -163,8 +163,8 @@ test "on any day, a vital logger's silences, ends and deaths are triggers, and i
 
     for incident in sealed() {
       incident.expect_honest_about(volts)
-      for (label, from, to) in incident.holes {
-        if label == "volts silent" { expect silences.any(((a, b)) => a <= from and to <= b + 10) }
+      for (cause, from, to) in incident.holes_of("volts") {
+        if cause == "silent" { expect silences.any(((a, b)) => a <= from and to <= b + 10) }
       }
 
       for (from, to) in silences {

@@ -32,7 +32,7 @@ fn expect_lines_until(logger: Str, typed: [Moment], end: Moment) {
   [incident] = sealed() else panic("there should be one incident")
   lines = typed.filter(at => incident.summary.from <= at < end).map(at => "{logger} {at}")
   expect incident.samples.filter(sample => sample.starts_with(logger)) == lines
-  expect incident.missing.filter(((name, _)) => name == logger).all(((_, span)) => span.from >= end)
+  expect incident.holes.all(hole => hole.logger != logger or hole.span.from >= end)
 }
 
 test "any logger raises a death at once, and a trigger just after it gets the dead one's lines" {
@@ -49,7 +49,7 @@ test "any logger raises a death at once, and a trigger just after it gets the de
     trigger_at(5500)
     wait_until(9000)
     expect sealed_faults() == [[("volts died", rounded_ms(end)), ("", 5500)]]
-    expect sealed()[0].holes == [("volts dead", rounded_ms(end), 6500)]
+    expect sealed()[0].holes_in_ms() == [("volts", "dead", rounded_ms(end), 6500)]
     expect_lines_until("volts", typed, end)
   })
 }
@@ -90,7 +90,8 @@ test "a frozen logger isn't dead, and the others keep what its death would ask f
     expect run_command("seal b").exit_code == 0
     expect sealed_faults()
       == [[("volts died", rounded_ms(ends[0]))], [("heat died", rounded_ms(ends[1]))]]
-    expect sealed()[0].holes == [("volts dead", rounded_ms(ends[0]), rounded_ms(ends[0]) + 1000)]
+    expect sealed()[0].holes_in_ms()
+      == [("volts", "dead", rounded_ms(ends[0]), rounded_ms(ends[0]) + 1000)]
   })
 }
 
@@ -234,7 +235,7 @@ test "a logger that dies while its successor waits for the name is raised, at it
     end = saved_until("volts")
     _ = feed([next], 5400, 9000)
     expect sealed_faults() == [[("volts died", rounded_ms(end))]]
-    expect sealed()[0].holes is [("volts dead", from, to)]
+    expect sealed()[0].holes_in_ms() is [("volts", "dead", from, to)]
       and from == rounded_ms(end)
       and to <= 5110
   })

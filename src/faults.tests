@@ -53,7 +53,8 @@ test "whatever fails while sealing, each trigger ends up in one incident, and th
     expect incidents.first_items(seen.size) == seen
     expect fault_times(incidents) == [[ms(1000), ms(1500)], [ms(9000)]]
     expect incidents[0].samples == ["volts 3.7"]
-    expect incidents[0].holes == [("volts not_started", -1000, 100), ("volts dead", 1100, 2500)]
+    expect incidents[0].holes_in_ms()
+      == [("volts", "not_started", -1000, 100), ("volts", "dead", 1100, 2500)]
     expect names_in("triggers") == []
   })
 }
@@ -98,8 +99,7 @@ test "whatever happens to the loggers, each line is in the timeline once, or els
     expect fault_times([incident]) == [[ms(1000)]]
     for (name, _) in loggers {
       for time in [500, 1200] {
-        is_in_hole =
-          incident.holes.any(((label, from, to)) => label.starts_with(name) and from <= time <= to)
+        is_in_hole = incident.holes_of(name).any(((_, from, to)) => from <= time <= to)
         count = incident.samples.count(sample => sample == "{name} {time}")
         expect count == 1 or (count == 0 and is_in_hole)
       }
@@ -132,10 +132,10 @@ test "if the machine pauses or its clock jumps, only the time that it skipped is
     [incident] = sealed() else panic("there should be one incident")
     expect fault_times([incident]) == [[ms(1000)]]
     for (name, _) in loggers {
-      holes = incident.holes.filter(hole => hole.0.starts_with(name))
-      expect holes.first() == ("{name} not_started", -1000, 20)
-      for (label, from, to) in holes[1..] {
-        expect label == "{name} stalled" and from >= 500
+      holes = incident.holes_of(name)
+      expect holes.first() == ("not_started", -1000, 20)
+      for (cause, from, to) in holes[1..] {
+        expect cause == "stalled" and from >= 500
 
         // A hole runs from one of the logger's looks to the next, and it looks every 100 ms.
         expect busy_times.filter(time => from + 100 < time and time + 20 < to - 100) == []
@@ -163,7 +163,7 @@ test "a frozen logger gets its grace period, and then can't change the incident"
     wait_until(10_600)
     incidents = sealed()
     expect incidents[0].samples == ["volts 3.7"]
-      and incidents[0].holes == [("heat late", 3000, 6000)]
+      and incidents[0].holes_in_ms() == [("heat", "late", 3000, 6000)]
     heat.signal(:cont)
     wait(5s)
     expect sealed() == incidents
@@ -195,7 +195,7 @@ test "a stall is a hole, though the logger comes back in time" {
     trigger_for(5000)
     wait_until(8400)
     expect sealed()[0].samples == ["volts 3.7"]
-      and sealed()[0].holes == [("volts stalled", 4000, 5500)]
+      and sealed()[0].holes_in_ms() == [("volts", "stalled", 4000, 5500)]
   })
 }
 
@@ -209,7 +209,7 @@ test "after the clock is set back, old samples aren't passed off as new" {
     trigger_at(5000)
     wait_until(8400)
     expect sealed()[0].samples == ["volts new clock"]
-    expect sealed()[0].holes == [("volts clock_changed", 3000, 4500)]
+    expect sealed()[0].holes_in_ms() == [("volts", "clock_changed", 3000, 4500)]
   })
 }
 
@@ -225,7 +225,8 @@ test "lines that are dropped when the clock is set back during an incident leave
     volts.type_text("new clock\n")
     wait_until(8400)
     expect sealed()[0].samples == ["volts saved", "volts new clock"]
-    expect sealed()[0].holes is [("volts clock_changed", from, 5400)] and 5250 <= from <= 5270
+    expect sealed()[0].holes_in_ms() is [("volts", "clock_changed", from, 5400)]
+      and 5250 <= from <= 5270
   })
 }
 
@@ -242,7 +243,8 @@ test "lines that are dropped with the clock leave a hole, though the disk is ful
     set_disk_fault(:ok)
     wait_until(8400)
     expect sealed()[0].samples == ["volts saved"]
-    expect sealed()[0].holes is [("volts clock_changed", from, 5400)] and 5250 <= from <= 5270
+    expect sealed()[0].holes_in_ms() is [("volts", "clock_changed", from, 5400)]
+      and 5250 <= from <= 5270
   })
 }
 
@@ -289,7 +291,8 @@ test "a logger that alone can't save doesn't keep an incident open" {
 
     trigger_at(5000)
     wait_until(10_600)
-    expect sealed()[0].samples == ["volts 3.7"] and sealed()[0].holes == [("heat late", 3000, 6000)]
+    expect sealed()[0].samples == ["volts 3.7"]
+      and sealed()[0].holes_in_ms() == [("heat", "late", 3000, 6000)]
   })
 }
 

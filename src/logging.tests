@@ -225,7 +225,7 @@ test "whatever errors a logger meets as it ends, its alarm and all of its lines 
     expect volts.wait_for_exit(5s) is not none and run_command("seal b").exit_code == 0
     expect reasons() == [["0.0 LOW"]]
     expect sealed()[0].samples == ["volts 3.7", "volts 0.0 LOW (cut short)"]
-    expect sealed()[0].holes == [("volts dead", 5010, 6010)]
+    expect sealed()[0].holes_in_ms() == [("volts", "dead", 5010, 6010)]
   })
 }
 

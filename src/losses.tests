@@ -81,17 +81,13 @@ fn finish(loggers: [Logger]) -> (Sealed, List<List<Span>>) {
   (only_incident(), saved)
 }
 
-fn Sealed.holes_of(self, logger: Logger) -> List<(Text, Int, Int)> {
-  @holes.filter(hole => hole.0.starts_with(logger.name))
-}
-
 // Checks that the logger has the lines in these spans, and that the rest of the window is holes.
 fn Sealed.expect_history(self, logger: Logger, kept: [Span], cause: Str) {
   var holes = List<(Text, Int, Int)>(), next = ms(window_start)
   for span in kept + [Span { from: ms(window_end), to: ms(window_end) }] {
     hole_end = min(span.from, ms(window_end))
     if next < hole_end {
-      holes.push(("{logger.name} {cause}", rounded_ms(next), rounded_ms(hole_end)))
+      holes.push((copy cause, rounded_ms(next), rounded_ms(hole_end)))
     }
 
     next = span.to
@@ -103,7 +99,7 @@ fn Sealed.expect_history(self, logger: Logger, kept: [Span], cause: Str) {
   }
 
   expect @samples.filter(sample => sample.starts_with(logger.name)) == lines
-  expect @holes_of(logger) == holes
+  expect @holes_of(logger.name) == holes
 }
 
 fn Sealed.expect_whole_history(self, logger: Logger) {
@@ -127,7 +123,7 @@ fn expect_errors_cost_nothing(from: Int, to: Int) {
 
       // It hands over all that it had read, whatever else fails.
       expect logger.process.stderr().contains("moment: \"standard input\"")
-      end = incident.holes_of(logger).first()?.1 else window_end
+      end = incident.holes_of(logger.name).first()?.1 else window_end
 
       // Each further fault can make it try again, and so live for one round without listening.
       listened_until = logger.alive_at - 270 * (Sim.fault_count() - 1)
@@ -177,7 +173,7 @@ test "a kill or a power cut costs the dead their last round, and the living noth
       // It saves the past at once, and then every 250 ms plus the time that a round takes.
       if logger.alive_at > fault_time {
         safe_until = max(fault_time, logger.alive_at - 270)
-        expect incident.holes_of(logger).all(((_, from, _)) => from >= safe_until)
+        expect incident.holes_of(logger.name).all(((_, from, _)) => from >= safe_until)
       }
     }
   })
@@ -220,8 +216,7 @@ test "whatever fails as the clock is set back, each line is in the timeline once
 
       // The living lose no more than what they hadn't saved by their last look at the old clock.
       if logger.has_ended() { continue }
-      expect incident.holes_of(logger) is [(label, from, to)]
-        and label == "{logger.name} clock_changed"
+      expect incident.holes_of(logger.name) is [("clock_changed", from, to)]
         and 3120 <= to <= 3200
         and (from >= fault_time or (from == window_start and Sim.fault_count() > 0))
     }

@@ -115,7 +115,7 @@ test "a mistyped name is retired, and the next incident has no hole for it" {
     expect outcome.exit_code == 0 and outcome.stdout == "" and outcome.stderr.contains("sealed")
     expect seal_and_list() == [["volts"]]
     expect sealed()[0].samples == ["volts 2.0 V FAULT"]
-    expect sealed()[0].holes.map(hole => copy hole.0) == ["volts dead"]
+    expect sealed()[0].holes_in_ms() is [("volts", "dead", _, _)]
   })
 }
 
@@ -131,8 +131,8 @@ test "an incident lists a retired logger if it was open then, or if its window r
     if not is_raised_first { trigger_for(fault) }
     is_listed = is_raised_first or fault < 7000
     expect seal_and_list() == if is_listed { [["volts"]] } else { [[]] }
-    expect sealed()[0].holes
-      == if is_listed { [("volts dead", fault - 2000, fault + 1000)] } else { [] }
+    expect sealed()[0].holes_in_ms()
+      == if is_listed { [("volts", "dead", fault - 2000, fault + 1000)] } else { [] }
   })
 }
 
@@ -153,8 +153,8 @@ test "a retired logger's lines are in an incident from before, and are then tidi
     trigger_at(20_000)
     expect seal_and_list() == [["heat", "volts"], ["heat"]]
     expect sealed()[0].samples == ["volts 3.7", "heat 25.0"]
-    expect sealed().map(incident => copy incident.holes)
-      == [[("volts dead", 4800, fault + 1000)], []]
+    expect sealed().map(incident => incident.holes_in_ms())
+      == [[("volts", "dead", 4800, fault + 1000)], []]
     expect logger_files("volts") is [mark] and mark.starts_with(".retired_")
   })
 }
@@ -172,7 +172,7 @@ test "a vital logger that's retired before anyone notices its death still gives 
     expect seal_and_list() == [["volts"], []] and names_in("triggers") == []
     expect sealed_faults() == [[("volts died", end)], [("", 65_000)]]
     expect sealed()[0].samples == ["volts 3000", "volts 3500", "volts 4000", "volts 4500"]
-    expect sealed()[0].holes == [("volts dead", end, end + 1000)]
+    expect sealed()[0].holes_in_ms() == [("volts", "dead", end, end + 1000)]
   })
 }
 
@@ -190,7 +190,7 @@ test "a set-back before a retirement drops no line, and adds no hole to a new in
     wait_until(25_000)
     expect seal_and_list() == [[], ["volts"]]
     expect sealed()[1].samples == ["volts 3.7"]
-    expect sealed()[1].holes == [("volts dead", 20_500, 21_000)]
+    expect sealed()[1].holes_in_ms() == [("volts", "dead", 20_500, 21_000)]
   })
 }
 
@@ -209,8 +209,8 @@ test "a logger that has come back is expected again, until it's retired again" {
     trigger_at(25_000)
     expect seal_and_list() == [["volts"], ["volts"], []]
     expect sealed()[0].samples == ["volts 3.7"]
-    expect sealed().map(incident => copy incident.holes)
-      == [[("volts dead", 3000, 4000)], [("volts dead", 13_000, 16_000)], []]
+    expect sealed().map(incident => incident.holes_in_ms())
+      == [[("volts", "dead", 3000, 4000)], [("volts", "dead", 13_000, 16_000)], []]
   })
 }
 
@@ -315,8 +315,8 @@ test "wherever a retirement freezes, the others' incident is sealed on time and 
       wait_until(end + 3500)
       expect sealed_faults() == [[("volts died", end)]]
       expect sealed()[0].samples == ["volts 3.7", "heat 25.0"]
-      expect sealed()[0].holes
-        == [("heat not_started", end - 2000, 3200), ("volts dead", end, end + 1000)]
+      expect sealed()[0].holes_in_ms()
+        == [("heat", "not_started", end - 2000, 3200), ("volts", "dead", end, end + 1000)]
     })
   })
 }
@@ -333,7 +333,7 @@ test "retiring a logger after a set-back doesn't hide its loss" {
     retire("volts")
     wait_until(25_000)
     expect seal_and_list() == [["volts"]]
-    expect sealed()[0].holes == [("volts dead", 18_000, 21_000)]
+    expect sealed()[0].holes_in_ms() == [("volts", "dead", 18_000, 21_000)]
   })
 }
 
@@ -413,7 +413,7 @@ fn set_time(path: Path, at: Moment) {
 fn expect_hole_in_each(count: Int) {
   move_clock(1h)
   expect seal_and_list().size == count
-  expect sealed().all(incident => incident.holes is [("volts dead", _, _)])
+  expect sealed().all(incident => incident.holes_in_ms() is [("volts", "dead", _, _)])
 }
 
 test "whatever fails in a retirement, an open incident keeps its hole" {

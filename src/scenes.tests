@@ -55,19 +55,33 @@ pub fn logger_files(logger: Str) -> List<Text> {
   names_in("loggers/{logger}").filter(name => not name.starts_with(".first_run_"))
 }
 
-// A sealed incident as its files give it. Each hole is "logger cause", and its span is in
-// milliseconds. `missing` has the same holes by logger, without rounding. `stamps` has the samples'
-// times.
-pub data Sealed {
-  summary: Summary,
-  samples: List<Text>,
-  stamps: List<Moment>,
-  holes: List<(Text, Int, Int)>,
-  missing: List<(Text, Span)>,
+pub data Hole { logger: Text, cause: Text, span: Span }
+
+// A sealed incident as its files give it. Each sample is "logger text", and `stamps` has their
+// times, in the same order.
+pub data Sealed { summary: Summary, samples: List<Text>, stamps: List<Moment>, holes: List<Hole> }
+
+// Returns each hole's logger, cause, start and end, rounded so that a test can spell them out.
+pub fn Sealed.holes_in_ms(self) -> List<(Text, Text, Int, Int)> {
+  @holes.map(
+    hole => (
+      copy hole.logger,
+      copy hole.cause,
+      rounded_ms(hole.span.from),
+      rounded_ms(hole.span.to),
+    )
+  )
+}
+
+// The same, for one logger.
+pub fn Sealed.holes_of(self, logger: Str) -> List<(Text, Int, Int)> {
+  @holes_in_ms()
+    .filter(hole => hole.0 == logger)
+    .map(((_, cause, from, to)) => (copy cause, from, to))
 }
 
 pub fn Sealed.is_missing(self, logger: Str, at: Moment) -> Bool {
-  @missing.any(((name, span)) => name == logger and span.from <= at < span.to)
+  @holes.any(hole => hole.logger == logger and hole.span.from <= at < hole.span.to)
 }
 
 pub fn sealed() -> List<Sealed> {
@@ -75,9 +89,11 @@ pub fn sealed() -> List<Sealed> {
     summary: json.decode<Summary>(incident_file(name, "incident.json")) catch e { panic("{e}") },
     samples: rows(name, "timeline.tsv").map(row => "{row[1]} {row[3]}"),
     stamps: rows(name, "timeline.tsv").map(row => to_moment(row[0])),
-    holes: rows(name, "holes.tsv").map(row => ("{row[0]} {row[4]}", to_ms(row[1]), to_ms(row[2]))),
-    missing: rows(name, "holes.tsv")
-      .map(row => (copy row[0], Span { from: to_moment(row[1]), to: to_moment(row[2]) })),
+    holes: rows(name, "holes.tsv").map(row => Hole {
+      logger: row[0],
+      cause: row[4],
+      span: Span { from: to_moment(row[1]), to: to_moment(row[2]) },
+    }),
   })
 }
 
@@ -98,7 +114,6 @@ fn rows(incident: Str, file: Str) -> List<List<Text>> {
 pub fn rounded_ms(moment: Moment) -> Int { (moment - ms(0) + 5ms).round_down(10ms).ms() }
 
 fn to_moment(stamp: Str) -> Moment { time.parse(stamp) else panic("{stamp} isn't a time") }
-fn to_ms(stamp: Str) -> Int { rounded_ms(to_moment(stamp)) }
 
 pub fn type_at(count: Int, logger: HostProcess, line: Str) {
   wait_until(count)

@@ -63,7 +63,8 @@ test "a dead logger keeps what it had saved, and the rest is missing" {
     wait_until(8400)  // Nobody waits for the dead.
     [incident] = sealed() else panic("there should be one incident")
     expect incident.samples == ["heat 41"]
-    expect incident.holes == [("gone dead", 3000, 6000), ("heat dead", rounded_ms(end), 6000)]
+    expect incident.holes_in_ms()
+      == [("gone", "dead", 3000, 6000), ("heat", "dead", rounded_ms(end), 6000)]
   })
 }
 
@@ -75,7 +76,7 @@ test "history that has rolled away is missing" {
     trigger_at(5000)
     wait_until(8400)
     expect sealed()[0].samples == ["volts kept"]
-    expect sealed()[0].holes == [("volts expired", 3000, 4000)]
+    expect sealed()[0].holes_in_ms() == [("volts", "expired", 3000, 4000)]
   })
 }
 
@@ -90,7 +91,7 @@ test "a restarted logger adds to its earlier run's pieces" {
     type_at(5700, start_logger("volts"), "second run")
     wait_until(8400)
     expect sealed()[0].samples == ["volts first run", "volts second run"]
-    expect sealed()[0].holes == [("volts dead", 4500, 5500)]
+    expect sealed()[0].holes_in_ms() == [("volts", "dead", 4500, 5500)]
   })
 }
 
@@ -113,11 +114,11 @@ test "a restart hides no death, and time before the first run is still `not_star
     _ = start_logger("volts")
     trigger_at(5000)
     wait_until(8400)
-    expect sealed()[0].holes
+    expect sealed()[0].holes_in_ms()
       == if is_marked {
-        [("volts not_started", 3000, 3500), ("volts dead", 3500, 4500)]
+        [("volts", "not_started", 3000, 3500), ("volts", "dead", 3500, 4500)]
       } else {
-        [("volts dead", 3000, 4500)]
+        [("volts", "dead", 3000, 4500)]
       }
   })
 }
@@ -159,7 +160,7 @@ test "a corrupt piece is a hole" {
     wait_until(5100)
     write_file("b/loggers/volts/{logger_files("volts")[0]}", "junk")
     wait_until(8400)
-    expect sealed()[0].holes == [("volts damaged", 3000, 5000)]
+    expect sealed()[0].holes_in_ms() == [("volts", "damaged", 3000, 5000)]
   })
 }
 
@@ -183,11 +184,11 @@ test "a piece with a sample outside its span is damaged, and puts no sample in a
 
     trigger_at(5000)
     expect run_command("seal b").exit_code == 0
-    expect (sealed()[0].samples, sealed()[0].holes)
+    expect (sealed()[0].samples, sealed()[0].holes_in_ms())
       == if is_forged {
-        ([], [("volts damaged", 3000, 4500), ("volts dead", 4500, 6000)])
+        ([], [("volts", "damaged", 3000, 4500), ("volts", "dead", 4500, 6000)])
       } else {
-        (["volts 3.7"], [("volts dead", 4500, 6000)])
+        (["volts 3.7"], [("volts", "dead", 4500, 6000)])
       }
   })
 }
@@ -201,7 +202,7 @@ test "the last logger to finish seals what's open" {
     volts.close_input()
     expect volts.wait_for_exit(3s) == 0
     expect sealed()[0].samples == ["volts 3.1"]
-      and sealed()[0].holes == [("volts dead", 5500, 6000)]
+      and sealed()[0].holes_in_ms() == [("volts", "dead", 5500, 6000)]
   })
 }
 
@@ -244,7 +245,7 @@ test "a logger that ended just before the trigger still has its say" {
     trigger_at(5000)
     wait_until(8400)
     expect sealed()[0].samples == ["volts 0.0"]
-      and sealed()[0].holes == [("volts dead", 4000, 6000)]
+      and sealed()[0].holes_in_ms() == [("volts", "dead", 4000, 6000)]
   })
 }
 
@@ -271,7 +272,8 @@ test "a logger's very last line can be the alarm" {
     wait_until(5000)
     expect run_command("log b volts --trigger-on LOW", input: "3.7\n0.0 LOW").exit_code == 0
     expect sealed()[0].samples == ["volts 3.7", "volts 0.0 LOW (cut short)"]
-    expect sealed()[0].holes == [("volts not_started", 3000, 5000), ("volts dead", 5000, 6000)]
+    expect sealed()[0].holes_in_ms()
+      == [("volts", "not_started", 3000, 5000), ("volts", "dead", 5000, 6000)]
   })
 }
 

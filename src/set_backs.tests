@@ -29,7 +29,7 @@ test "when saved time comes round again both passes are kept, even across a rest
     wait_until(8400)
     [incident] = sealed() else panic("there should be one incident")
     expect incident.samples == ["volts FAULT second", "volts first"]
-    expect incident.holes.all(((_, from, to)) => to <= 3000 or from >= 5750)
+    expect incident.holes_in_ms().all(((_, _, from, to)) => to <= 3000 or from >= 5750)
   })
 }
 
@@ -68,7 +68,8 @@ test "a second pass fills a hole only if the logger heard nothing there" {
     for time in [3150, 3700, 4200] { type_at(time, volts, "{time}") }
     wait_until(8400)
     expect sealed()[0].samples == ["volts 3150", "volts 4200"]
-    expect sealed()[0].holes is [("volts not_started", 3000, met), ("volts expired", 3500, 4000), _]
+    expect sealed()[0].holes_in_ms()
+        is [("volts", "not_started", 3000, met), ("volts", "expired", 3500, 4000), _]
       and 3100 <= met <= 3150
   })
 }
@@ -88,7 +89,7 @@ test "a restart hides no death, though the clock has gone back to before the fir
     _ = start_logger("volts")
     trigger_at(21_000)
     wait_until(24_400)
-    expect sealed()[0].holes == [("volts dead", 19_000, 20_500)]
+    expect sealed()[0].holes_in_ms() == [("volts", "dead", 19_000, 20_500)]
   })
 }
 
@@ -109,7 +110,8 @@ test "a second set-back drops no line from saved time, and puts none in time tha
     set_disk_fault(:ok)
     wait_until(8400)
     expect sealed()[0].samples == ["volts in saved time"]
-    expect sealed()[0].holes is [("volts clock_changed", from, 5400)] and 5250 <= from <= 5270
+    expect sealed()[0].holes_in_ms() is [("volts", "clock_changed", from, 5400)]
+      and 5250 <= from <= 5270
   })
 }
 
@@ -192,7 +194,7 @@ test "however often time comes round again, each line is there or in a hole, and
     wait_until(max(time, 8000) + 600)
     [incident] = sealed() else panic("there should be one incident")
     for logger in loggers { incident.expect_honest_about(logger) }
-    for (_, from, to) in incident.holes {
+    for (_, _, from, to) in incident.holes_in_ms() {
       for t in from..to by 10 { expect excused.any(((start, end)) => start <= t < end) }
     }
   })
@@ -217,7 +219,8 @@ test "an alarm just after a set-back gets its lines" {
     type_at(5600, volts, "later")
     wait_until(8400)
     expect sealed()[0].samples == ["volts FAULT soon", "volts later"]
-    expect sealed()[0].holes is [("volts clock_changed", 3020, met)] and 5000 <= met <= 5020
+    expect sealed()[0].holes_in_ms() is [("volts", "clock_changed", 3020, met)]
+      and 5000 <= met <= 5020
   })
 }
 
@@ -250,8 +253,8 @@ test "a fault after a set-back loses no time that the loggers heard on the new c
 
     // A logger meets the new clock at its next look, within 100 ms.
     heat_looks_by = if is_heat_asleep { max(5100, 5020 + delay) } else { 5100 }
-    expect incident.holes
-        is [("heat clock_changed", _, heat_met), ("volts clock_changed", _, volts_met)]
+    expect incident.holes_in_ms()
+        is [("heat", "clock_changed", _, heat_met), ("volts", "clock_changed", _, volts_met)]
       and 5000 <= heat_met <= heat_looks_by
       and 5000 <= volts_met <= 5100
   })

@@ -28,8 +28,11 @@ test "a refused logger doesn't join, and a vital one's end of input is an incide
     expect vital.exit_code == 0 and vital.stdout == "" and vital.stderr.contains("sealed")
     expect run_command("seal b") == CommandResult {}
     expect sealed_faults() == [[("volts ended", 5000)]] and sealed()[0].samples == ["volts 4.1 V"]
-    expect sealed()[0].holes
-      == [("heat dead", 3000, 6000), ("volts not_started", 3000, 5000), ("volts dead", 5000, 6000)]
+    expect sealed()[0].holes_in_ms() == [
+      ("heat", "dead", 3000, 6000),
+      ("volts", "not_started", 3000, 5000),
+      ("volts", "dead", 5000, 6000),
+    ]
   })
 }
 
@@ -74,9 +77,9 @@ test "silence is one trigger, and a hole in every incident until the next whole 
     wait_until(18_000)
     expect sealed_faults() == [[("volts silent", 3530)], [("", 12_000), ("volts silent", 14_000)]]
     expect sealed().map(one => copy one.samples) == [["volts 3.7"], ["volts 3.6"]]
-    expect sealed().map(one => copy one.holes) == [
-      [("volts silent", 3530, 4530)],
-      [("volts silent", 10_000, 12_500), ("volts silent", 14_000, 15_000)],
+    expect sealed().map(one => one.holes_in_ms()) == [
+      [("volts", "silent", 3530, 4530)],
+      [("volts", "silent", 10_000, 12_500), ("volts", "silent", 14_000, 15_000)],
     ]
   })
 }
@@ -91,10 +94,10 @@ test "an instrument that never speaks is silent too, and its unfinished line is 
     expect volts.wait_for_exit(4s) == 0
     expect sealed_faults() == [[("volts silent", 5000), ("volts ended", 5500)]]
     expect sealed()[0].samples == ["volts 3. (cut short)"]
-    expect sealed()[0].holes == [
-      ("volts not_started", 3000, 4000),
-      ("volts silent", 5000, 5500),
-      ("volts dead", 5500, 6500),
+    expect sealed()[0].holes_in_ms() == [
+      ("volts", "not_started", 3000, 4000),
+      ("volts", "silent", 5000, 5500),
+      ("volts", "dead", 5500, 6500),
     ]
   })
 }
@@ -114,11 +117,11 @@ test "a stall keeps its cause, and restarts only a count that hasn't run out" {
 
     wait_until(12_000)
     expect sealed_faults() == [[("volts silent", 5000)]]
-    expect sealed()[0].holes == [
-      ("volts stalled", 3000, 4000),
-      ("volts silent", 5000, 5200),
-      ("volts stalled", 5200, 5900),
-      ("volts silent", 5900, 6000),
+    expect sealed()[0].holes_in_ms() == [
+      ("volts", "stalled", 3000, 4000),
+      ("volts", "silent", 5000, 5200),
+      ("volts", "stalled", 5200, 5900),
+      ("volts", "silent", 5900, 6000),
     ]
   })
 }
@@ -136,8 +139,8 @@ test "a set-back keeps its cause, and restarts only a count that hasn't run out"
     trigger_at(5000)
     wait_until(12_000)
     silent_from = if had_run_out { 4000 } else { 5000 }
-    expect sealed()[0].holes
-      == [("volts clock_changed", 3000, 4000), ("volts silent", silent_from, 6000)]
+    expect sealed()[0].holes_in_ms()
+      == [("volts", "clock_changed", 3000, 4000), ("volts", "silent", silent_from, 6000)]
     expect sealed_faults().flat_map(faults => copy faults).sorted()
       == [("", 5000), ("volts silent", if had_run_out { 21_000 } else { 5000 })]
   })
