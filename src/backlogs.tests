@@ -1,27 +1,21 @@
 // A logger has more alarms to raise, or more old triggers to answer and seal, than its disk keeps
 // up with. Its lines have to be saved all the same.
 import server/scenarios { HostProcess, run_command, set_disk_fault, wait, wait_for, write_file }
-import ./scenes { Sealed, ms, names_in, sealed, start_logger, wait_until, with_settings }
+import ./inputs { Line, feed, now_ms }
+import ./scenes { Sealed, names_in, sealed, start_logger, wait_until, with_settings }
 
 with scenarios
 
-// Gives each logger a line every 100 ms for that long, and returns the lines.
-fn feed(loggers: [HostProcess], time: Duration, word: Str) -> List<Text> {
-  var lines = List<Text>()
-  end = Clock.now() + time
-  while Clock.now() < end {
-    line = "{word} {Clock.now()}"
-    for logger in loggers { logger.type_text("{line}\n") }
-    lines.push(line)
-    wait(100ms)
-  }
-
+// Spends that long giving each logger ten lines a second.
+fn feed_for(loggers: [HostProcess], time: Duration, word: Str) -> List<Line> {
+  lines = feed(loggers, now_ms(), now_ms() + time.ms() - 1, 100, word)
+  wait(100ms)
   lines
 }
 
-fn expect_lines(incidents: [Sealed], logger: Str, lines: [Text]) {
+fn expect_lines(incidents: [Sealed], logger: Str, lines: [Line]) {
   saved = Set.of(incidents.flat_map(incident => copy incident.samples))
-  expect lines.count(line => not saved.has("{logger} {line}")) == 0
+  expect lines.count(line => not saved.has("{logger} {line.text}")) == 0
 }
 
 test "on a slow disk, a lasting fault keeps its start" {
@@ -30,7 +24,7 @@ test "on a slow disk, a lasting fault keeps its start" {
     volts = start_logger("volts --trigger-on FAULT")
     wait_until(6000)
     set_disk_fault(:slow(60ms))
-    lines = feed([volts], 80s, "FAULT")
+    lines = feed_for([volts], 80s, "FAULT")
     volts.close_input()
     expect volts.wait_for_exit(1m) == 0
     expect_lines(sealed(), "volts", lines)
@@ -71,7 +65,7 @@ test "however slow the syncs and however long the fault, no logger loses a line 
     volts = start_logger("volts --history 5s --trigger-on FAULT {vital}")
     wait_until(2500)
     set_disk_fault(:slow(1ms * sync_time), optional: true)
-    lines = feed([volts, heat], 1s * length, "FAULT")
+    lines = feed_for([volts, heat], 1s * length, "FAULT")
     if is_stopped { volts.signal(:term) } else { volts.close_input() }
     expect volts.wait_for_exit(1m) is not none and run_command("seal b").exit_code == 0
 
@@ -104,8 +98,10 @@ test "a fault gets its lines while old triggers are being sealed" {
     leave_triggers(300, 1m)
     set_disk_fault(:slow(20ms))
     volts = start_logger("volts --trigger-on FAULT")
-    _ = feed([volts], 11s, "fine")
-    lines = feed([volts], 4s, "fine") + feed([volts], 100ms, "FAULT") + feed([volts], 1s, "fine")
+    _ = feed_for([volts], 11s, "fine")
+    lines = feed_for([volts], 4s, "fine")
+      + feed_for([volts], 100ms, "FAULT")
+      + feed_for([volts], 1s, "fine")
     wait(85s)
     incidents = sealed()
     expect incidents.size == 301 and incidents[300].holes == []
@@ -129,10 +125,10 @@ test "whatever old triggers are waiting, all are sealed, and no logger loses a l
     wait_until(5000)
     set_disk_fault(:slow(1ms * sync_time), optional: true)
     leave_triggers(count, if are_recent { 300ms } else { 1m })
-    _ = feed(loggers, 500ms + 100ms * delay, "fine")
-    var lines = feed(loggers, 100ms, "fine")
+    _ = feed_for(loggers, 500ms + 100ms * delay, "fine")
+    var lines = feed_for(loggers, 100ms, "fine")
     if is_alarm {
-      lines += feed(loggers[..1], 100ms, "FAULT")
+      lines += feed_for(loggers[..1], 100ms, "FAULT")
     } else {
       write_file("b/triggers/x", "")
     }

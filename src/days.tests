@@ -1,6 +1,7 @@
 // A drawn day on the bench: faults come and go, while two loggers are killed, frozen and restarted
 // around one that's left alone. The checks come from the spec, and know nothing of pieces.
 import server/scenarios { HostProcess, run_command, wait }
+import ./inputs { Logger, expect_honest_about }
 import ./scenes {
   Sealed, ms, names_in, sealed, sealed_faults, start_logger, trigger_for, wait_until, with_settings,
 }
@@ -11,9 +12,6 @@ type Victim = heat | load
 type Mishap = kill | terminate | end_input | freeze | thaw | restart
 type Step = fault | past_fault | alarm | idle | mishap(Victim, Mishap)
 type Steps = List<Step> where it.size <= 16
-
-// `heard` has the times of the lines that it was running for. Each line's text is its time.
-data Logger { name: Text, process: HostProcess, is_frozen: Bool = false, heard: List<Int> = [] }
 
 fn start(name: Str) -> HostProcess { start_logger("{name} --trigger-on FAULT") }
 
@@ -31,20 +29,6 @@ fn Logger.suffer(edit self, mishap: Mishap) {
   }
 
   if mishap is :freeze | :thaw | :restart { @is_frozen = mishap is :freeze }
-}
-
-fn Sealed.expect_honest_about(self, logger: Logger) {
-  holes = @holes_of(logger.name)
-  for time in logger.heard {
-    count = @samples.count(sample => sample == "{logger.name} {time}")
-    if not @summary.from <= ms(time) < @summary.to {
-      expect count == 0
-    } else if count == 0 {
-      expect holes.any(((_, from, to)) => from <= time <= to)
-    } else {
-      expect count == 1 and not holes.any(((_, from, to)) => from < time < to)
-    }
-  }
 }
 
 test "on any day, each fault is in one incident, and each line near it is there or in a hole" (
@@ -72,9 +56,7 @@ test "on any day, each fault is in one incident, and each line near it is there 
 
       wait_until(time + 150)
       for edit logger in loggers {
-        if logger.is_frozen or logger.process.exit_code() is not none { continue }
-        logger.process.type_text("{time + 150}\n")
-        logger.heard.push(time + 150)
+        if not logger.is_frozen and not logger.has_ended() { logger.type_line() }
       }
 
       so_far = sealed()
@@ -94,7 +76,7 @@ test "on any day, each fault is in one incident, and each line near it is there 
     for incident in incidents {
       expect incident.summary.to - incident.summary.from <= 1500ms
       expect incident.holes_of("volts") == []
-      for logger in loggers { incident.expect_honest_about(logger) }
+      for logger in loggers { expect_honest_about(incident, logger) }
     }
   })
 }
@@ -123,8 +105,7 @@ test "on any day, a vital logger's silences, ends and deaths are triggers, and i
       if is_silent { silences.push((since + 1000, time)) }
       match step {
         :line => {
-          volts.process.type_text("{time}\n")
-          volts.heard.push(time)
+          volts.type_line()
           since = time
         }
         :quiet | :long_quiet => {}
@@ -162,7 +143,7 @@ test "on any day, a vital logger's silences, ends and deaths are triggers, and i
     }
 
     for incident in sealed() {
-      incident.expect_honest_about(volts)
+      expect_honest_about(incident, volts)
       for (cause, from, to) in incident.holes_of("volts") {
         if cause == "silent" { expect silences.any(((a, b)) => a <= from and to <= b + 10) }
       }

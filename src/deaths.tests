@@ -3,9 +3,10 @@ import io
 import sim
 import tasks
 import server/scenarios {
-  CommandResult, HostProcess, becomes_true, move_clock, power_loss, run_command, set_disk_fault,
-  start_command, wait,
+  CommandResult, becomes_true, move_clock, power_loss, run_command, set_disk_fault, start_command,
+  wait,
 }
+import ./inputs { Line, feed }
 import ./scenes {
   logger_files, ms, names_in, outside, rounded_ms, saved_until, sealed, sealed_faults, start_logger,
   trigger_at, trigger_for, type_at, wait_until, with_bench,
@@ -14,23 +15,11 @@ import ./steps { pause_each_step }
 
 with scenarios
 
-// Gives each logger a line every 200 ms, whose text is its time, and returns those times.
-fn feed(loggers: [HostProcess], from: Int, to: Int) -> List<Moment> {
-  var typed = List<Moment>()
-  for time in from..=to by 200 {
-    wait_until(time)
-    now = Clock.now()
-    for logger in loggers { logger.type_text("{now}\n") }
-    typed.push(now)
-  }
-
-  typed
-}
-
 // Checks that the only incident has every line of the logger's from its start until `end`.
-fn expect_lines_until(logger: Str, typed: [Moment], end: Moment) {
+fn expect_lines_until(logger: Str, typed: [Line], end: Moment) {
   [incident] = sealed() else panic("there should be one incident")
-  lines = typed.filter(at => incident.summary.from <= at < end).map(at => "{logger} {at}")
+  lines =
+    typed.filter(line => incident.summary.from <= line.at < end).map(line => "{logger} {line.text}")
   expect incident.samples.filter(sample => sample.starts_with(logger)) == lines
   expect incident.holes.all(hole => hole.logger != logger or hole.span.from >= end)
 }

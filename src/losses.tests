@@ -4,7 +4,8 @@
 // The fault at 3000 asks for 1000 to 3300, and its incident closes at 3500. That takes three rounds
 // of saving and then the sealing, which is short enough for every single fault to be tried.
 import sim
-import server/scenarios { HostProcess, move_clock, run_command }
+import server/scenarios { move_clock, run_command }
+import ./inputs { Line, Logger }
 import ./scenes {
   Sealed, ms, names_in, rounded_ms, saved_spans, sealed, start_logger, trigger_for, wait_until,
   with_settings,
@@ -17,28 +18,12 @@ const window_start = 1000
 const fault_time = 3000
 const window_end = 3300
 
-// `alive_at` is when it was last seen running.
-data Logger {
-  name: Text,
-  process: HostProcess,
-  typed_at: List<Moment> = [],
-  alive_at: Int = fault_time,
-}
-
-// Each line's text is its position.
-fn Logger.type_line(edit self) {
-  @process.type_text("{@typed_at.size}\n")
-  @typed_at.push(Clock.now())
-}
-
-fn Logger.has_ended(self) -> Bool { @process.exit_code() is not none }
-
 // Runs `scene` once the trigger is raised, and before either logger has seen it.
 fn with_two_loggers(options: Str = "", scene: fn(edit List<Logger>)) {
   with_settings("--before 2s --after 300ms --max-length 2800ms --grace 1s", () => {
     var loggers = List<Logger>()
     for name in ["heat", "volts"] {
-      loggers.push(Logger { name, process: start_logger("{name} {options}") })
+      loggers.push(Logger { name, process: start_logger("{name} {options}"), alive_at: fault_time })
     }
 
     wait_until(2500)
@@ -94,8 +79,8 @@ fn Sealed.expect_history(self, logger: Logger, kept: [Span], cause: Str) {
   }
 
   var lines = List<Text>()
-  for i, at in logger.typed_at {
-    if kept.any(span => span.from <= at < span.to) { lines.push("{logger.name} {i}") }
+  for Line { at, text } in logger.heard {
+    if kept.any(span => span.from <= at < span.to) { lines.push("{logger.name} {text}") }
   }
 
   expect @samples.filter(sample => sample.starts_with(logger.name)) == lines
@@ -204,8 +189,8 @@ test "whatever fails as the clock is set back, each line is in the timeline once
     expect run_command("seal b").exit_code == 0
     incident = only_incident()
     for logger in loggers {
-      for i, at in logger.typed_at {
-        count = incident.samples.count(sample => sample == "{logger.name} {i}")
+      for i, Line { at, text } in logger.heard {
+        count = incident.samples.count(sample => sample == "{logger.name} {text}")
 
         // If a logger dies with one of these unsaved, its first pass may leave no room for a hole.
         // Saving takes one round, unless another fault has filled the disk.

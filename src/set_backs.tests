@@ -1,10 +1,11 @@
 // The clock is set back, and time comes round again. A fault at 5000 asks for 3000 to 6000, and its
 // incident closes at 8000.
 import file_details
-import server/scenarios { HostProcess, move_clock, set_disk_fault, start_command, wait }
+import server/scenarios { move_clock, set_disk_fault, start_command, wait }
+import ./inputs { Logger, expect_honest_about }
 import ./scenes {
-  Sealed, logger_files, ms, names_in, outside, sealed, start_logger, trigger_at, trigger_for,
-  type_at, wait_until, with_bench, with_settings,
+  logger_files, ms, names_in, outside, sealed, start_logger, trigger_at, trigger_for, type_at,
+  wait_until, with_bench, with_settings,
 }
 
 with scenarios
@@ -138,17 +139,6 @@ type Jump = Int where 7 <= it <= 30  // in tenths of a second
 type Step = idle | set_back(Jump) | restart | restart_and_set_back(Jump) | fill_disk | free_disk
 type Steps = List<Step> where it.size <= 10
 
-// `heard` has the time of each line, whose text is its position.
-data Logger { name: Text, process: HostProcess, heard: List<Moment> = [] }
-
-fn Sealed.expect_honest_about(self, logger: Logger) {
-  for i, time in logger.heard {
-    count = @samples.count(sample => sample == "{logger.name} {i}")
-    is_in_hole = @is_missing(logger.name, time)
-    expect count == if @summary.from <= time < @summary.to and not is_in_hole { 1 } else { 0 }
-  }
-}
-
 test "however often time comes round again, each line is there or in a hole, and little is lost" (
   steps: Steps,
 ) {
@@ -182,18 +172,15 @@ test "however often time comes round again, each line is there or in a hole, and
       }
 
       if is_restart { loggers[1].process = start_logger("volts") }
-      for edit logger in loggers {
-        type_at(time + 150, logger.process, "{logger.heard.size}")
-        logger.heard.push(Clock.now())
-      }
-
+      wait_until(time + 150)
+      for edit logger in loggers { logger.type_line() }
       time += 300
     }
 
     set_disk_fault(:ok)
     wait_until(max(time, 8000) + 600)
     [incident] = sealed() else panic("there should be one incident")
-    for logger in loggers { incident.expect_honest_about(logger) }
+    for logger in loggers { expect_honest_about(incident, logger) }
     for (_, _, from, to) in incident.holes_in_ms() {
       for t in from..to by 10 { expect excused.any(((start, end)) => start <= t < end) }
     }
