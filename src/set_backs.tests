@@ -12,6 +12,55 @@ with scenarios
 
 const volts_options = "volts --trigger-on FAULT"
 
+test "after the clock is set back, old samples aren't passed off as new" {
+  with_bench(() => {
+    volts = start_logger("volts")
+    type_at(4000, volts, "old clock")
+    wait_until(20_000)
+    move_clock(-15_500ms)
+    type_at(4500, volts, "new clock")
+    trigger_at(5000)
+    wait_until(8400)
+    expect sealed()[0].samples == ["volts new clock"]
+    expect sealed()[0].holes_in_ms() == [("volts", "clock_changed", 3000, 4500)]
+  })
+}
+
+test "lines that are dropped when the clock is set back during an incident leave a hole" {
+  with_bench(() => {
+    volts = start_logger("volts")
+    trigger_at(5000)
+    type_at(5100, volts, "saved")
+    type_at(5400, volts, "dropped")
+    wait(1ms)
+    move_clock(each(-1s, -10s))
+    wait_until(5700)
+    volts.type_text("new clock\n")
+    wait_until(8400)
+    expect sealed()[0].samples == ["volts saved", "volts new clock"]
+    expect sealed()[0].holes_in_ms() is [("volts", "clock_changed", from, 5400)]
+      and 5250 <= from <= 5270
+  })
+}
+
+test "lines that are dropped with the clock leave a hole, though the disk is full at the time" {
+  with_bench(() => {
+    volts = start_logger("volts")
+    trigger_at(5000)
+    type_at(5100, volts, "saved")
+    type_at(5400, volts, "dropped")
+    wait(1ms)
+    set_disk_fault(:full)
+    move_clock(-2s)
+    wait(each(1s, 3s))
+    set_disk_fault(:ok)
+    wait_until(8400)
+    expect sealed()[0].samples == ["volts saved"]
+    expect sealed()[0].holes_in_ms() is [("volts", "clock_changed", from, 5400)]
+      and 5250 <= from <= 5270
+  })
+}
+
 test "when saved time comes round again both passes are kept, even across a restart" {
   with_bench(() => {
     var volts = start_logger(volts_options)
