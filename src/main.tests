@@ -43,6 +43,31 @@ test "status groups the triggers that are waiting" {
   })
 }
 
+test "triggers are grouped by their faults' times, in whatever order and zone they're given" {
+  with_settings("--before 2s --after 1s --max-length 4s", () => {
+    for at in ["00:00:11.5Z", "00:00:10Z", "01:00:11+01:00"] {
+      expect run_command("trigger b --at 2001-01-01T{at}") == CommandResult {}
+    }
+
+    other = run_command("init b")
+    expect other.exit_code == 1 and other.stdout == "" and other.stderr.contains("other settings")
+    expect run_command("status b").stdout == """
+      before 2s, after 1s, max length 4s, grace 5s
+      open 2001-01-01T00:00:08.000Z to 2001-01-01T00:00:12.000Z: 2 triggers
+      open 2001-01-01T00:00:09.500Z to 2001-01-01T00:00:12.500Z: 1 trigger
+
+      """
+  })
+}
+
+test "a window that's longer than the limit is a wrong command line" {
+  with_bench(() => {
+    outcome = run_command("init b --before 59s")
+    expect outcome.exit_code == 2 and outcome.stdout == ""
+    expect outcome.stderr.contains("maximum length")
+  })
+}
+
 test "a fault in 3027 is a wrong command line" {
   with_bench(() => {
     outcome = run_command("trigger b --at 3027-01-09T10:00:00Z")
