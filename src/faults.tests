@@ -11,7 +11,7 @@ import ./scenes {
   Sealed, logger_files, ms, names_in, outside, rounded_ms, sealed, start_logger, trigger_at,
   trigger_for, type_at, wait_until, with_bench,
 }
-import ./steps { pause_each_step }
+import ./steps { pause_each_step, simulate_in_parts, whole }
 
 with scenarios
 
@@ -82,13 +82,13 @@ test "a trigger that comes at any point of a sealing belongs to exactly one inci
   })
 }
 
-test "whatever happens to the loggers, each line is in the timeline once, or else in a hole" {
-  set_time_limit(120s)
+// Two loggers save an incident and seal it, under every kind of fault.
+fn expect_each_line_or_a_hole(part_size: Int) {
   with_bench(() => {
     loggers = [("volts", start_logger("volts")), ("heat", start_logger("heat"))]
     for (_, logger) in loggers { type_at(500, logger, "500") }
     trigger_for(1000)
-    simulate(() => {
+    simulate_in_parts(part_size, () => {
       for (_, logger) in loggers { type_at(1200, logger, "1200") }
       wait_until(4300)
     })
@@ -105,6 +105,16 @@ test "whatever happens to the loggers, each line is in the timeline once, or els
       }
     }
   })
+}
+
+test "whatever happens to the loggers, each line is in the timeline once, or else in a hole" {
+  set_time_limit(120s)
+  expect_each_line_or_a_hole(part_size: 400)
+}
+
+test "the same holds of faults that last until the sealing, or come far apart" {
+  set_time_limit(120s)
+  expect_each_line_or_a_hole(whole)
 }
 
 test "if the machine pauses or its clock jumps, only the time that it skipped is a hole" {

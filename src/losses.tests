@@ -2,7 +2,9 @@
 // every other line is in the timeline, and no other time is a hole.
 //
 // The fault at 3000 asks for 1000 to 3300, and its incident closes at 3500. That takes three rounds
-// of saving and then the sealing, which is short enough for every single fault to be tried.
+// of saving and then the sealing. Taken in parts, every single error, kill and power cut in that is
+// tried, and about a third of the faults around a set-back. Faults that last, or that come far
+// apart, are only sampled. `stet test --thorough -v` gives the counts, under "Partly tested".
 import sim
 import server/scenarios { move_clock, run_command }
 import ./inputs { Line, Logger }
@@ -11,6 +13,7 @@ import ./scenes {
   with_settings,
 }
 import ./spans { Span }
+import ./steps { simulate_in_parts, whole }
 
 with scenarios
 
@@ -37,8 +40,8 @@ fn with_two_loggers(options: Str = "", scene: fn(edit List<Logger>)) {
 }
 
 // Types the other lines, and notes how long each logger lives.
-fn go_through_incident(edit loggers: List<Logger>, from: Int = fault_time, to: Int = 3600) {
-  for time in (from + 1).round_up(20)..=to by 20 {
+fn go_through_incident(take loggers: List<Logger>) -> List<Logger> {
+  for time in fault_time + 20..=3600 by 20 {
     wait_until(time)
     for edit logger in loggers {
       if not logger.has_ended() { logger.alive_at = time }
@@ -46,7 +49,7 @@ fn go_through_incident(edit loggers: List<Logger>, from: Int = fault_time, to: I
     }
   }
 
-  wait_until(to)
+  loggers
 }
 
 fn only_incident() -> Sealed {
@@ -91,14 +94,10 @@ fn Sealed.expect_whole_history(self, logger: Logger) {
   @expect_history(logger, [Span { from: ms(window_start), to: ms(window_end) }], "")
 }
 
-fn expect_errors_cost_nothing(from: Int, to: Int) {
+fn expect_errors_cost_nothing(part_size: Int, only: [sim.FaultKind] = sim.FaultKind.all) {
   with_two_loggers((edit loggers) => {
-    go_through_incident(edit loggers, to: from)
-    simulate(
-      except: [:crash, :power_loss, :slow, :clock_jump],
-      () => go_through_incident(edit loggers, from, to),
-    )
-    go_through_incident(edit loggers, from: to)
+    except = [sim.FaultKind.crash, :power_loss, :slow, :clock_jump]
+    loggers = simulate_in_parts(part_size, only, except, () => go_through_incident(loggers))
     (incident, _) = finish(loggers)
     for logger in loggers {
       if not logger.has_ended() {
@@ -118,34 +117,28 @@ fn expect_errors_cost_nothing(from: Int, to: Int) {
   })
 }
 
-// The whole incident has more errors than one test gets to try, so these take overlapping parts.
-test "errors while saving cost no history, unless a logger's own input fails" {
+test "an error at any step costs no history, unless a logger's own input fails" {
   set_time_limit(120s)
-  expect_errors_cost_nothing(fault_time, 3400)
+  expect_errors_cost_nothing(part_size: 80)
 }
 
-test "errors as the incident closes cost no history, unless a logger's own input fails" {
+test "nor do errors that come far apart, or a disk that fills at any write and stays full" {
   set_time_limit(120s)
-  expect_errors_cost_nothing(3200, 3500)
-}
-
-test "errors up to the sealing cost no history, unless a logger's own input fails" {
-  set_time_limit(120s)
-  expect_errors_cost_nothing(3400, 3600)
-}
-
-// Each of those has more again, so this takes the bursts of work one at a time.
-test "an error at any one step costs no history, unless a logger's own input fails" {
-  set_time_limit(120s)
-  ends = [fault_time, 3009, 3010, 3011, 3200, 3266, 3400, 3521, 3522, 3523, 3600]
-  part = each(1..ends.size)
-  expect_errors_cost_nothing(ends[part - 1], ends[part])
+  if each(true, false) {
+    expect_errors_cost_nothing(whole)
+  } else {
+    expect_errors_cost_nothing(whole, only: [:disk_full])
+  }
 }
 
 test "a kill or a power cut costs the dead their last round, and the living nothing" {
   set_time_limit(120s)
   with_two_loggers((edit loggers) => {
-    simulate(only: [:crash, :power_loss], () => go_through_incident(edit loggers))
+    loggers = simulate_in_parts(
+      each(400, whole),
+      only: [:crash, :power_loss],
+      () => go_through_incident(loggers),
+    )
     (incident, saved) = finish(loggers)
     for i, logger in loggers {
       if not logger.has_ended() {
@@ -166,7 +159,7 @@ test "a kill or a power cut costs the dead their last round, and the living noth
 
 // The clock goes from 3200 back to 2500. The lines come in time that the first pass hadn't saved,
 // then in time that it had, in time that it wrote off, and in new time.
-fn go_through_set_back(edit loggers: List<Logger>) {
+fn go_through_set_back(take loggers: List<Logger>) -> List<Logger> {
   wait_until(3120)
   for edit logger in loggers { logger.type_line() }
   wait_until(3200)
@@ -179,22 +172,28 @@ fn go_through_set_back(edit loggers: List<Logger>) {
       if time is 2600 | 3100 | 3280 { logger.type_line() }
     }
   }
+
+  loggers
 }
 
-test "whatever fails as the clock is set back, each line is in the timeline once, or in a hole" {
-  set_time_limit(120s)
+fn expect_honest_set_back(part_size: Int) {
   with_two_loggers((edit loggers) => {
-    simulate(except: [:slow, :clock_jump], () => go_through_set_back(edit loggers))
+    loggers =
+      simulate_in_parts(part_size, except: [:slow, :clock_jump], () => go_through_set_back(loggers))
     wait_until(4200)
     expect run_command("seal b").exit_code == 0
     incident = only_incident()
     for logger in loggers {
+      // The simulator follows a failed sync with a power cut, which it doesn't count as a fault. If
+      // that comes before the scene's end, the logger may not have had its next round to try again.
+      was_cut_off = Sim.disk_error_count() > 0 and logger.alive_at < 3600
+      saved_by = ms(logger.alive_at - if was_cut_off { 2 * 270 } else { 270 })
       for i, Line { at, text } in logger.heard {
         count = incident.samples.count(sample => sample == "{logger.name} {text}")
 
         // If a logger dies with one of these unsaved, its first pass may leave no room for a hole.
         // Saving takes one round, unless another fault has filled the disk.
-        may_be_unsaved = ms(logger.alive_at - 270) < at or Sim.fault_count() > 1
+        may_be_unsaved = saved_by < at or Sim.fault_count() > 1
         if i is 2 | 3 and logger.has_ended() and may_be_unsaved and count == 0 { continue }
         expect count == if incident.is_missing(logger.name, at) { 0 } else { 1 }
       }
@@ -206,6 +205,16 @@ test "whatever fails as the clock is set back, each line is in the timeline once
         and (from >= fault_time or (from == window_start and Sim.fault_count() > 0))
     }
   })
+}
+
+test "whatever fails as the clock is set back, each line is in the timeline once, or in a hole" {
+  set_time_limit(120s)
+  expect_honest_set_back(part_size: 200)
+}
+
+test "the same holds of faults that last through a set-back, or come on both sides of it" {
+  set_time_limit(120s)
+  expect_honest_set_back(whole)
 }
 
 test "wherever one logger freezes, the other loses nothing, and a sealed incident stays as it is" {

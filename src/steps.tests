@@ -1,4 +1,4 @@
-// Goes through a process's work a step at a time. A step is one file operation, by any process.
+// Helpers that go through some work a step at a time. A step is one file operation, by any process.
 import sim
 import tasks
 import server/scenarios { HostProcess }
@@ -85,4 +85,47 @@ pub fn pause_each_step<T>(
     expect (found is none) == (step > count)  // So no step was left out.
     (followed_process(), found)
   }
+}
+
+// Returns just before the processes' `count`th step from now, or once `has_ended` is woken.
+fn wait_for_steps(count: Int, has_ended: tasks.Watch) {
+  if count == 0 { return }
+  reached = tasks.Notify.new()
+  _ = sim.pause_at_file_operation(
+    count,
+    1m,
+    () => tasks.cancel_on_wake(reached, () => has_ended.wait()),
+    _ => reached.wake_all(),
+  )
+}
+
+// The size that makes one part of all the work.
+pub const whole = Int.max_value()
+
+// Like `simulate`, but it runs the test once for each `size` steps of the work, with faults in that
+// part alone. Each simulation has time for only so many faults, about 120 with two loggers, so
+// smaller parts try more of them. But a fault ends with its part, so try the `whole` too.
+pub fn simulate_in_parts<T: Owned>(
+  size: Int,
+  only: [sim.FaultKind] = sim.FaultKind.all,
+  except: [sim.FaultKind] = [],
+  work: concurrent fn() -> T,
+) -> T {
+  if size == whole { return simulate(only, except, work) }
+  count = count_steps(() => { _ = work() }, () => {})
+  skipped = size * each(0..count.ceil_div(size))
+  ended = tasks.Notify.new()
+  ended.watch(
+    has_ended => tasks.all(
+      () => {
+        wait_for_steps(skipped, has_ended)
+        simulate(only, except, () => wait_for_steps(size, has_ended))
+      },
+      () => {
+        outcome = work()
+        ended.wake_all()
+        outcome
+      },
+    ).1
+  )
 }
