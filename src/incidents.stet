@@ -15,11 +15,19 @@ pub data Trigger { at: Moment, id: Id, inode: Int }
 pub Trigger is Ordered
 
 pub Trigger is Dated {
-  fn time(self) -> Moment { @at }
+  fn time(self) -> Moment {
+    claim result == @at
+
+    @at
+  }
 }
 
 pub Moment is Dated {
-  fn time(self) -> Moment { self }
+  fn time(self) -> Moment {
+    claim result == self
+
+    self
+  }
 }
 
 pub data Incident<T: Dated = Trigger> { window: Span, triggers: List<T> }
