@@ -219,25 +219,27 @@ SPEC.md makes three promises.
 3. **History lost to a dead or late logger is shown as missing, with the exact span.** It's proved that a
    moment of the window is in a logger's holes exactly if none of its pieces recorded it, that each hole has
    the cause that the pieces give, or else `late` or `dead`, and that no sample lies in a hole of its own
-   logger. Telling the dead from the late, and timing the grace period, are only tested.
+   logger. That last needs the loggers' names to differ, which is checked for each incident. Telling the
+   dead from the late, and timing the grace period, are only tested.
 
 The proofs hold for every input, but they all have two gaps. They say nothing of how soon work is done, or
 that it's done at all. And they take what's found on disk as given. So finding the triggers, the pieces and
 the running or retired loggers is only tested, and so is what a crash leaves behind.
 
 These are proved too:
-- **Grouping.** Overlapping triggers share an incident unless it would get too long, and others don't. An
-  incident isn't sealed while a new fault could widen it. Once a trigger's time is fixed, nothing done to
-  its file makes it later.
-- **Saving.** Within one pass of the clock, a logger's pieces cover all the time that it's asked for that has
-  passed. They have exactly the lines in its history, or else the true cause of the loss. The `--vital` time
-  after a line is never called `silent`, and a longer silence is never shown as covered. Reading the input,
-  raising alarms and what a set-back writes off are only tested.
+- **Grouping.** Each trigger in an incident overlaps the one before, and a new incident begins only if its
+  first trigger doesn't overlap the last one, or would make that too long. The sealer takes an incident up
+  only once no new fault could widen it. Once a trigger's time is fixed, nothing done to its file makes it
+  later.
+- **Saving.** Within one pass of the clock, a logger's new pieces cover the time that it's asked for that has
+  passed and isn't saved yet. They have exactly the lines in its history, or else the true cause of the loss.
+  The `--vital` time after a line is never called `silent`, and a longer silence is never shown as covered.
+  Reading the input, asking for the right spans, raising alarms and what a set-back writes off are only tested.
 - **Waiting.** Unless the sealer finds the grace period over, it builds an incident only if every running
   logger's pieces account for the whole window.
-- **Deaths.** The search for deaths raises one only for a logger that it found not running, and works out
-  its time as the table above says. That a death gives exactly one trigger, and costs at most half a second,
-  is only tested.
+- **Deaths.** The search for deaths raises one only for a logger that it found not running, or without a
+  folder. The time that it works out is the end of what that run saved, or else its start. That a death gives
+  exactly one trigger, at that time, and costs at most half a second, is only tested.
 - **Retiring.** `retire` removes and renames nothing, and retires only a logger that it found not running.
   The list of an incident's loggers leaves out just those that this page says. Knowing again which triggers
   were waiting, and that the sealer uses that list, are only tested.
@@ -265,7 +267,7 @@ Faults that last or come together are only sampled. test/bench.py runs real proc
 slow/backlogs.py gives them backlogs at their real size, and takes minutes, so it's run by hand:
 `slow/backlogs.py tmp/main`. A real power cut, a really full disk and network file systems haven't been tried.
 
-NOTES.md has the rules that must always hold. Each file in src/ begins by saying what it's for:
+NOTES.md has the rules that must always hold. Each module in src/ begins by saying what it's for:
 
 | To follow | Read |
 |-|-|

@@ -22,8 +22,8 @@ claim never uses triggers.remove except [archive.Turn.publish]
 claim never uses triggers.disarm except [logger.try_to_leave]
 claim never uses retirement.bring_back except [roster.enroll]
 
-// Only a logger's start removes what its last run left half saved. That it takes nothing else, and
-// has the logger's lock by then, is only tested.
+// Only a logger's start removes what its last run left half saved. It has the logger's lock by
+// then, though no claim says so.
 claim never uses piece_files.remove_unfinished except [roster.enroll]
 
 // Besides those, `forget_gone_triggers` removes a retirement's notes of triggers that are gone, and
